@@ -1,0 +1,9 @@
+expect parse("  Advance\t90 ") == :command(:advance(90))
+expect parse("") fails :unknown_verb
+expect parse([0xff, 0xfe]) fails :unknown_verb
+
+test "a number has to be in its range" {
+  expect parse("ADVANCE 10080") == :command(:advance(10_080))
+  minutes = each("0", "-1", "10081", "1.5", "soon", "99999999999999999999", "", "1 2")
+  expect parse("ADVANCE {minutes}") fails :bad_arguments(:advance)
+}

@@ -1,0 +1,62 @@
+// Handles one connection: it reads each line, parses it, and sends the reply.
+import net
+import shared_state
+import server/listener
+import ./commands { Shared }
+import ./polls
+import ./protocol { Command, Poll }
+
+const max_line_size = 256
+
+pub const options: listener.Options = listener.Options {
+  idle_timeout: 30m,  // People type these commands, and think between them.
+  shutdown_timeout: 4s,
+}
+
+pub fn handle_connection(edit connection: listener.Connection) {
+  loop {
+    connection.mark_idle()  // A shutdown doesn't wait for a connection that is between requests.
+    line = connection.read_line(max_line_size)
+    if line.trim().is_empty() { continue }
+
+    request = protocol.parse(line) catch e {
+      match e {
+        // The client may be speaking another protocol, so its later lines mustn't run as commands.
+        :unknown_verb => return connection.send("ERR unknown_command\n")
+        :bad_arguments(verb) => connection.send("ERR usage {verb.usage}\n")
+      }
+
+      continue
+    }
+
+    match request {
+      :poll(poll) => connection.send(answer_poll(poll))
+      :command(command) => connection.send(run_command(command))
+      :quit => return connection.send(ok([]))
+    }
+  }
+}
+
+fn answer_poll(poll: Poll) -> Text {
+  ok(shared_state.read(Shared, simulator => polls.answer(simulator.plant, poll)))
+}
+
+fn run_command(command: Command) -> Text {
+  ok(shared_state.change(Shared, (simulator, _) => simulator.run(command)))
+}
+
+// A successful reply says how many lines follow it.
+fn ok(lines: [Text]) -> Text {
+  var reply = "OK {lines.size}\n"
+  for line in lines { reply.add("{line}\n") }
+  reply
+}
+
+// The listener calls this whenever a connection ends, unless handle_connection returned normally.
+pub fn send_goodbye(socket: net.Conn, reason: listener.EndReason) {
+  match reason {
+    :full => _ = Net.write(socket, "ERR server_full\n")
+    :too_long => _ = Net.write(socket, "ERR line_too_long\n")
+    :draining | :idle | :stopped(_) | :closed | :aborted => {}
+  }
+}

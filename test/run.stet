@@ -1,0 +1,31 @@
+// Checks the built server for what a simulation can't show: real sockets, many clients and speed.
+import exec
+import net
+import settings
+import unix
+
+fn main() {
+  program = Env.get("PROGRAM") else panic("PROGRAM isn't set")
+  port = settings.port("PORT") else panic("PORT isn't set")
+  command = exec.any_program(program, ["--listen", "127.0.0.1:{port}"])
+  :started(server) = exec.start(command, exec.Start { output: :pipe, error: :inherit })
+    else panic("the server didn't start")
+  if Exec.stream(server, :output)?.next() is none { panic("the server didn't start") }
+
+  var clients = List<net.Conn>(), replies = List<Text>()
+  for _ in 0..100 { clients.push(net.connect("127.0.0.1", port)) }
+  for client in clients { client.add("ADVANCE 10080\n".bytes) }
+  for client in clients {
+    replies.push((client.next() else panic("no reply")).utf8_lossy())
+  }
+
+  for week in 1..=100 {
+    if not replies.has("OK 1\nclock minute={week * 10_080}\n") { panic("week {week} is missing") }
+  }
+
+  // On Windows, :term is a kill.
+  stopped = exec.stop(server, :term, 10s)
+  if stopped is not :exited(0) and Process.system() is not :windows {
+    panic("the server didn't stop cleanly")
+  }
+}
