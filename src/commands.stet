@@ -3,10 +3,15 @@
 import shared_state { SharedState }
 import ./plant { Plant }
 import ./protocol { Command }
+import ./weather { Weather }
 
 pub shared port Shared = SharedState<Simulator>
 
-pub data Simulator { plant: Plant = Plant.new() }
+pub data Simulator { plant: Plant }
+
+pub fn Simulator.new(seed: Int) -> Simulator {
+  Simulator { plant: Plant.new(Weather.made_up(seed)) }
+}
 
 // Returns the lines of the reply.
 pub fn Simulator.run(edit self, command: Command) -> List<Text> {
@@ -15,5 +20,9 @@ pub fn Simulator.run(edit self, command: Command) -> List<Text> {
       @plant.advance(minutes)
       return ["clock minute={@plant.now}"]
     }
+    :steady_weather(air) => @plant.set_weather(Weather.steady(air))
+    :made_up_weather(seed) => @plant.set_weather(Weather.made_up(seed))
   }
+
+  []
 }

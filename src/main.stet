@@ -1,4 +1,4 @@
-// water-plant --listen HOST:PORT
+// water-plant --listen HOST:PORT [--seed N]
 //
 // A simulated village water plant for operators to practice on. README.md lists the commands.
 import cli
@@ -11,12 +11,13 @@ import ./talk
 
 data Options is cli.Cli {
   listen: net.Address,  // where clients connect
+  seed: Int = 1,        // chooses the made-up weather
 }
 
 // The exit code is 2 for a bad option, and 1 for any other failure.
 fn main() {
-  Options { listen: address } = cli.read<Options>("water-plant")
-  with Shared = shared_state.new(Simulator {}) {
+  Options { listen: address, seed } = cli.read<Options>("water-plant")
+  with Shared = shared_state.new(Simulator.new(seed)) {
     has_listened = listener.serve(
       address.host,
       address.port,

@@ -56,3 +56,18 @@ test "a shutdown doesn't wait for an idle client" with scenarios {
     expect elapsed_ms < 1000
   })
 }
+
+test "the forecast comes true, and the weather can be set" with scenarios {
+  with_server(() => {
+    _ = send("ann", "ADVANCE 30")
+    forecast = send("ann", "FORECAST")
+    expect forecast.lines().size == 25
+    _ = send("ann", "ADVANCE 270")
+    expect send("ann", "STATUS").lines()[2] == forecast.lines()[5]
+
+    expect send("ann", "WEATHER STEADY -40.5 25") == "OK 0\n"
+    expect send("ann", "STATUS").contains("weather time=05:00 air_c=-40.50 wind_kph=25\n")
+    expect send("ann", "WEATHER SEED 1") == "OK 0\n"
+    expect send("ann", "STATUS").lines()[2] == forecast.lines()[5]
+  })
+}

@@ -7,3 +7,9 @@ test "a number has to be in its range" {
   minutes = each("0", "-1", "10081", "1.5", "soon", "99999999999999999999", "", "1 2")
   expect parse("ADVANCE {minutes}") fails :bad_arguments(:advance)
 }
+
+test "steady weather has to be in range" {
+  expect parse("WEATHER STEADY -60 100") is :command(:steady_weather(_))
+  air = each("-60.1 0", "30.1 0", "0 101", "0 -1", "cold 0", "0")
+  expect parse("WEATHER STEADY {air}") fails :bad_arguments(:weather)
+}
