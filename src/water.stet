@@ -1,0 +1,43 @@
+// Water, and how it warms, cools, freezes and mixes.
+import ./units { degree }
+import ./weather { AirTemperature }
+
+// Freezing gives up as much heat as cooling water by this much.
+const latent_heat = 79_800_000
+
+// It takes this much energy to warm a liter of water by one degree.
+pub const joules_per_liter_degree = 4_186
+
+// The heat that water holds. From 0 up, it's the temperature of liquid water. Below 0 there's ice,
+// which is solid at `-latent_heat`. The limits are those of the air.
+pub type Heat = Int where -latent_heat - 30 * degree <= it <= 30 * degree
+
+// A body of water that moves as one, and has one temperature.
+pub data Slug { ml: Size, heat: Heat }
+
+// What water is exposed to for a minute.
+pub data Exposure {
+  surroundings: AirTemperature,
+  // The share of its difference from the surroundings that the water loses, in millionths.
+  loss_ppm: Int where 0 <= it <= 100_000,
+}
+
+pub fn has_ice(heat: Heat) -> Bool { heat < 0 }
+
+// Water stays at 0 °C while it freezes. Then the ice cools, twice as fast as water would.
+pub fn temperature(heat: Heat) -> Int {
+  if heat >= 0 { heat } else if heat >= -latent_heat { 0 } else { 2 * (heat + latent_heat) }
+}
+
+// Newton's law of cooling.
+pub fn after_a_minute(heat: Heat, exposure: Exposure) -> Heat {
+  heat + (exposure.surroundings - temperature(heat)) * exposure.loss_ppm / 1_000_000
+}
+
+pub fn Slug.mixed_with(self, other: Slug) -> Slug {
+  claim result.ml == @ml + other.ml
+
+  if other.ml == 0 { return self }
+  ml = @ml + other.ml
+  Slug { ml, heat: (@ml * @heat + other.ml * other.heat) / ml }
+}
