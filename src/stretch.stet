@@ -1,0 +1,59 @@
+// One stretch of a loop: a pipe that's always full, and the slugs of water inside it.
+import ./pipe { Pipe }
+import ./water { Heat, Slug }
+import ./weather { Air }
+
+// The newest slug grows until it's this fraction of the stretch, or a trickle would fill the
+// stretch with countless tiny ones.
+const slugs_per_stretch = 50
+
+pub type Stretch {
+  pub readonly pipe: Pipe,
+  pub readonly slugs: List<Slug>,  // from the outlet back to the inlet
+}
+  // No water appears or vanishes inside a stretch.
+  claim @slugs.sum(slug => slug.ml) == @pipe.capacity_ml()
+
+pub fn Stretch.new(take pipe: Pipe, heat: Heat) -> Stretch {
+  ml = pipe.capacity_ml()
+  Stretch { pipe, slugs: [Slug { ml, heat }] }
+}
+
+pub fn Stretch.coldest(self) -> Heat {
+  (@slugs.min_by(slug => slug.heat) else panic("a stretch is never empty")).heat
+}
+
+// Any ice at all counts.
+pub fn Stretch.is_frozen(self) -> Bool { @slugs.any(slug => water.has_ice(slug.heat)) }
+
+// Pushes water in at the inlet, and returns what that pushes out of the outlet, mixed into one
+// slug.
+pub fn Stretch.pass(edit self, incoming: Slug) -> Slug {
+  claim result.ml == incoming.ml
+
+  if incoming.ml == 0 { return incoming }
+  newest = @slugs.size - 1
+  if @slugs[newest].ml * slugs_per_stretch < @pipe.capacity_ml() {
+    @slugs[newest] = @slugs[newest].mixed_with(incoming)
+  } else {
+    @slugs.push(incoming)
+  }
+
+  var outgoing = Slug { ml: 0, heat: 0 }
+  while outgoing.ml < incoming.ml {
+    invariant identical(@pipe, old @pipe) and outgoing.ml <= incoming.ml
+    invariant @slugs.sum(slug => slug.ml) + outgoing.ml == @pipe.capacity_ml() + incoming.ml
+
+    ml = min(@slugs[0].ml, incoming.ml - outgoing.ml)
+    outgoing = outgoing.mixed_with(Slug { ml, heat: @slugs[0].heat })
+    if ml == @slugs[0].ml { _ = @slugs.remove(0) } else { @slugs[0].ml -= ml }
+  }
+
+  outgoing
+}
+
+// Exposes every slug to the weather for a minute.
+pub fn Stretch.expose(edit self, air: Air) {
+  exposure = @pipe.exposure(air)
+  for edit slug in @slugs { slug.heat = water.after_a_minute(slug.heat, exposure) }
+}
