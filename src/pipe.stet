@@ -12,6 +12,7 @@ pub data Pipe {
   bore_mm: Int where 50 <= it <= 300,
   // The heat that a meter loses in still air, in milliwatts for each degree of difference.
   loss_mw: Int where 0 <= it <= 1_000,
+  homes: Size = 0,
 }
 
 // The area of the bore, with 355/113 for pi.

@@ -1,7 +1,9 @@
 // The plant counts in whole numbers, so that its books balance exactly and every run repeats.
-// Temperatures are in millionths of a degree Celsius. This module converts for people.
+// Temperatures are in millionths of a degree Celsius, and volumes are in milliliters. This module
+// converts them for people.
 
 pub const degree = 1_000_000
+pub const liter = 1_000
 
 type Tenths = Decimal(1)
 type Hundredths = Decimal(2)

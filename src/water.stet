@@ -41,3 +41,10 @@ pub fn Slug.mixed_with(self, other: Slug) -> Slug {
   ml = @ml + other.ml
   Slug { ml, heat: (@ml * @heat + other.ml * other.heat) / ml }
 }
+
+// Removes what's wanted, or all that there is, and returns how much that was.
+pub fn Slug.take_up_to(edit self, wanted_ml: Size) -> Size {
+  taken = min(@ml, wanted_ml)
+  @ml -= taken
+  taken
+}

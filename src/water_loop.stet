@@ -1,0 +1,62 @@
+// One loop: a pump, the stretches that it pushes water through, and the meters on them.
+import ./calendar { Minute }
+import ./stretch { Stretch }
+import ./units { liter }
+import ./village { Layout }
+import ./water { Heat, Slug }
+import ./weather { Air }
+
+// In liters a minute. It can't be 0, since that would be a stop without a restart.
+pub type Flow = Int where 10 <= it <= 400
+
+// Running totals, in milliliters.
+pub data Meters { entered: Int = 0, drawn: Int = 0, returned: Int = 0 }
+
+pub type WaterLoop {
+  pub readonly name: Text,
+  pub readonly stretches: List<Stretch>,
+  pub readonly flow: Flow = 120,
+  pub readonly meters: Meters = Meters {},
+  pub readonly last_return: Slug = Slug { ml: 0, heat: 0 },  // what came back in the last minute
+  pub readonly frozen_minutes: Int = 0,
+}
+  // The liters entering always equal those drawn and returned.
+  claim @meters.entered == @meters.drawn + @meters.returned
+
+pub fn WaterLoop.new(layout: Layout, heat: Heat) -> WaterLoop {
+  WaterLoop { name: layout.name, stretches: layout.pipes.map(pipe => Stretch.new(pipe, heat)) }
+}
+
+pub fn WaterLoop.is_frozen(self) -> Bool { @stretches.any(stretch => stretch.is_frozen()) }
+
+pub fn WaterLoop.set_flow(edit self, flow: Flow) { @flow = flow }
+
+// Runs the minute that starts at `now`: the water moves if it can, and then it cools.
+pub fn WaterLoop.run_minute(edit self, now: Minute, air: Air, supply: Heat) {
+  // A frozen stretch blocks its whole loop.
+  claim if (old self).is_frozen() { @meters == old @meters and @last_return.ml == 0 }
+
+  is_frozen = @is_frozen()
+  if is_frozen { @frozen_minutes += 1 }
+  ml = if is_frozen { 0 } else { @flow * liter }
+  @last_return = circulate(edit @stretches, edit @meters, Slug { ml, heat: supply }, now)
+  for edit stretch in @stretches { stretch.expose(air) }
+}
+
+// Pushes water in, and returns what comes back. The homes on a stretch draw from its outlet.
+fn circulate(
+  edit stretches: List<Stretch>,
+  edit meters: Meters,
+  supply: Slug,
+  now: Minute,
+) -> Slug {
+  meters.entered += supply.ml
+  var moving = supply
+  for edit stretch in stretches {
+    moving = stretch.pass(moving)
+    meters.drawn += moving.take_up_to(village.demand_ml(stretch.pipe, now))
+  }
+
+  meters.returned += moving.ml
+  moving
+}
