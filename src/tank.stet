@@ -1,0 +1,49 @@
+// The plant's tank, which feeds every loop and mixes what returns, and the boiler that heats it.
+import ./units { degree, liter }
+import ./water { Heat, Slug }
+
+const capacity_liters = 8_000
+const lake_water: Heat = 1 * degree
+
+const boiler_max_joules_per_minute = 150_000 * 60
+const joules_per_degree = capacity_liters * water.joules_per_liter_degree
+
+// Heating oil holds 38.5 MJ a liter, and the boiler gets 80% of that into the water.
+const joules_per_fuel_ml = 30_800
+
+pub type Setpoint = Int where 1 * degree <= it <= 30 * degree
+
+pub type Tank {
+  pub readonly heat: Heat,
+  pub readonly setpoint: Setpoint?,  // none if the boiler is off
+  pub readonly refilled_ml: Int = 0,
+  last_minute_joules: Int = 0,
+  total_joules: Int = 0,
+}
+
+pub fn Tank.new(setpoint: Setpoint) -> Tank { Tank { heat: setpoint, setpoint } }
+
+pub fn Tank.set_boiler(edit self, setpoint: Setpoint?) { @setpoint = setpoint }
+
+pub fn Tank.boiler_watts(self) -> Int { @last_minute_joules / 60 }
+
+pub fn Tank.fuel_ml(self) -> Int { @total_joules / joules_per_fuel_ml }
+
+// Mixes what the loops returned into what they left behind, and fills the tank up from the lake.
+pub fn Tank.exchange(edit self, sent_ml: Int, returned: Slug) {
+  require returned.ml <= sent_ml <= capacity_liters * liter
+
+  left_behind = Slug { ml: capacity_liters * liter - sent_ml, heat: @heat }
+  refill = Slug { ml: sent_ml - returned.ml, heat: lake_water }
+  @heat = left_behind.mixed_with(returned).mixed_with(refill).heat
+  @refilled_ml += refill.ml
+}
+
+// Burns what it takes to reach the setpoint, or as much as the boiler can in a minute.
+pub fn Tank.fire_boiler(edit self) {
+  shortfall = if @setpoint is some(setpoint) and setpoint > @heat { setpoint - @heat } else { 0 }
+  warming = min(shortfall, boiler_max_joules_per_minute * degree / joules_per_degree)
+  @heat += warming
+  @last_minute_joules = warming * joules_per_degree / degree
+  @total_joules += @last_minute_joules
+}
