@@ -1,11 +1,54 @@
 // The whole plant, and the rules that involve more than one of its parts.
 import ./calendar { Minute, Span }
+import ./refusal { Refusal }
+import ./tank { Setpoint, Tank }
+import ./units { degree }
+import ./village
+import ./water { Slug }
+import ./water_loop { Flow, WaterLoop }
 import ./weather { Weather }
 
-pub type Plant { pub readonly now: Minute = 0, pub readonly weather: Weather }
+const starting_temperature = 8 * degree
 
-pub fn Plant.new(take weather: Weather) -> Plant { Plant { weather } }
+pub type Plant {
+  pub readonly now: Minute = 0,
+  pub readonly weather: Weather,
+  pub readonly tank: Tank,
+  pub readonly loops: List<WaterLoop>,
+}
 
-pub fn Plant.advance(edit self, minutes: Span) { @now += minutes }
+pub fn Plant.new(take weather: Weather) -> Plant {
+  Plant {
+    weather,
+    tank: Tank.new(starting_temperature),
+    loops: village.layouts.map(layout => WaterLoop.new(layout, starting_temperature)),
+  }
+}
+
+pub fn Plant.find_loop(self, name: Str) -> Size fails Refusal {
+  @loops.find_where(each => each.name == name) else fail Refusal.no_such_loop
+}
+
+pub fn Plant.advance(edit self, minutes: Span) {
+  for _ in 0..minutes { @run_minute() }
+}
+
+fn Plant.run_minute(edit self) {
+  air = @weather.at(@now)
+  var sent_ml = 0, returned = Slug { ml: 0, heat: 0 }
+  for edit each in @loops {
+    sent_ml += each.moving_ml()
+    each.run_minute(@now, air, @tank.heat)
+    returned = returned.mixed_with(each.last_return)
+  }
+
+  @tank.exchange(sent_ml, returned)
+  @tank.fire_boiler()
+  @now += 1
+}
 
 pub fn Plant.set_weather(edit self, take weather: Weather) { @weather = weather }
+
+pub fn Plant.set_boiler(edit self, setpoint: Setpoint?) { @tank.set_boiler(setpoint) }
+
+pub fn Plant.set_flow(edit self, index: Size, flow: Flow) { @loops[index].set_flow(flow) }

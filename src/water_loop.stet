@@ -1,5 +1,6 @@
 // One loop: a pump, the stretches that it pushes water through, and the meters on them.
 import ./calendar { Minute }
+import ./refusal { Refusal }
 import ./stretch { Stretch }
 import ./units { liter }
 import ./village { Layout }
@@ -27,18 +28,26 @@ pub fn WaterLoop.new(layout: Layout, heat: Heat) -> WaterLoop {
   WaterLoop { name: layout.name, stretches: layout.pipes.map(pipe => Stretch.new(pipe, heat)) }
 }
 
+pub fn WaterLoop.find_stretch(self, name: Str) -> Size fails Refusal {
+  @stretches.find_where(stretch => stretch.pipe.name == name) else fail Refusal.no_such_stretch
+}
+
 pub fn WaterLoop.is_frozen(self) -> Bool { @stretches.any(stretch => stretch.is_frozen()) }
 
 pub fn WaterLoop.set_flow(edit self, flow: Flow) { @flow = flow }
+
+// How much the pump will send in the coming minute.
+pub fn WaterLoop.moving_ml(self) -> Size {
+  if @is_frozen() { 0 } else { @flow * liter }
+}
 
 // Runs the minute that starts at `now`: the water moves if it can, and then it cools.
 pub fn WaterLoop.run_minute(edit self, now: Minute, air: Air, supply: Heat) {
   // A frozen stretch blocks its whole loop.
   claim if (old self).is_frozen() { @meters == old @meters and @last_return.ml == 0 }
 
-  is_frozen = @is_frozen()
-  if is_frozen { @frozen_minutes += 1 }
-  ml = if is_frozen { 0 } else { @flow * liter }
+  if @is_frozen() { @frozen_minutes += 1 }
+  ml = @moving_ml()
   @last_return = circulate(edit @stretches, edit @meters, Slug { ml, heat: supply }, now)
   for edit stretch in @stretches { stretch.expose(air) }
 }
