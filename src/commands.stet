@@ -16,6 +16,8 @@ pub fn Simulator.new(seed: Int) -> Simulator {
 // Returns the lines of the reply.
 pub fn Simulator.run(edit self, command: Command) -> List<Text> {
   match command {
+    :pump(name, flow) => @plant.set_flow(@plant.find_loop(name), flow)
+    :boiler(setpoint) => @plant.set_boiler(setpoint)
     :advance(minutes) => {
       @plant.advance(minutes)
       return ["clock minute={@plant.now}"]

@@ -11,6 +11,24 @@ fn send(connection: Str, line: Str) -> Text {
   write_bytes(connection, "{line}\n", 1s).bytes().utf8_lossy()
 }
 
+// Sends each line, all of which have to be accepted.
+fn command(lines: [Str]) {
+  for line in lines { expect send("ann", line).starts_with("OK ") }
+}
+
+// Polls, and returns the value of `key` in the first line of the reply that starts with `start`.
+fn reading(poll: Str, start: Str, key: Str) -> Text {
+  reply = send("ann", poll)
+  lines = reply.lines()
+  line = lines.first_where(each => each.starts_with(start)) else panic("no {start} in {reply}")
+  values = line.words().filter_map(word => word.strip_prefix("{key}="))
+  values.first() else panic("no {key} in {line}")
+}
+
+fn number(poll: Str, start: Str, key: Str) -> F64 {
+  reading(poll, start, key).to_float() else panic("{key} isn't a number")
+}
+
 test "clients share one plant" with scenarios {
   with_server(() => {
     expect send("ann", "ADVANCE 1500") == "OK 1\nclock minute=1500\n"
@@ -69,5 +87,26 @@ test "the forecast comes true, and the weather can be set" with scenarios {
     expect send("ann", "STATUS").contains("weather time=05:00 air_c=-40.50 wind_kph=25\n")
     expect send("ann", "WEATHER SEED 1") == "OK 0\n"
     expect send("ann", "STATUS").lines()[2] == forecast.lines()[5]
+  })
+}
+
+test "polls show the water, the meters and the fuel" with scenarios {
+  with_server(() => {
+    command(["WEATHER STEADY -40 0", "PUMP shore 100", "BOILER 12.5", "ADVANCE 120"])
+    expect reading("STATUS", "boiler", "tank_c") == "12.50"
+    expect 15.0 < number("STATUS", "boiler", "fuel_l") < 35.0
+    expect 10.0 < number("STATUS", "loop name=shore", "return_c") < 11.0
+    expect reading("SHOW shore", "meters", "entered_l") == "12000.000"
+    expect reading("SHOW shore", "meters", "drawn_l") == "97.200"
+    expect reading("SHOW shore", "meters", "returned_l") == "11902.800"
+    expect reading("SLUGS shore feed", "slug", "volume_l") == "100.000"
+    expect reading("SLUGS shore feed", "slug", "temperature_c") == "12.45"
+  })
+}
+
+test "an unknown name is refused" with scenarios {
+  with_server(() => {
+    expect send("ann", each("SHOW moon", "PUMP moon 50", "SLUGS moon feed")) == "ERR no_such_loop\n"
+    expect send("ann", "SLUGS town creek") == "ERR no_such_stretch\n"
   })
 }

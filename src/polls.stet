@@ -2,15 +2,40 @@
 import ./calendar { Minute }
 import ./plant { Plant }
 import ./protocol { Poll }
-import ./units { celsius }
+import ./stretch { Stretch }
+import ./tank { Tank }
+import ./units { celsius, thousands }
+import ./water { Slug }
+import ./water_loop { WaterLoop }
 
 const forecast_hours = 24
 
 pub fn answer(plant: Plant, poll: Poll) -> List<Text> {
   match poll {
-    :status => [clock_line(plant), weather_line(plant, plant.now)]
+    :status => status(plant)
+    :one_loop(name) => loop_details(plant.loops[plant.find_loop(name)])
+    :slugs(name, stretch_name) => {
+      found = plant.loops[plant.find_loop(name)]
+      found.stretches[found.find_stretch(stretch_name)].slugs.reversed().map(slug_line)
+    }
     :forecast => forecast(plant)
   }
+}
+
+fn status(plant: Plant) -> List<Text> {
+  var lines: List<Text> = [
+    clock_line(plant),
+    weather_line(plant, plant.now),
+    boiler_line(plant.tank),
+  ]
+  for each in plant.loops { lines.push(loop_line(each)) }
+  lines
+}
+
+fn loop_details(shown: WaterLoop) -> List<Text> {
+  var lines: List<Text> = [loop_line(shown), meters_line(shown)]
+  for stretch in shown.stretches { lines.push(stretch_line(stretch)) }
+  lines
 }
 
 fn clock_line(plant: Plant) -> Text {
@@ -31,3 +56,54 @@ fn forecast(plant: Plant) -> List<Text> {
     weather_line(plant, (this_hour + i + 1) * calendar.minutes_per_hour)
   })
 }
+
+fn boiler_line(tank: Tank) -> Text {
+  setpoint: Text = if tank.setpoint is some(temperature) { celsius(temperature) } else { "off" }
+  line("boiler", [
+    "set_c={setpoint}",
+    "tank_c={celsius(tank.heat)}",
+    "output_kw={thousands(tank.boiler_watts())}",
+    "fuel_l={thousands(tank.fuel_ml())}",
+    "refilled_l={thousands(tank.refilled_ml)}",
+  ])
+}
+
+fn loop_line(shown: WaterLoop) -> Text {
+  returned = shown.last_return
+  return_c: Text = if returned.ml > 0 { celsius(returned.heat) } else { "none" }
+  line("loop", [
+    "name={shown.name}",
+    "pump_lpm={shown.flow}",
+    "water={if shown.is_frozen() { "frozen" } else { "moving" }}",
+    "return_c={return_c}",
+  ])
+}
+
+fn meters_line(shown: WaterLoop) -> Text {
+  line("meters", [
+    "entered_l={thousands(shown.meters.entered)}",
+    "drawn_l={thousands(shown.meters.drawn)}",
+    "returned_l={thousands(shown.meters.returned)}",
+    "frozen_min={shown.frozen_minutes}",
+  ])
+}
+
+fn stretch_line(stretch: Stretch) -> Text {
+  line("stretch", [
+    "name={stretch.pipe.name}",
+    "laid={stretch.pipe.laying.name}",
+    "length_m={stretch.pipe.meters}",
+    "coldest_c={celsius(water.temperature(stretch.coldest()))}",
+    "ice_pct={water.ice_percent(stretch.coldest())}",
+  ])
+}
+
+fn slug_line(slug: Slug) -> Text {
+  line("slug", [
+    "volume_l={thousands(slug.ml)}",
+    "temperature_c={celsius(water.temperature(slug.heat))}",
+    "ice_pct={water.ice_percent(slug.heat)}",
+  ])
+}
+
+fn line(kind: Str, readings: [Text]) -> Text { "{kind} {readings.join(" ")}" }

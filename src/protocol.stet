@@ -1,18 +1,33 @@
 // Parses a line into a request. Every number's range is checked here.
 import ./calendar { Span }
+import ./tank { Setpoint }
 import ./units
+import ./water_loop { Flow }
 import ./weather { Air, AirTemperature, WindKph }
 
 // A poll only reads the plant.
-pub type Poll = status | forecast
+pub type Poll =
+  | status
+  | forecast
+  | one_loop(loop_name: Text)
+  | slugs(loop_name: Text, stretch_name: Text)
 
-pub type Command = advance(Span) | steady_weather(Air) | made_up_weather(seed: Int)
+pub type Command =
+  | pump(loop_name: Text, flow: Flow)
+  | boiler(Setpoint?)
+  | advance(Span)
+  | steady_weather(Air)
+  | made_up_weather(seed: Int)
 
 pub type Request = poll(Poll) | command(Command) | quit
 
 pub table Verb | usage: Str {
   status       | "STATUS"
+  show         | "SHOW loop"
+  slugs        | "SLUGS loop stretch"
   forecast     | "FORECAST"
+  pump         | "PUMP loop liters_per_minute(10..400)"
+  boiler       | "BOILER celsius(1..30), or BOILER OFF"
   weather      | "WEATHER STEADY celsius(-60..30) wind_kph(0..100), or WEATHER SEED number"
   advance      | "ADVANCE minutes(1..10080)"
   quit         | "QUIT"
@@ -30,7 +45,12 @@ pub fn parse(line: [u8]) -> Request fails ParseError {
 fn parse_arguments(verb: Verb, arguments: [Str]) -> Request? {
   match (verb, arguments) {
     (:status, []) => :poll(:status)
+    (:show, [name]) => :poll(:one_loop(name))
+    (:slugs, [name, stretch]) => :poll(:slugs(name, stretch))
     (:forecast, []) => :poll(:forecast)
+    (:pump, [name, flow]) => :command(:pump(name, try Flow.of(try flow.to_int())))
+    (:boiler, ["off"]) => :command(:boiler(none))
+    (:boiler, [celsius]) => :command(:boiler(try Setpoint.of(try units.parse_celsius(celsius))))
     (:advance, [minutes]) => :command(:advance(try Span.of(try minutes.to_int())))
     (:weather, ["seed", seed]) => :command(:made_up_weather(try seed.to_int()))
     (:weather, ["steady", celsius, wind]) => :command(:steady_weather(try parse_air(celsius, wind)))

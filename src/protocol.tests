@@ -13,3 +13,9 @@ test "steady weather has to be in range" {
   air = each("-60.1 0", "30.1 0", "0 101", "0 -1", "cold 0", "0")
   expect parse("WEATHER STEADY {air}") fails :bad_arguments(:weather)
 }
+
+test "a pump can't be set to nothing, nor a boiler to ice" {
+  expect parse("PUMP Town 10") == :command(:pump("town", 10))
+  expect parse("PUMP town {each(0, 9, 401)}") fails :bad_arguments(:pump)
+  expect parse("BOILER {each("0.9", "30.1", "on")}") fails :bad_arguments(:boiler)
+}

@@ -5,6 +5,7 @@ import server/listener
 import ./commands { Shared }
 import ./polls
 import ./protocol { Command, Poll }
+import ./refusal { Refusal }
 
 const max_line_size = 256
 
@@ -38,11 +39,15 @@ pub fn handle_connection(edit connection: listener.Connection) {
 }
 
 fn answer_poll(poll: Poll) -> Text {
-  ok(shared_state.read(Shared, simulator => polls.answer(simulator.plant, poll)))
+  ok(shared_state.read(Shared, simulator => polls.answer(simulator.plant, poll))) catch refusal {
+    refused(refusal)
+  }
 }
 
 fn run_command(command: Command) -> Text {
-  ok(shared_state.change(Shared, (simulator, _) => simulator.run(command)))
+  ok(shared_state.change(Shared, (simulator, _) => simulator.run(command))) catch refusal {
+    refused(refusal)
+  }
 }
 
 // A successful reply says how many lines follow it.
@@ -51,6 +56,8 @@ fn ok(lines: [Text]) -> Text {
   for line in lines { reply.add("{line}\n") }
   reply
 }
+
+fn refused(refusal: Refusal) -> Text { "ERR {refusal.name}\n" }
 
 // The listener calls this whenever a connection ends, unless handle_connection returned normally.
 pub fn send_goodbye(socket: net.Conn, reason: listener.EndReason) {

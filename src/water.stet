@@ -29,6 +29,9 @@ pub fn temperature(heat: Heat) -> Int {
   if heat >= 0 { heat } else if heat >= -latent_heat { 0 } else { 2 * (heat + latent_heat) }
 }
 
+// Rounds up, so that only water with no ice at all shows 0.
+pub fn ice_percent(heat: Heat) -> Int { (-heat * 100).ceil_div(latent_heat).clamp(0, 100) }
+
 // Newton's law of cooling.
 pub fn after_a_minute(heat: Heat, exposure: Exposure) -> Heat {
   heat + (exposure.surroundings - temperature(heat)) * exposure.loss_ppm / 1_000_000

@@ -28,3 +28,6 @@ test "a mix has the mean temperature, weighted by volume" {
   expect warm.mixed_with(empty) == warm and empty.mixed_with(warm) == warm
   expect empty.mixed_with(empty) == empty
 }
+
+expect [1, 0, -1, -latent_heat / 2, -latent_heat - degree].map(heat => ice_percent(heat))
+  == [0, 0, 1, 50, 100]
