@@ -18,6 +18,11 @@ pub fn Simulator.run(edit self, command: Command) -> List<Text> {
   match command {
     :pump(name, flow) => @plant.set_flow(@plant.find_loop(name), flow)
     :boiler(setpoint) => @plant.set_boiler(setpoint)
+    :cables(name, stretch_name, is_on) => {
+      index = @plant.find_loop(name)
+      only = stretch_name.map(each => @plant.loops[index].find_stretch(each))
+      @plant.set_cables(index, only, is_on)
+    }
     :advance(minutes) => {
       @plant.advance(minutes)
       return ["clock minute={@plant.now}"]

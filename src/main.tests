@@ -110,3 +110,23 @@ test "an unknown name is refused" with scenarios {
     expect send("ann", "SLUGS town creek") == "ERR no_such_stretch\n"
   })
 }
+
+test "a frozen loop delivers nothing until its cables have thawed it" with scenarios {
+  with_server(() => {
+    command(["WEATHER STEADY -40 20", "PUMP shore 10", "ADVANCE 300"])
+    expect reading("STATUS", "loop name=shore", "water") == "frozen"
+    entered = number("SHOW shore", "meters", "entered_l")
+
+    command(["PUMP shore 400", "BOILER 30", "CABLE shore feed ON", "ADVANCE 60"])
+    expect reading("SHOW shore", "stretch name=feed", "cable") == "on"
+    expect reading("SHOW shore", "stretch name=dock", "cable") == "off"
+    expect reading("STATUS", "loop name=shore", "water") == "frozen"
+    expect number("SHOW shore", "meters", "entered_l") == entered
+
+    command(["CABLE shore ON", "ADVANCE 1440"])
+    expect reading("STATUS", "loop name=shore", "water") == "moving"
+    expect number("SHOW shore", "meters", "entered_l") > entered
+    expect number("STATUS", "loop name=shore", "cables_kwh") > 100.0
+    expect number("STATUS", "loop name=town", "cables_kwh") == 0.0
+  })
+}

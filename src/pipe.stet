@@ -3,6 +3,9 @@ import ./units { degree }
 import ./water { Exposure }
 import ./weather { Air }
 
+// What a warming cable gives each meter. That can lose to a storm on a bridge.
+const cable_mw = 20_000
+
 pub type Laying = buried | raised | bridge
 
 pub data Pipe {
@@ -25,7 +28,7 @@ fn Pipe.warming_by(self, milliwatts: Int) -> Int {
   milliwatts * 60 * degree / (@ml_per_meter() * water.joules_per_liter_degree)
 }
 
-pub fn Pipe.exposure(self, air: Air) -> Exposure {
+pub fn Pipe.exposure(self, air: Air, is_cable_on: Bool) -> Exposure {
   // The ground is permafrost, which feels a quarter of the air's swings and none of the wind.
   (surroundings, wind_percent) = match @laying {
     :buried => (air.temperature / 4 - 2 * degree, 0)
@@ -33,5 +36,9 @@ pub fn Pipe.exposure(self, air: Air) -> Exposure {
     :bridge => (air.temperature, air.wind_kph)
   }
 
-  Exposure { surroundings, loss_ppm: @warming_by(@loss_mw * (100 + wind_percent) / 100) }
+  Exposure {
+    surroundings,
+    loss_ppm: @warming_by(@loss_mw * (100 + wind_percent) / 100),
+    cable_warming: if is_cable_on { @warming_by(cable_mw) } else { 0 },
+  }
 }

@@ -52,3 +52,7 @@ pub fn Plant.set_weather(edit self, take weather: Weather) { @weather = weather 
 pub fn Plant.set_boiler(edit self, setpoint: Setpoint?) { @tank.set_boiler(setpoint) }
 
 pub fn Plant.set_flow(edit self, index: Size, flow: Flow) { @loops[index].set_flow(flow) }
+
+pub fn Plant.set_cables(edit self, index: Size, only: Size?, is_on: Bool) {
+  @loops[index].set_cables(only, is_on)
+}

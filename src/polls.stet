@@ -9,6 +9,7 @@ import ./water { Slug }
 import ./water_loop { WaterLoop }
 
 const forecast_hours = 24
+const joules_per_watt_hour = 3_600
 
 pub fn answer(plant: Plant, poll: Poll) -> List<Text> {
   match poll {
@@ -76,6 +77,7 @@ fn loop_line(shown: WaterLoop) -> Text {
     "pump_lpm={shown.flow}",
     "water={if shown.is_frozen() { "frozen" } else { "moving" }}",
     "return_c={return_c}",
+    "cables_kwh={thousands(shown.stretches.sum(stretch => stretch.cable_joules) / joules_per_watt_hour)}",
   ])
 }
 
@@ -93,6 +95,7 @@ fn stretch_line(stretch: Stretch) -> Text {
     "name={stretch.pipe.name}",
     "laid={stretch.pipe.laying.name}",
     "length_m={stretch.pipe.meters}",
+    "cable={if stretch.is_cable_on { "on" } else { "off" }}",
     "coldest_c={celsius(water.temperature(stretch.coldest()))}",
     "ice_pct={water.ice_percent(stretch.coldest())}",
   ])

@@ -15,6 +15,7 @@ pub type Poll =
 pub type Command =
   | pump(loop_name: Text, flow: Flow)
   | boiler(Setpoint?)
+  | cables(loop_name: Text, stretch_name: Text?, is_on: Bool)
   | advance(Span)
   | steady_weather(Air)
   | made_up_weather(seed: Int)
@@ -28,6 +29,7 @@ pub table Verb | usage: Str {
   forecast     | "FORECAST"
   pump         | "PUMP loop liters_per_minute(10..400)"
   boiler       | "BOILER celsius(1..30), or BOILER OFF"
+  cable        | "CABLE loop [stretch] ON|OFF"
   weather      | "WEATHER STEADY celsius(-60..30) wind_kph(0..100), or WEATHER SEED number"
   advance      | "ADVANCE minutes(1..10080)"
   quit         | "QUIT"
@@ -51,12 +53,20 @@ fn parse_arguments(verb: Verb, arguments: [Str]) -> Request? {
     (:pump, [name, flow]) => :command(:pump(name, try Flow.of(try flow.to_int())))
     (:boiler, ["off"]) => :command(:boiler(none))
     (:boiler, [celsius]) => :command(:boiler(try Setpoint.of(try units.parse_celsius(celsius))))
+    (:cable, [name, switch]) => :command(:cables(name, none, try parse_switch(switch)))
+    (:cable, [name, stretch, switch]) => :command(:cables(name, stretch, try parse_switch(switch)))
     (:advance, [minutes]) => :command(:advance(try Span.of(try minutes.to_int())))
     (:weather, ["seed", seed]) => :command(:made_up_weather(try seed.to_int()))
     (:weather, ["steady", celsius, wind]) => :command(:steady_weather(try parse_air(celsius, wind)))
     (:quit, []) => :quit
     else => none
   }
+}
+
+table parse_switch(word: Str) -> Bool? {
+  "on"  => true
+  "off" => false
+  else  => none
 }
 
 fn parse_air(celsius: Str, wind: Str) -> Air? {

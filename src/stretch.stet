@@ -10,6 +10,8 @@ const slugs_per_stretch = 50
 pub type Stretch {
   pub readonly pipe: Pipe,
   pub readonly slugs: List<Slug>,  // from the outlet back to the inlet
+  pub readonly is_cable_on: Bool = false,
+  pub readonly cable_joules: Int = 0,
 }
   // No water appears or vanishes inside a stretch.
   claim @slugs.sum(slug => slug.ml) == @pipe.capacity_ml()
@@ -25,6 +27,8 @@ pub fn Stretch.coldest(self) -> Heat {
 
 // Any ice at all counts.
 pub fn Stretch.is_frozen(self) -> Bool { @slugs.any(slug => water.has_ice(slug.heat)) }
+
+pub fn Stretch.set_cable(edit self, is_on: Bool) { @is_cable_on = is_on }
 
 // Pushes water in at the inlet, and returns what that pushes out of the outlet, mixed into one
 // slug.
@@ -52,8 +56,9 @@ pub fn Stretch.pass(edit self, incoming: Slug) -> Slug {
   outgoing
 }
 
-// Exposes every slug to the weather for a minute.
+// Exposes every slug to the weather and the cable for a minute.
 pub fn Stretch.expose(edit self, air: Air) {
-  exposure = @pipe.exposure(air)
+  exposure = @pipe.exposure(air, @is_cable_on)
+  if @is_cable_on { @cable_joules += water.cable_joules(@slugs, exposure) }
   for edit slug in @slugs { slug.heat = water.after_a_minute(slug.heat, exposure) }
 }

@@ -58,3 +58,14 @@ test "moving and mixing lose no water, and no heat beyond rounding" (pushes: Lis
     expect (after - before).abs() <= roundings * (ml + 785_300 / slugs_per_stretch)
   }
 }
+
+test "a cable thaws a stretch, draws its full power meanwhile, and never overheats it" {
+  var stretch = Stretch.new(sample, -degree)
+  stretch.set_cable(true)
+  for _ in 0..60 { stretch.expose(bitter) }
+  expect not stretch.is_frozen()
+  expect 7_199_000 < stretch.cable_joules <= 7_200_000  // 2 kW for an hour
+
+  for _ in 0..2_000 { stretch.expose(bitter) }
+  expect stretch.coldest() == 10 * degree
+}

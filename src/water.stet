@@ -1,5 +1,5 @@
 // Water, and how it warms, cools, freezes and mixes.
-import ./units { degree }
+import ./units { degree, liter }
 import ./weather { AirTemperature }
 
 // Freezing gives up as much heat as cooling water by this much.
@@ -7,6 +7,9 @@ const latent_heat = 79_800_000
 
 // It takes this much energy to warm a liter of water by one degree.
 pub const joules_per_liter_degree = 4_186
+
+// A warming cable regulates itself, and heats no water beyond this.
+const cable_cutoff = 10 * degree
 
 // The heat that water holds. From 0 up, it's the temperature of liquid water. Below 0 there's ice,
 // which is solid at `-latent_heat`. The limits are those of the air.
@@ -20,6 +23,8 @@ pub data Exposure {
   surroundings: AirTemperature,
   // The share of its difference from the surroundings that the water loses, in millionths.
   loss_ppm: Int where 0 <= it <= 100_000,
+  // How much a warming cable can add.
+  cable_warming: Int where 0 <= it <= degree = 0,
 }
 
 pub fn has_ice(heat: Heat) -> Bool { heat < 0 }
@@ -33,8 +38,26 @@ pub fn temperature(heat: Heat) -> Int {
 pub fn ice_percent(heat: Heat) -> Int { (-heat * 100).ceil_div(latent_heat).clamp(0, 100) }
 
 // Newton's law of cooling.
-pub fn after_a_minute(heat: Heat, exposure: Exposure) -> Heat {
+pub fn without_cable(heat: Heat, exposure: Exposure) -> Heat {
   heat + (exposure.surroundings - temperature(heat)) * exposure.loss_ppm / 1_000_000
+}
+
+pub fn after_a_minute(heat: Heat, exposure: Exposure) -> Heat {
+  unheated = without_cable(heat, exposure)
+  if unheated >= cable_cutoff {
+    unheated
+  } else {
+    min(unheated + exposure.cable_warming, cable_cutoff)
+  }
+}
+
+// The energy that the cable puts into these slugs in a minute.
+pub fn cable_joules(slugs: [Slug], exposure: Exposure) -> Int {
+  warming = slugs.sum(slug => {
+    slug.ml * (after_a_minute(slug.heat, exposure) - without_cable(slug.heat, exposure))
+  })
+
+  warming * joules_per_liter_degree / (liter * degree)
 }
 
 pub fn Slug.mixed_with(self, other: Slug) -> Slug {

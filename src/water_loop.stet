@@ -36,6 +36,13 @@ pub fn WaterLoop.is_frozen(self) -> Bool { @stretches.any(stretch => stretch.is_
 
 pub fn WaterLoop.set_flow(edit self, flow: Flow) { @flow = flow }
 
+// Switches one stretch's cable, or with no stretch, all of them.
+pub fn WaterLoop.set_cables(edit self, only: Size?, is_on: Bool) {
+  for index in 0..@stretches.size {
+    if only is none or only == index { @stretches[index].set_cable(is_on) }
+  }
+}
+
 // How much the pump will send in the coming minute.
 pub fn WaterLoop.moving_ml(self) -> Size {
   if @is_frozen() { 0 } else { @flow * liter }
