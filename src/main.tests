@@ -130,3 +130,20 @@ test "a frozen loop delivers nothing until its cables have thawed it" with scena
     expect number("STATUS", "loop name=town", "cables_kwh") == 0.0
   })
 }
+
+test "polls say where and when each loop would freeze" with scenarios {
+  with_server(() => {
+    command(["WEATHER STEADY -40 40", "ADVANCE 600"])
+    expect reading("STATUS", "loop name=ridge", "ice_at") == "creek"
+    creek = number("SHOW ridge", "stretch name=creek", "ice_in_min")
+    expect number("STATUS", "loop name=ridge", "ice_in_min") == creek
+
+    command(["CABLE ridge creek ON"])
+    expect reading("SHOW ridge", "stretch name=creek", "ice_in_min") == "none"
+    expect reading("STATUS", "loop name=ridge", "ice_at") == "airstrip"
+    expect number("STATUS", "loop name=ridge", "ice_in_min") > creek
+
+    command(["WEATHER STEADY 15 0"])
+    expect send("ann", "STATUS").count("ice_in_min=none ice_at=none") == 3
+  })
+}

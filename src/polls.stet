@@ -1,5 +1,6 @@
 // The answers to polls. Each line is a kind of reading, followed by `key=value` pairs.
 import ./calendar { Minute }
+import ./freezing
 import ./plant { Plant }
 import ./protocol { Poll }
 import ./stretch { Stretch }
@@ -14,7 +15,7 @@ const joules_per_watt_hour = 3_600
 pub fn answer(plant: Plant, poll: Poll) -> List<Text> {
   match poll {
     :status => status(plant)
-    :one_loop(name) => loop_details(plant.loops[plant.find_loop(name)])
+    :one_loop(name) => loop_details(plant, plant.loops[plant.find_loop(name)])
     :slugs(name, stretch_name) => {
       found = plant.loops[plant.find_loop(name)]
       found.stretches[found.find_stretch(stretch_name)].slugs.reversed().map(slug_line)
@@ -29,13 +30,13 @@ fn status(plant: Plant) -> List<Text> {
     weather_line(plant, plant.now),
     boiler_line(plant.tank),
   ]
-  for each in plant.loops { lines.push(loop_line(each)) }
+  for each in plant.loops { lines.push(loop_line(plant, each)) }
   lines
 }
 
-fn loop_details(shown: WaterLoop) -> List<Text> {
-  var lines: List<Text> = [loop_line(shown), meters_line(shown)]
-  for stretch in shown.stretches { lines.push(stretch_line(stretch)) }
+fn loop_details(plant: Plant, shown: WaterLoop) -> List<Text> {
+  var lines: List<Text> = [loop_line(plant, shown), meters_line(shown)]
+  for stretch in shown.stretches { lines.push(stretch_line(plant, stretch)) }
   lines
 }
 
@@ -69,14 +70,17 @@ fn boiler_line(tank: Tank) -> Text {
   ])
 }
 
-fn loop_line(shown: WaterLoop) -> Text {
+fn loop_line(plant: Plant, shown: WaterLoop) -> Text {
   returned = shown.last_return
-  return_c: Text = if returned.ml > 0 { celsius(returned.heat) } else { "none" }
+  return_c: Text? = if returned.ml > 0 { celsius(returned.heat) } else { none }
+  ice = freezing.first_ice(shown.stretches, plant.weather, plant.now)
   line("loop", [
     "name={shown.name}",
     "pump_lpm={shown.flow}",
     "water={if shown.is_frozen() { "frozen" } else { "moving" }}",
-    "return_c={return_c}",
+    "return_c={or_none(return_c)}",
+    "ice_in_min={or_none(ice?.minutes)}",
+    "ice_at={or_none(ice.map(first => shown.stretches[first.stretch].pipe.name))}",
     "cables_kwh={thousands(shown.stretches.sum(stretch => stretch.cable_joules) / joules_per_watt_hour)}",
   ])
 }
@@ -90,7 +94,7 @@ fn meters_line(shown: WaterLoop) -> Text {
   ])
 }
 
-fn stretch_line(stretch: Stretch) -> Text {
+fn stretch_line(plant: Plant, stretch: Stretch) -> Text {
   line("stretch", [
     "name={stretch.pipe.name}",
     "laid={stretch.pipe.laying.name}",
@@ -98,6 +102,7 @@ fn stretch_line(stretch: Stretch) -> Text {
     "cable={if stretch.is_cable_on { "on" } else { "off" }}",
     "coldest_c={celsius(water.temperature(stretch.coldest()))}",
     "ice_pct={water.ice_percent(stretch.coldest())}",
+    "ice_in_min={or_none(freezing.minutes_to_ice(stretch, plant.weather, plant.now))}",
   ])
 }
 
@@ -110,3 +115,7 @@ fn slug_line(slug: Slug) -> Text {
 }
 
 fn line(kind: Str, readings: [Text]) -> Text { "{kind} {readings.join(" ")}" }
+
+fn or_none<T: Shown>(value: T?) -> Text {
+  if value is some(shown) { "{shown}" } else { "none" }
+}

@@ -1,0 +1,44 @@
+import ./pipe { Pipe }
+import ./units { degree }
+import ./water { Slug }
+import ./weather { Air }
+
+const sample = Pipe { name: "sample", laying: :raised, meters: 100, bore_mm: 100, loss_mw: 250 }
+const bitter = Air { temperature: -40 * degree, wind_kph: 0 }
+
+// Cooling from 8 °C to 0 °C takes ln(48 / 40) / 0.000456 = 399.8 minutes.
+expect minutes_to_ice(Stretch.new(sample, 8 * degree), Weather.steady(bitter), 0) == 400
+expect minutes_to_ice(Stretch.new(sample, 0), Weather.steady(bitter), 0) == 1
+expect minutes_to_ice(Stretch.new(sample, -1), Weather.steady(bitter), 0) == 0
+expect first_ice([], Weather.steady(bitter), 0) is none
+
+test "no ice is predicted in a thaw, or under a cable" {
+  var stretch = Stretch.new(sample, 0)
+  expect minutes_to_ice(stretch, Weather.steady(Air { temperature: 0, wind_kph: 100 }), 0) is none
+  stretch.set_cable(true)
+  expect minutes_to_ice(stretch, Weather.steady(bitter), 0) is none
+}
+
+test "the first ice is in the first of the stretches that freeze soonest" {
+  stretches = [9, 8, 8].map(celsius => Stretch.new(sample, celsius * degree))
+  expect first_ice(stretches, Weather.steady(bitter), 0) == Ice { stretch: 1, minutes: 400 }
+}
+
+test "ice forms when predicted, in changing weather and uneven water" {
+  weather = Weather.made_up(3)
+  start = each(0, 59, 100_000, 400_001, 525_590, 10_000_000_000_000)
+  var stretch = Stretch.new(sample, 8 * degree)
+  for celsius in [12, 3, 9] {
+    _ = stretch.pass(Slug { ml: 100_000, heat: celsius * degree })
+  }
+
+  predicted = minutes_to_ice(stretch, weather, start)
+
+  var minutes = 0
+  while minutes < horizon and not stretch.is_frozen() {
+    stretch.expose(weather.at(start + minutes))
+    minutes += 1
+  }
+
+  expect predicted == if stretch.is_frozen() { minutes } else { none }
+}
