@@ -17,6 +17,8 @@ pub fn Simulator.new(seed: Int) -> Simulator {
 pub fn Simulator.run(edit self, command: Command) -> List<Text> {
   match command {
     :pump(name, flow) => @plant.set_flow(@plant.find_loop(name), flow)
+    :stop(name, minutes) => @plant.stop_pump(@plant.find_loop(name), minutes)
+    :start(name) => @plant.start_pump(@plant.find_loop(name))
     :boiler(setpoint) => @plant.set_boiler(setpoint)
     :cables(name, stretch_name, is_on) => {
       index = @plant.find_loop(name)

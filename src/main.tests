@@ -147,3 +147,28 @@ test "polls say where and when each loop would freeze" with scenarios {
     expect send("ann", "STATUS").count("ice_in_min=none ice_at=none") == 3
   })
 }
+
+test "a stop that's too long is refused with the estimate, and a shorter one runs" with scenarios {
+  with_server(() => {
+    command(["WEATHER STEADY -40 40", "ADVANCE 600"])
+    left = reading("STATUS", "loop name=ridge", "ice_in_min")
+    refusal = "ERR would_freeze loop=ridge ice_in_min={left} ice_at=creek\n"
+    expect send("ann", "STOP ridge {left}") == refusal
+
+    command(["STOP ridge 60", "ADVANCE 20"])
+    expect send("ann", "SHOW ridge")
+      .contains("pump=stopped restart_in_min=40 pump_lpm=120 water=still")
+    command([each("START ridge", "ADVANCE 40")])
+    expect send("ann", "SHOW ridge").contains("pump=running restart_in_min=none")
+  })
+}
+
+test "of a stop and a command that would undermine it, only the first is accepted" with scenarios {
+  lines = ["STOP ridge 1440", "CABLE ridge OFF", "WEATHER STEADY -60 100"]
+  with_server(() => {
+    command(["WEATHER STEADY -30 0", "CABLE ridge ON"])
+    replies = simulate(only: [], () => tasks.map_index(3, i => send("client-{i}", lines[i])))
+    accepted = replies.map(reply => reply.starts_with("OK "))
+    expect accepted == [true, false, false] or accepted == [false, true, true]
+  })
+}

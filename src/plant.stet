@@ -47,12 +47,31 @@ fn Plant.run_minute(edit self) {
   @now += 1
 }
 
-pub fn Plant.set_weather(edit self, take weather: Weather) { @weather = weather }
-
 pub fn Plant.set_boiler(edit self, setpoint: Setpoint?) { @tank.set_boiler(setpoint) }
 
 pub fn Plant.set_flow(edit self, index: Size, flow: Flow) { @loops[index].set_flow(flow) }
 
-pub fn Plant.set_cables(edit self, index: Size, only: Size?, is_on: Bool) {
-  @loops[index].set_cables(only, is_on)
+// Stops a pump, which restarts by itself after `minutes`. If it's stopped already, this replaces
+// its restart.
+pub fn Plant.stop_pump(edit self, index: Size, minutes: Span) fails Refusal {
+  var changed = copy @loops[index]
+  changed.set_pump(:stopped(@now + minutes))
+  changed.check_stop(@weather, @now)
+  @loops[index] = changed
+}
+
+pub fn Plant.start_pump(edit self, index: Size) { @loops[index].set_pump(:running) }
+
+// A stop may rely on a cable, which then has to stay on.
+pub fn Plant.set_cables(edit self, index: Size, only: Size?, is_on: Bool) fails Refusal {
+  var changed = copy @loops[index]
+  changed.set_cables(only, is_on)
+  changed.check_stop(@weather, @now)
+  @loops[index] = changed
+}
+
+// A stop relies on the forecast too.
+pub fn Plant.set_weather(edit self, take weather: Weather) fails Refusal {
+  for each in @loops { each.check_stop(weather, @now) }
+  @weather = weather
 }

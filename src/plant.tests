@@ -1,4 +1,5 @@
 import ./calendar { minutes_per_day, minutes_per_week }
+import ./freezing
 import ./weather { Air, AirTemperature }
 
 const shore = 2
@@ -40,4 +41,63 @@ test "without the boiler, every loop freezes in the end" {
   plant.advance(minutes_per_day)
   expect plant.loops.all(each => each.is_frozen())
   expect plant.tank.fuel_ml() == 0
+}
+
+fn warmed_up(weather: Weather) -> Plant {
+  var plant = Plant.new(weather)
+  plant.advance(600)
+  plant
+}
+
+fn Plant.minutes_left(self, index: Size) -> Int {
+  (freezing.first_ice(@loops[index].stretches, @weather, @now) else panic("it's winter")).minutes
+}
+
+test "a stop is accepted up to the last minute without ice, and the pump restarts on time" {
+  index = each(0..3)
+  var plant = warmed_up(Weather.made_up(1))
+  before = copy plant
+  left = plant.minutes_left(index)
+  expect plant.stop_pump(index, left) fails :would_freeze(_, _, _)
+  expect plant == before
+
+  plant.stop_pump(index, left - 1)
+  plant.advance(left - 1)
+  expect not plant.loops[index].is_frozen() and plant.loops[index].pump is :running
+  expect plant.loops[index].meters == before.loops[index].meters
+  plant.advance(1)
+  expect plant.loops[index].last_return.ml > 0
+}
+
+test "a stop can't be stretched by repeating it" {
+  var plant = warmed_up(steady(-40 * degree))
+  left = plant.minutes_left(shore)
+  plant.stop_pump(shore, left - 1)
+  plant.advance(left - 10)
+  expect plant.stop_pump(shore, 10) fails :would_freeze("shore", _, 10)
+  plant.stop_pump(shore, 9)
+}
+
+test "a frozen loop can't be stopped" {
+  var plant = warmed_up(steady(-40 * degree))
+  plant.set_flow(shore, 10)
+  plant.advance(minutes_per_day)
+  expect plant.stop_pump(shore, 1) fails :would_freeze("shore", _, 0)
+}
+
+test "nothing that a stop relies on can be taken away before its restart" {
+  var plant = warmed_up(steady(-40 * degree))
+  expect plant.stop_pump(shore, minutes_per_week) fails :would_freeze(_, _, _)
+  plant.set_cables(shore, none, true)
+  plant.stop_pump(shore, minutes_per_week)
+
+  before = copy plant
+  storm = Weather.steady(Air { temperature: -60 * degree, wind_kph: 100 })
+  expect plant.set_cables(shore, 2, false) fails :would_freeze("shore", "dock", _)
+  expect plant.set_weather(storm) fails :would_freeze("shore", _, _)
+  expect plant == before
+
+  plant.start_pump(shore)
+  plant.set_cables(shore, none, false)
+  plant.set_weather(storm)
 }

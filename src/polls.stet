@@ -73,16 +73,27 @@ fn boiler_line(tank: Tank) -> Text {
 fn loop_line(plant: Plant, shown: WaterLoop) -> Text {
   returned = shown.last_return
   return_c: Text? = if returned.ml > 0 { celsius(returned.heat) } else { none }
+  restart_in: Int? = match shown.pump {
+    :running => none
+    :stopped(restart) => restart - plant.now
+  }
+
   ice = freezing.first_ice(shown.stretches, plant.weather, plant.now)
   line("loop", [
     "name={shown.name}",
+    "pump={shown.pump.name}",
+    "restart_in_min={or_none(restart_in)}",
     "pump_lpm={shown.flow}",
-    "water={if shown.is_frozen() { "frozen" } else { "moving" }}",
+    "water={water_state(shown)}",
     "return_c={or_none(return_c)}",
     "ice_in_min={or_none(ice?.minutes)}",
     "ice_at={or_none(ice.map(first => shown.stretches[first.stretch].pipe.name))}",
     "cables_kwh={thousands(shown.stretches.sum(stretch => stretch.cable_joules) / joules_per_watt_hour)}",
   ])
+}
+
+fn water_state(shown: WaterLoop) -> Str {
+  if shown.is_frozen() { "frozen" } else if shown.moving_ml() > 0 { "moving" } else { "still" }
 }
 
 fn meters_line(shown: WaterLoop) -> Text {

@@ -14,6 +14,8 @@ pub type Poll =
 
 pub type Command =
   | pump(loop_name: Text, flow: Flow)
+  | stop(loop_name: Text, minutes: Span)
+  | start(loop_name: Text)
   | boiler(Setpoint?)
   | cables(loop_name: Text, stretch_name: Text?, is_on: Bool)
   | advance(Span)
@@ -28,6 +30,8 @@ pub table Verb | usage: Str {
   slugs        | "SLUGS loop stretch"
   forecast     | "FORECAST"
   pump         | "PUMP loop liters_per_minute(10..400)"
+  stop         | "STOP loop minutes_until_restart(1..10080)"
+  start        | "START loop"
   boiler       | "BOILER celsius(1..30), or BOILER OFF"
   cable        | "CABLE loop [stretch] ON|OFF"
   weather      | "WEATHER STEADY celsius(-60..30) wind_kph(0..100), or WEATHER SEED number"
@@ -51,17 +55,21 @@ fn parse_arguments(verb: Verb, arguments: [Str]) -> Request? {
     (:slugs, [name, stretch]) => :poll(:slugs(name, stretch))
     (:forecast, []) => :poll(:forecast)
     (:pump, [name, flow]) => :command(:pump(name, try Flow.of(try flow.to_int())))
+    (:stop, [name, minutes]) => :command(:stop(name, try parse_span(minutes)))
+    (:start, [name]) => :command(:start(name))
     (:boiler, ["off"]) => :command(:boiler(none))
     (:boiler, [celsius]) => :command(:boiler(try Setpoint.of(try units.parse_celsius(celsius))))
     (:cable, [name, switch]) => :command(:cables(name, none, try parse_switch(switch)))
     (:cable, [name, stretch, switch]) => :command(:cables(name, stretch, try parse_switch(switch)))
-    (:advance, [minutes]) => :command(:advance(try Span.of(try minutes.to_int())))
+    (:advance, [minutes]) => :command(:advance(try parse_span(minutes)))
     (:weather, ["seed", seed]) => :command(:made_up_weather(try seed.to_int()))
     (:weather, ["steady", celsius, wind]) => :command(:steady_weather(try parse_air(celsius, wind)))
     (:quit, []) => :quit
     else => none
   }
 }
+
+fn parse_span(minutes: Str) -> Span? { Span.of(try minutes.to_int()) }
 
 table parse_switch(word: Str) -> Bool? {
   "on"  => true

@@ -19,3 +19,5 @@ test "a pump can't be set to nothing, nor a boiler to ice" {
   expect parse("PUMP town {each(0, 9, 401)}") fails :bad_arguments(:pump)
   expect parse("BOILER {each("0.9", "30.1", "on")}") fails :bad_arguments(:boiler)
 }
+
+expect parse("STOP town") fails :bad_arguments(:stop)  // A stop has to state its restart.

@@ -1,3 +1,15 @@
 // Why the plant refused a well-formed request.
 
-pub type Refusal = no_such_loop | no_such_stretch
+pub type Refusal =
+  | no_such_loop
+  | no_such_stretch
+  | would_freeze(loop_name: Text, stretch_name: Text, minutes: Int)  // before the pump's restart
+
+// What the client is told, after "ERR".
+pub fn Refusal.message(self) -> Text {
+  if self is :would_freeze(loop_name, stretch_name, minutes) {
+    return "{@name} loop={loop_name} ice_in_min={minutes} ice_at={stretch_name}"
+  }
+
+  @name
+}

@@ -57,7 +57,7 @@ fn ok(lines: [Text]) -> Text {
   reply
 }
 
-fn refused(refusal: Refusal) -> Text { "ERR {refusal.name}\n" }
+fn refused(refusal: Refusal) -> Text { "ERR {refusal.message()}\n" }
 
 // The listener calls this whenever a connection ends, unless handle_connection returned normally.
 pub fn send_goodbye(socket: net.Conn, reason: listener.EndReason) {

@@ -1,14 +1,17 @@
 // One loop: a pump, the stretches that it pushes water through, and the meters on them.
 import ./calendar { Minute }
+import ./freezing
 import ./refusal { Refusal }
 import ./stretch { Stretch }
 import ./units { liter }
 import ./village { Layout }
 import ./water { Heat, Slug }
-import ./weather { Air }
+import ./weather { Air, Weather }
 
 // In liters a minute. It can't be 0, since that would be a stop without a restart.
 pub type Flow = Int where 10 <= it <= 400
+
+pub type Pump = running | stopped(restart: Minute)
 
 // Running totals, in milliliters.
 pub data Meters { entered: Int = 0, drawn: Int = 0, returned: Int = 0 }
@@ -16,6 +19,7 @@ pub data Meters { entered: Int = 0, drawn: Int = 0, returned: Int = 0 }
 pub type WaterLoop {
   pub readonly name: Text,
   pub readonly stretches: List<Stretch>,
+  pub readonly pump: Pump = :running,
   pub readonly flow: Flow = 120,
   pub readonly meters: Meters = Meters {},
   pub readonly last_return: Slug = Slug { ml: 0, heat: 0 },  // what came back in the last minute
@@ -36,6 +40,18 @@ pub fn WaterLoop.is_frozen(self) -> Bool { @stretches.any(stretch => stretch.is_
 
 pub fn WaterLoop.set_flow(edit self, flow: Flow) { @flow = flow }
 
+pub fn WaterLoop.set_pump(edit self, pump: Pump) { @pump = pump }
+
+// Fails if the pump is stopped, and there would be ice by its restart. Ice in the very minute of
+// the restart counts, since it would block it.
+pub fn WaterLoop.check_stop(self, weather: Weather, now: Minute) fails Refusal {
+  :stopped(restart) = @pump else return
+  ice = freezing.first_ice(@stretches, weather, now) else return
+  if ice.minutes <= restart - now {
+    fail Refusal.would_freeze(@name, @stretches[ice.stretch].pipe.name, ice.minutes)
+  }
+}
+
 // Switches one stretch's cable, or with no stretch, all of them.
 pub fn WaterLoop.set_cables(edit self, only: Size?, is_on: Bool) {
   for index in 0..@stretches.size {
@@ -45,7 +61,7 @@ pub fn WaterLoop.set_cables(edit self, only: Size?, is_on: Bool) {
 
 // How much the pump will send in the coming minute.
 pub fn WaterLoop.moving_ml(self) -> Size {
-  if @is_frozen() { 0 } else { @flow * liter }
+  if @pump is :running and not @is_frozen() { @flow * liter } else { 0 }
 }
 
 // Runs the minute that starts at `now`: the water moves if it can, and then it cools.
@@ -57,6 +73,7 @@ pub fn WaterLoop.run_minute(edit self, now: Minute, air: Air, supply: Heat) {
   ml = @moving_ml()
   @last_return = circulate(edit @stretches, edit @meters, Slug { ml, heat: supply }, now)
   for edit stretch in @stretches { stretch.expose(air) }
+  if @pump is :stopped(restart) and restart <= now + 1 { @pump = :running }
 }
 
 // Pushes water in, and returns what comes back. The homes on a stretch draw from its outlet.
