@@ -25,6 +25,10 @@ pub fn Simulator.run(edit self, command: Command) -> List<Text> {
       only = stretch_name.map(each => @plant.loops[index].find_stretch(each))
       @plant.set_cables(index, only, is_on)
     }
+    :leak(name, stretch_name, rate) => {
+      index = @plant.find_loop(name)
+      @plant.spring_leak(index, @plant.loops[index].find_stretch(stretch_name), rate)
+    }
     :advance(minutes) => {
       @plant.advance(minutes)
       return ["clock minute={@plant.now}"]

@@ -172,3 +172,16 @@ test "of a stop and a command that would undermine it, only the first is accepte
     expect accepted == [true, false, false] or accepted == [false, true, true]
   })
 }
+
+test "a leak runs until the pump has been stopped for three hours in all" with scenarios {
+  with_server(() => {
+    command(["WEATHER STEADY -20 0", "LEAK town school 15", "ADVANCE 200"])
+    expect reading("SHOW town", "meters", "leaked_l") == "3000.000"
+
+    command(["STOP town 179", "ADVANCE 189"])
+    expect send("ann", "SHOW town").contains("leak_lpm=15 repair_min=1 ")
+    command(["STOP town 1", "ADVANCE 100"])
+    expect reading("SHOW town", "stretch name=school", "leak_lpm") == "0"
+    expect reading("SHOW town", "meters", "leaked_l") == "3150.000"
+  })
+}

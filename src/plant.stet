@@ -5,7 +5,7 @@ import ./tank { Setpoint, Tank }
 import ./units { degree }
 import ./village
 import ./water { Slug }
-import ./water_loop { Flow, WaterLoop }
+import ./water_loop { Flow, LeakRate, WaterLoop }
 import ./weather { Weather }
 
 const starting_temperature = 8 * degree
@@ -74,4 +74,8 @@ pub fn Plant.set_cables(edit self, index: Size, only: Size?, is_on: Bool) fails 
 pub fn Plant.set_weather(edit self, take weather: Weather) fails Refusal {
   for each in @loops { each.check_stop(weather, @now) }
   @weather = weather
+}
+
+pub fn Plant.spring_leak(edit self, index: Size, stretch: Size, rate: LeakRate) {
+  @loops[index].spring_leak(stretch, rate)
 }

@@ -100,6 +100,7 @@ fn meters_line(shown: WaterLoop) -> Text {
   line("meters", [
     "entered_l={thousands(shown.meters.entered)}",
     "drawn_l={thousands(shown.meters.drawn)}",
+    "leaked_l={thousands(shown.meters.leaked)}",
     "returned_l={thousands(shown.meters.returned)}",
     "frozen_min={shown.frozen_minutes}",
   ])
@@ -111,6 +112,8 @@ fn stretch_line(plant: Plant, stretch: Stretch) -> Text {
     "laid={stretch.pipe.laying.name}",
     "length_m={stretch.pipe.meters}",
     "cable={if stretch.is_cable_on { "on" } else { "off" }}",
+    "leak_lpm={stretch.leak_ml_per_minute() / units.liter}",
+    "repair_min={or_none(stretch.leak?.repair_minutes_left)}",
     "coldest_c={celsius(water.temperature(stretch.coldest()))}",
     "ice_pct={water.ice_percent(stretch.coldest())}",
     "ice_in_min={or_none(freezing.minutes_to_ice(stretch, plant.weather, plant.now))}",

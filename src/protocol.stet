@@ -2,7 +2,7 @@
 import ./calendar { Span }
 import ./tank { Setpoint }
 import ./units
-import ./water_loop { Flow }
+import ./water_loop { Flow, LeakRate }
 import ./weather { Air, AirTemperature, WindKph }
 
 // A poll only reads the plant.
@@ -18,6 +18,7 @@ pub type Command =
   | start(loop_name: Text)
   | boiler(Setpoint?)
   | cables(loop_name: Text, stretch_name: Text?, is_on: Bool)
+  | leak(loop_name: Text, stretch_name: Text, rate: LeakRate)
   | advance(Span)
   | steady_weather(Air)
   | made_up_weather(seed: Int)
@@ -34,6 +35,7 @@ pub table Verb | usage: Str {
   start        | "START loop"
   boiler       | "BOILER celsius(1..30), or BOILER OFF"
   cable        | "CABLE loop [stretch] ON|OFF"
+  leak         | "LEAK loop stretch liters_per_minute(1..400)"
   weather      | "WEATHER STEADY celsius(-60..30) wind_kph(0..100), or WEATHER SEED number"
   advance      | "ADVANCE minutes(1..10080)"
   quit         | "QUIT"
@@ -61,6 +63,9 @@ fn parse_arguments(verb: Verb, arguments: [Str]) -> Request? {
     (:boiler, [celsius]) => :command(:boiler(try Setpoint.of(try units.parse_celsius(celsius))))
     (:cable, [name, switch]) => :command(:cables(name, none, try parse_switch(switch)))
     (:cable, [name, stretch, switch]) => :command(:cables(name, stretch, try parse_switch(switch)))
+    (:leak, [name, stretch, rate]) => {
+      :command(:leak(name, stretch, try LeakRate.of(try rate.to_int())))
+    }
     (:advance, [minutes]) => :command(:advance(try parse_span(minutes)))
     (:weather, ["seed", seed]) => :command(:made_up_weather(try seed.to_int()))
     (:weather, ["steady", celsius, wind]) => :command(:steady_weather(try parse_air(celsius, wind)))

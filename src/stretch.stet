@@ -7,11 +7,17 @@ import ./weather { Air }
 // stretch with countless tiny ones.
 const slugs_per_stretch = 50
 
+// A crew needs this long with the pump stopped to mend a leak, in one stop or in several.
+const repair_minutes = 180
+
+pub data Leak { ml_per_minute: Size, repair_minutes_left: Int = repair_minutes }
+
 pub type Stretch {
   pub readonly pipe: Pipe,
   pub readonly slugs: List<Slug>,  // from the outlet back to the inlet
   pub readonly is_cable_on: Bool = false,
   pub readonly cable_joules: Int = 0,
+  pub readonly leak: Leak? = none,
 }
   // No water appears or vanishes inside a stretch.
   claim @slugs.sum(slug => slug.ml) == @pipe.capacity_ml()
@@ -29,6 +35,16 @@ pub fn Stretch.coldest(self) -> Heat {
 pub fn Stretch.is_frozen(self) -> Bool { @slugs.any(slug => water.has_ice(slug.heat)) }
 
 pub fn Stretch.set_cable(edit self, is_on: Bool) { @is_cable_on = is_on }
+
+pub fn Stretch.spring_leak(edit self, ml_per_minute: Size) { @leak = Leak { ml_per_minute } }
+
+pub fn Stretch.leak_ml_per_minute(self) -> Size { @leak?.ml_per_minute else 0 }
+
+pub fn Stretch.repair_for_a_minute(edit self) {
+  leak = @leak else return
+  left = leak.repair_minutes_left - 1
+  @leak = if left > 0 { Leak { ..leak, repair_minutes_left: left } } else { none }
+}
 
 // Pushes water in at the inlet, and returns what that pushes out of the outlet, mixed into one
 // slug.

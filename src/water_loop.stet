@@ -11,10 +11,13 @@ import ./weather { Air, Weather }
 // In liters a minute. It can't be 0, since that would be a stop without a restart.
 pub type Flow = Int where 10 <= it <= 400
 
+// In liters a minute, up to all that a pump can send.
+pub type LeakRate = Int where 1 <= it <= 400
+
 pub type Pump = running | stopped(restart: Minute)
 
 // Running totals, in milliliters.
-pub data Meters { entered: Int = 0, drawn: Int = 0, returned: Int = 0 }
+pub data Meters { entered: Int = 0, drawn: Int = 0, leaked: Int = 0, returned: Int = 0 }
 
 pub type WaterLoop {
   pub readonly name: Text,
@@ -25,8 +28,8 @@ pub type WaterLoop {
   pub readonly last_return: Slug = Slug { ml: 0, heat: 0 },  // what came back in the last minute
   pub readonly frozen_minutes: Int = 0,
 }
-  // The liters entering always equal those drawn and returned.
-  claim @meters.entered == @meters.drawn + @meters.returned
+  // The liters entering always equal those drawn, leaked and returned.
+  claim @meters.entered == @meters.drawn + @meters.leaked + @meters.returned
 
 pub fn WaterLoop.new(layout: Layout, heat: Heat) -> WaterLoop {
   WaterLoop { name: layout.name, stretches: layout.pipes.map(pipe => Stretch.new(pipe, heat)) }
@@ -59,6 +62,10 @@ pub fn WaterLoop.set_cables(edit self, only: Size?, is_on: Bool) {
   }
 }
 
+pub fn WaterLoop.spring_leak(edit self, stretch: Size, rate: LeakRate) {
+  @stretches[stretch].spring_leak(rate * liter)
+}
+
 // How much the pump will send in the coming minute.
 pub fn WaterLoop.moving_ml(self) -> Size {
   if @pump is :running and not @is_frozen() { @flow * liter } else { 0 }
@@ -72,11 +79,16 @@ pub fn WaterLoop.run_minute(edit self, now: Minute, air: Air, supply: Heat) {
   if @is_frozen() { @frozen_minutes += 1 }
   ml = @moving_ml()
   @last_return = circulate(edit @stretches, edit @meters, Slug { ml, heat: supply }, now)
-  for edit stretch in @stretches { stretch.expose(air) }
+  for edit stretch in @stretches {
+    stretch.expose(air)
+    if @pump is :stopped(_) { stretch.repair_for_a_minute() }
+  }
+
   if @pump is :stopped(restart) and restart <= now + 1 { @pump = :running }
 }
 
-// Pushes water in, and returns what comes back. The homes on a stretch draw from its outlet.
+// Pushes water in, and returns what comes back. At each stretch's outlet, a leak takes its share
+// first, and then the homes draw theirs.
 fn circulate(
   edit stretches: List<Stretch>,
   edit meters: Meters,
@@ -87,6 +99,7 @@ fn circulate(
   var moving = supply
   for edit stretch in stretches {
     moving = stretch.pass(moving)
+    meters.leaked += moving.take_up_to(stretch.leak_ml_per_minute())
     meters.drawn += moving.take_up_to(village.demand_ml(stretch.pipe, now))
   }
 

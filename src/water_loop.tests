@@ -65,3 +65,12 @@ test "one frozen stretch blocks the whole loop until it thaws" {
   water_loop.run_minute(midnight, mild, 30 * degree)
   expect water_loop.meters.entered == meters.entered + 10_000
 }
+
+test "a leak that takes everything leaves the water beyond it standing, to freeze" {
+  var water_loop = WaterLoop.new(sample, 8 * degree)
+  water_loop.spring_leak(0, 400)
+  for _ in 0..60 { water_loop.run_minute(midnight, bitter, 8 * degree) }
+  expect water_loop.meters == Meters { entered: 7_200_000, leaked: 7_200_000 }
+  for _ in 0..60 { water_loop.run_minute(midnight, bitter, 8 * degree) }
+  expect water_loop.stretches.map(stretch => stretch.is_frozen()) == [false, true, false]
+}
