@@ -29,6 +29,7 @@ pub fn Simulator.run(edit self, command: Command) -> List<Text> {
       index = @plant.find_loop(name)
       @plant.spring_leak(index, @plant.loops[index].find_stretch(stretch_name), rate)
     }
+    :trip(name, minutes) => @plant.trip_pump(@plant.find_loop(name), minutes)
     :advance(minutes) => {
       @plant.advance(minutes)
       return ["clock minute={@plant.now}"]

@@ -185,3 +185,29 @@ test "a leak runs until the pump has been stopped for three hours in all" with s
     expect reading("SHOW town", "meters", "leaked_l") == "3150.000"
   })
 }
+
+test "after a trip, ice forms just when and where the poll said" with scenarios {
+  name = each("town", "ridge", "shore")
+  with_server(() => {
+    command(["ADVANCE 2000"])
+    left = reading("STATUS", "loop name={name}", "ice_in_min").to_int() else panic("it's winter")
+    place = reading("STATUS", "loop name={name}", "ice_at")
+
+    command(["TRIP {name} {left}", "ADVANCE {left - 1}"])
+    expect send("ann", "SHOW {name}")
+      .contains("water=still return_c=none ice_in_min=1 ice_at={place}")
+    command(["ADVANCE 1"])
+    expect reading("STATUS", "loop name={name}", "pump") == "running"
+    expect reading("STATUS", "loop name={name}", "water") == "frozen"
+    expect reading("SHOW {name}", "stretch name={place}", "ice_pct") == "1"
+  })
+}
+
+test "a trip can't be cut short, and can't lengthen a stop" with scenarios {
+  with_server(() => {
+    command(["TRIP town 30", "STOP ridge 30"])
+    expect send("ann", each("START town", "STOP town 1")) == "ERR pump_tripped\n"
+    expect send("ann", "TRIP ridge 1000") == "ERR pump_stopped\n"
+    command(["ADVANCE 30", "START town", "TRIP ridge 1000"])
+  })
+}

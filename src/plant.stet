@@ -54,13 +54,22 @@ pub fn Plant.set_flow(edit self, index: Size, flow: Flow) { @loops[index].set_fl
 // Stops a pump, which restarts by itself after `minutes`. If it's stopped already, this replaces
 // its restart.
 pub fn Plant.stop_pump(edit self, index: Size, minutes: Span) fails Refusal {
+  if @loops[index].pump is :tripped(_) { fail Refusal.pump_tripped }
   var changed = copy @loops[index]
   changed.set_pump(:stopped(@now + minutes))
   changed.check_stop(@weather, @now)
   @loops[index] = changed
 }
 
-pub fn Plant.start_pump(edit self, index: Size) { @loops[index].set_pump(:running) }
+pub fn Plant.start_pump(edit self, index: Size) fails Refusal {
+  if @loops[index].pump is :tripped(_) { fail Refusal.pump_tripped }
+  @loops[index].set_pump(:running)
+}
+
+pub fn Plant.trip_pump(edit self, index: Size, minutes: Span) fails Refusal {
+  if @loops[index].pump is :stopped(_) { fail Refusal.pump_stopped }
+  @loops[index].set_pump(:tripped(@now + minutes))
+}
 
 // A stop may rely on a cable, which then has to stay on.
 pub fn Plant.set_cables(edit self, index: Size, only: Size?, is_on: Bool) fails Refusal {

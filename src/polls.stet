@@ -73,10 +73,7 @@ fn boiler_line(tank: Tank) -> Text {
 fn loop_line(plant: Plant, shown: WaterLoop) -> Text {
   returned = shown.last_return
   return_c: Text? = if returned.ml > 0 { celsius(returned.heat) } else { none }
-  restart_in: Int? = match shown.pump {
-    :running => none
-    :stopped(restart) => restart - plant.now
-  }
+  restart_in = shown.pump.restart().map(restart => restart - plant.now)
 
   ice = freezing.first_ice(shown.stretches, plant.weather, plant.now)
   line("loop", [

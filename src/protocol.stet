@@ -19,6 +19,7 @@ pub type Command =
   | boiler(Setpoint?)
   | cables(loop_name: Text, stretch_name: Text?, is_on: Bool)
   | leak(loop_name: Text, stretch_name: Text, rate: LeakRate)
+  | trip(loop_name: Text, minutes: Span)
   | advance(Span)
   | steady_weather(Air)
   | made_up_weather(seed: Int)
@@ -36,6 +37,7 @@ pub table Verb | usage: Str {
   boiler       | "BOILER celsius(1..30), or BOILER OFF"
   cable        | "CABLE loop [stretch] ON|OFF"
   leak         | "LEAK loop stretch liters_per_minute(1..400)"
+  trip         | "TRIP loop minutes(1..10080)"
   weather      | "WEATHER STEADY celsius(-60..30) wind_kph(0..100), or WEATHER SEED number"
   advance      | "ADVANCE minutes(1..10080)"
   quit         | "QUIT"
@@ -66,6 +68,7 @@ fn parse_arguments(verb: Verb, arguments: [Str]) -> Request? {
     (:leak, [name, stretch, rate]) => {
       :command(:leak(name, stretch, try LeakRate.of(try rate.to_int())))
     }
+    (:trip, [name, minutes]) => :command(:trip(name, try parse_span(minutes)))
     (:advance, [minutes]) => :command(:advance(try parse_span(minutes)))
     (:weather, ["seed", seed]) => :command(:made_up_weather(try seed.to_int()))
     (:weather, ["steady", celsius, wind]) => :command(:steady_weather(try parse_air(celsius, wind)))

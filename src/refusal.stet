@@ -3,6 +3,8 @@
 pub type Refusal =
   | no_such_loop
   | no_such_stretch
+  | pump_tripped  // It can be neither stopped nor started until its fault has passed.
+  | pump_stopped  // A pump that an operator has stopped can't trip.
   | would_freeze(loop_name: Text, stretch_name: Text, minutes: Int)  // before the pump's restart
 
 // What the client is told, after "ERR".

@@ -14,7 +14,17 @@ pub type Flow = Int where 10 <= it <= 400
 // In liters a minute, up to all that a pump can send.
 pub type LeakRate = Int where 1 <= it <= 400
 
-pub type Pump = running | stopped(restart: Minute)
+pub type Pump =
+  | running
+  | stopped(restart: Minute)  // by an operator, and only if that's safe
+  | tripped(restart: Minute)  // by a fault, which nobody can refuse or cut short
+
+pub fn Pump.restart(self) -> Minute? {
+  match self {
+    :running => none
+    :stopped(restart) | :tripped(restart) => restart
+  }
+}
 
 // Running totals, in milliliters.
 pub data Meters { entered: Int = 0, drawn: Int = 0, leaked: Int = 0, returned: Int = 0 }
@@ -84,7 +94,7 @@ pub fn WaterLoop.run_minute(edit self, now: Minute, air: Air, supply: Heat) {
     if @pump is :stopped(_) { stretch.repair_for_a_minute() }
   }
 
-  if @pump is :stopped(restart) and restart <= now + 1 { @pump = :running }
+  if @pump.restart() is some(restart) and restart <= now + 1 { @pump = :running }
 }
 
 // Pushes water in, and returns what comes back. At each stretch's outlet, a leak takes its share
