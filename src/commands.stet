@@ -7,10 +7,14 @@ import ./weather { Weather }
 
 pub shared port Shared = SharedState<Simulator>
 
-pub data Simulator { plant: Plant }
+pub data Simulator { plant: Plant, is_paused: Bool }
 
-pub fn Simulator.new(seed: Int) -> Simulator {
-  Simulator { plant: Plant.new(Weather.made_up(seed)) }
+pub fn Simulator.new(seed: Int, is_paused: Bool) -> Simulator {
+  Simulator { plant: Plant.new(Weather.made_up(seed)), is_paused }
+}
+
+pub fn Simulator.tick(edit self) {
+  if not @is_paused { @plant.advance(1) }
 }
 
 // Returns the lines of the reply.
@@ -34,6 +38,9 @@ pub fn Simulator.run(edit self, command: Command) -> List<Text> {
       @plant.advance(minutes)
       return ["clock minute={@plant.now}"]
     }
+    :pause => @is_paused = true
+    :resume => @is_paused = false
+    :reset(seed) => self = Simulator.new(seed, @is_paused)
     :steady_weather(air) => @plant.set_weather(Weather.steady(air))
     :made_up_weather(seed) => @plant.set_weather(Weather.made_up(seed))
   }

@@ -1,9 +1,9 @@
 // These tests run the real main on a simulated network and clock.
 import tasks
-import server/scenarios { checkpoint, send_sigterm, write_bytes }
+import server/scenarios { checkpoint, send_sigterm, wait, write_bytes }
 
 fn with_server(scenario: fn()) {
-  scenarios.run(main, settings: ["--listen", "127.0.0.1:8090"], scenario)
+  scenarios.run(main, settings: ["--listen", "127.0.0.1:8090", "--paused"], scenario)
 }
 
 // Sends a line on the named connection, which stays open, and returns the reply.
@@ -209,5 +209,32 @@ test "a trip can't be cut short, and can't lengthen a stop" with scenarios {
     expect send("ann", each("START town", "STOP town 1")) == "ERR pump_tripped\n"
     expect send("ann", "TRIP ridge 1000") == "ERR pump_stopped\n"
     command(["ADVANCE 30", "START town", "TRIP ridge 1000"])
+  })
+}
+
+test "the clock runs by itself, at its speed, until it's paused" with scenarios {
+  scenarios.run(main, settings: ["--listen", "127.0.0.1:8090", "--speed", "6"], () => {
+    wait(55s)
+    expect send("ann", "STATUS").contains("clock minute=5 day=1 time=00:05 state=running\n")
+    command(["PAUSE"])
+    wait(30s)
+    expect send("ann", "STATUS").contains("clock minute=5 day=1 time=00:05 state=paused\n")
+    command(["RESUME"])
+    wait(20s)
+    expect reading("STATUS", "clock", "minute") == "7"
+  })
+}
+
+test "a reset starts the exercise again" with scenarios {
+  with_server(() => {
+    fresh = send("ann", "STATUS") + send("ann", "SHOW town")
+    command(["LEAK town feed 5", "BOILER OFF", "WEATHER SEED 9", "ADVANCE 900", "RESET 1"])
+    expect send("ann", "STATUS") + send("ann", "SHOW town") == fresh
+  })
+}
+
+test "HELP lists every command" with scenarios {
+  with_server(() => {
+    expect send("ann", "HELP").starts_with("OK 18\nSTATUS\nSHOW loop\n")
   })
 }

@@ -1,5 +1,6 @@
 // The answers to polls. Each line is a kind of reading, followed by `key=value` pairs.
 import ./calendar { Minute }
+import ./commands { Simulator }
 import ./freezing
 import ./plant { Plant }
 import ./protocol { Poll }
@@ -12,9 +13,10 @@ import ./water_loop { WaterLoop }
 const forecast_hours = 24
 const joules_per_watt_hour = 3_600
 
-pub fn answer(plant: Plant, poll: Poll) -> List<Text> {
+pub fn answer(simulator: Simulator, poll: Poll) -> List<Text> {
+  plant = simulator.plant
   match poll {
-    :status => status(plant)
+    :status => status(plant, simulator.is_paused)
     :one_loop(name) => loop_details(plant, plant.loops[plant.find_loop(name)])
     :slugs(name, stretch_name) => {
       found = plant.loops[plant.find_loop(name)]
@@ -24,9 +26,9 @@ pub fn answer(plant: Plant, poll: Poll) -> List<Text> {
   }
 }
 
-fn status(plant: Plant) -> List<Text> {
+fn status(plant: Plant, is_paused: Bool) -> List<Text> {
   var lines: List<Text> = [
-    clock_line(plant),
+    clock_line(plant.now, is_paused),
     weather_line(plant, plant.now),
     boiler_line(plant.tank),
   ]
@@ -40,9 +42,13 @@ fn loop_details(plant: Plant, shown: WaterLoop) -> List<Text> {
   lines
 }
 
-fn clock_line(plant: Plant) -> Text {
-  now = plant.now
-  "clock minute={now} day={calendar.day(now)} time={calendar.time_of_day(now)}"
+fn clock_line(now: Minute, is_paused: Bool) -> Text {
+  line("clock", [
+    "minute={now}",
+    "day={calendar.day(now)}",
+    "time={calendar.time_of_day(now)}",
+    "state={if is_paused { "paused" } else { "running" }}",
+  ])
 }
 
 fn weather_line(plant: Plant, minute: Minute) -> Text {

@@ -21,10 +21,13 @@ pub type Command =
   | leak(loop_name: Text, stretch_name: Text, rate: LeakRate)
   | trip(loop_name: Text, minutes: Span)
   | advance(Span)
+  | pause
+  | resume
+  | reset(seed: Int)
   | steady_weather(Air)
   | made_up_weather(seed: Int)
 
-pub type Request = poll(Poll) | command(Command) | quit
+pub type Request = poll(Poll) | command(Command) | help | quit
 
 pub table Verb | usage: Str {
   status       | "STATUS"
@@ -40,6 +43,10 @@ pub table Verb | usage: Str {
   trip         | "TRIP loop minutes(1..10080)"
   weather      | "WEATHER STEADY celsius(-60..30) wind_kph(0..100), or WEATHER SEED number"
   advance      | "ADVANCE minutes(1..10080)"
+  pause        | "PAUSE"
+  resume       | "RESUME"
+  reset        | "RESET seed"
+  help         | "HELP"
   quit         | "QUIT"
 }
 
@@ -72,6 +79,10 @@ fn parse_arguments(verb: Verb, arguments: [Str]) -> Request? {
     (:advance, [minutes]) => :command(:advance(try parse_span(minutes)))
     (:weather, ["seed", seed]) => :command(:made_up_weather(try seed.to_int()))
     (:weather, ["steady", celsius, wind]) => :command(:steady_weather(try parse_air(celsius, wind)))
+    (:pause, []) => :command(:pause)
+    (:resume, []) => :command(:resume)
+    (:reset, [seed]) => :command(:reset(try seed.to_int()))
+    (:help, []) => :help
     (:quit, []) => :quit
     else => none
   }

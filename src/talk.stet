@@ -33,13 +33,14 @@ pub fn handle_connection(edit connection: listener.Connection) {
     match request {
       :poll(poll) => connection.send(answer_poll(poll))
       :command(command) => connection.send(run_command(command))
+      :help => connection.send(ok(protocol.Verb.all.map(verb => "{verb.usage}")))
       :quit => return connection.send(ok([]))
     }
   }
 }
 
 fn answer_poll(poll: Poll) -> Text {
-  ok(shared_state.read(Shared, simulator => polls.answer(simulator.plant, poll))) catch refusal {
+  ok(shared_state.read(Shared, simulator => polls.answer(simulator, poll))) catch refusal {
     refused(refusal)
   }
 }
