@@ -1,7 +1,7 @@
 # Notes
 
 ## Open questions about the spec
-- **Should a stop be refused if the loop would freeze just after its restart?** Water that has cooled almost to 0 °C goes on cooling until the pump has flushed it out. The spec only refuses ice before the restart, so such a stop is accepted.
+- **Should a stop be refused if the loop would freeze just after its restart?** Water that has cooled almost to 0 °C goes on cooling until the pump has flushed it out. The spec only refuses ice before the restart, so such a stop is accepted, with a warning.
 - **Does each operator get a plant?** The spec speaks of one village, so all connections share one, and anyone may give any command.
 - **May the estimate know the coming weather?** Here it does, so it's exact, where a real one would need a margin.
 

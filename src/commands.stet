@@ -21,7 +21,13 @@ pub fn Simulator.tick(edit self) {
 pub fn Simulator.run(edit self, command: Command) -> List<Text> {
   match command {
     :pump(name, flow) => @plant.set_flow(@plant.find_loop(name), flow)
-    :stop(name, minutes) => @plant.stop_pump(@plant.find_loop(name), minutes)
+    :stop(name, minutes) => {
+      index = @plant.find_loop(name)
+      @plant.stop_pump(index, minutes)
+      if @plant.ice_after_restart(index, minutes) is some(after) {
+        return ["warning ice_after_restart_min={after}"]
+      }
+    }
     :start(name) => @plant.start_pump(@plant.find_loop(name))
     :boiler(setpoint) => @plant.set_boiler(setpoint)
     :cables(name, stretch_name, is_on) => {

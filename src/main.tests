@@ -238,3 +238,16 @@ test "HELP lists every command" with scenarios {
     expect send("ann", "HELP").starts_with("OK 18\nSTATUS\nSHOW loop\n")
   })
 }
+
+test "a stop that cuts it too fine is accepted with a warning, which comes true" with scenarios {
+  with_server(() => {
+    command(["ADVANCE 600"])
+    expect reading("STATUS", "loop name=shore", "ice_in_min") == "208"
+    expect send("ann", "STOP shore 180") == "OK 0\n"
+    expect send("ann", "STOP shore 205") == "OK 1\nwarning ice_after_restart_min=5\n"
+    command(["ADVANCE 209"])
+    expect reading("STATUS", "loop name=shore", "water") == "moving"
+    command(["ADVANCE 1"])
+    expect reading("STATUS", "loop name=shore", "water") == "frozen"
+  })
+}
