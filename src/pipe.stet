@@ -29,6 +29,8 @@ fn Pipe.warming_by(self, milliwatts: Int) -> Int {
 }
 
 pub fn Pipe.exposure(self, air: Air, is_cable_on: Bool) -> Exposure {
+  claim never panics
+
   // The ground is permafrost, which feels a quarter of the air's swings and none of the wind.
   (surroundings, wind_percent) = match @laying {
     :buried => (air.temperature / 4 - 2 * degree, 0)

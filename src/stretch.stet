@@ -28,6 +28,9 @@ pub fn Stretch.new(take pipe: Pipe, heat: Heat) -> Stretch {
 }
 
 pub fn Stretch.coldest(self) -> Heat {
+  claim every slug in @slugs { result <= slug.heat }
+  claim any slug in @slugs { result == slug.heat }
+
   (@slugs.min_by(slug => slug.heat) else panic("a stretch is never empty")).heat
 }
 

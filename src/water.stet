@@ -43,12 +43,20 @@ pub fn without_cable(heat: Heat, exposure: Exposure) -> Heat {
 }
 
 pub fn after_a_minute(heat: Heat, exposure: Exposure) -> Heat {
+  claim never panics
+
   unheated = without_cable(heat, exposure)
   if unheated >= cable_cutoff {
     unheated
   } else {
     min(unheated + exposure.cable_warming, cable_cutoff)
   }
+}
+
+// Colder water never overtakes warmer water that's exposed alike.
+pub proof fn keeps_order(colder: Heat, warmer: Heat, exposure: Exposure) {
+  require colder <= warmer
+  claim after_a_minute(colder, exposure) <= after_a_minute(warmer, exposure)
 }
 
 // The energy that the cable puts into these slugs in a minute.
