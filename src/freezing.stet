@@ -36,6 +36,20 @@ pub spec fn can_stand(stretch: Stretch, weather: Weather, now: Minute, until: Mi
   }
 }
 
+// The prediction agrees with what the plant does: standing for a minute uses up exactly that
+// minute.
+pub proof fn comes_true(
+  before: Stretch,
+  after: Stretch,
+  weather: Weather,
+  now: Minute,
+  until: Minute,
+) {
+  require now < until, after.has_stood(before, weather.at(now))
+  claim can_stand(before, weather, now, until)
+    == (not before.is_frozen() and can_stand(after, weather, now + 1, until))
+}
+
 proof fn warmer_lasts_as_long(
   colder: Heat,
   warmer: Heat,

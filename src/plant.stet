@@ -1,11 +1,12 @@
 // The whole plant, and the rules that involve more than one of its parts.
 import ./calendar { Minute, Span }
+import ./freezing
 import ./refusal { Refusal }
 import ./tank { Setpoint, Tank }
 import ./units { degree }
 import ./village
 import ./water { Slug }
-import ./water_loop { Flow, LeakRate, WaterLoop }
+import ./water_loop { Flow, LeakRate, Pump, WaterLoop }
 import ./weather { Weather }
 
 const starting_temperature = 8 * degree
@@ -16,6 +17,14 @@ pub type Plant {
   pub readonly tank: Tank,
   pub readonly loops: List<WaterLoop>,
 }
+  // Every stop that was accepted is still safe, whatever has been commanded since.
+  claim every each in @loops {
+    each.is_restart_ahead(@now) and each.is_stop_safe(@weather, @now)
+  }
+  // A loop that an operator has stopped never has ice.
+  claim every each in @loops {
+    if each.pump is :stopped(_) { not each.is_frozen() }
+  }
 
 pub fn Plant.new(take weather: Weather) -> Plant {
   Plant {
@@ -34,11 +43,20 @@ pub fn Plant.advance(edit self, minutes: Span) {
 }
 
 fn Plant.run_minute(edit self) {
-  air = @weather.at(@now)
+  claim @now == old @now + 1 and @loops.size == old @loops.size
+
+  // A stopped pump restarts at the stated minute, in a loop that has no ice.
+  claim every i, each in @loops {
+    if (old @loops)[i].pump is :stopped(restart) {
+      not each.is_frozen()
+        and each.pump == if @now < restart { Pump.stopped(restart) } else { Pump.running }
+    }
+  }
+
   var sent_ml = 0, returned = Slug { ml: 0, heat: 0 }
   for edit each in @loops {
     sent_ml += each.moving_ml()
-    each.run_minute(@now, air, @tank.heat)
+    each.run_minute(@now, @weather, @tank.heat)
     returned = returned.mixed_with(each.last_return)
   }
 
@@ -54,6 +72,18 @@ pub fn Plant.set_flow(edit self, index: Size, flow: Flow) { @loops[index].set_fl
 // Stops a pump, which restarts by itself after `minutes`. If it's stopped already, this replaces
 // its restart.
 pub fn Plant.stop_pump(edit self, index: Size, minutes: Span) fails Refusal {
+  // A stop is refused exactly if the pump has tripped, or there would be ice by the restart.
+  claim succeeds
+    == (old @loops[index].pump is not :tripped(_) and every stretch in old @loops[index].stretches {
+      freezing.can_stand(stretch, @weather, @now, @now + minutes)
+    })
+
+  claim if succeeds {
+    @loops[index].pump is :stopped(restart) and restart == @now + minutes
+  }
+
+  claim if fails { identical(self, old self) }
+
   if @loops[index].pump is :tripped(_) { fail Refusal.pump_tripped }
   var changed = copy @loops[index]
   changed.set_pump(:stopped(@now + minutes))
@@ -76,17 +106,23 @@ pub fn Plant.ice_after_restart(self, index: Size, minutes: Span) -> Int? {
 }
 
 pub fn Plant.start_pump(edit self, index: Size) fails Refusal {
+  claim if fails { identical(self, old self) }
+
   if @loops[index].pump is :tripped(_) { fail Refusal.pump_tripped }
   @loops[index].set_pump(:running)
 }
 
 pub fn Plant.trip_pump(edit self, index: Size, minutes: Span) fails Refusal {
+  claim if fails { identical(self, old self) }
+
   if @loops[index].pump is :stopped(_) { fail Refusal.pump_stopped }
   @loops[index].set_pump(:tripped(@now + minutes))
 }
 
 // A stop may rely on a cable, which then has to stay on.
 pub fn Plant.set_cables(edit self, index: Size, only: Size?, is_on: Bool) fails Refusal {
+  claim if fails { identical(self, old self) }
+
   var changed = copy @loops[index]
   changed.set_cables(only, is_on)
   changed.check_stop(@weather, @now)
@@ -95,6 +131,8 @@ pub fn Plant.set_cables(edit self, index: Size, only: Size?, is_on: Bool) fails 
 
 // A stop relies on the forecast too.
 pub fn Plant.set_weather(edit self, take weather: Weather) fails Refusal {
+  claim if fails { identical(self, old self) }
+
   for each in @loops { each.check_stop(weather, @now) }
   @weather = weather
 }

@@ -1,5 +1,4 @@
 import ./calendar { minutes_per_day, minutes_per_week }
-import ./freezing
 import ./weather { Air, AirTemperature }
 
 const shore = 2

@@ -35,7 +35,11 @@ pub fn Stretch.coldest(self) -> Heat {
 }
 
 // Any ice at all counts.
-pub fn Stretch.is_frozen(self) -> Bool { @slugs.any(slug => water.has_ice(slug.heat)) }
+pub fn Stretch.is_frozen(self) -> Bool {
+  claim result == any slug in @slugs { slug.heat < 0 }
+
+  @slugs.any(slug => water.has_ice(slug.heat))
+}
 
 pub fn Stretch.set_cable(edit self, is_on: Bool) { @is_cable_on = is_on }
 
@@ -53,6 +57,7 @@ pub fn Stretch.repair_for_a_minute(edit self) {
 // slug.
 pub fn Stretch.pass(edit self, incoming: Slug) -> Slug {
   claim result.ml == incoming.ml
+  claim if incoming.ml == 0 { identical(self, old self) }
 
   if incoming.ml == 0 { return incoming }
   newest = @slugs.size - 1
@@ -75,8 +80,21 @@ pub fn Stretch.pass(edit self, incoming: Slug) -> Slug {
   outgoing
 }
 
+// The same slugs are in the same places, and each has been exposed to `air` for a minute.
+pub spec fn Stretch.has_stood(self, before: Stretch, air: Air) -> Bool {
+  identical(@pipe, before.pipe)
+    and @is_cable_on == before.is_cable_on
+    and @slugs.size == before.slugs.size
+    and every i, slug in before.slugs {
+      @slugs[i].ml == slug.ml
+        and @slugs[i].heat == water.after_a_minute(slug.heat, @pipe.exposure(air, @is_cable_on))
+    }
+}
+
 // Exposes every slug to the weather and the cable for a minute.
 pub fn Stretch.expose(edit self, air: Air) {
+  claim @has_stood(old self, air)
+
   exposure = @pipe.exposure(air, @is_cable_on)
   if @is_cable_on { @cable_joules += water.cable_joules(@slugs, exposure) }
   for edit slug in @slugs { slug.heat = water.after_a_minute(slug.heat, exposure) }

@@ -55,9 +55,26 @@ pub fn WaterLoop.set_flow(edit self, flow: Flow) { @flow = flow }
 
 pub fn WaterLoop.set_pump(edit self, pump: Pump) { @pump = pump }
 
+// If the pump is stopped, every stretch will be liquid up to and including its restart.
+pub spec fn WaterLoop.is_stop_safe(self, weather: Weather, now: Minute) -> Bool {
+  if @pump is :stopped(restart) {
+    every stretch in @stretches { freezing.can_stand(stretch, weather, now, restart) }
+  } else {
+    true
+  }
+}
+
+// If the pump is stopped, its restart is still to come, and the prediction can see that far.
+pub spec fn WaterLoop.is_restart_ahead(self, now: Minute) -> Bool {
+  if @pump is :stopped(restart) { now < restart <= now + freezing.horizon } else { true }
+}
+
 // Fails if the pump is stopped, and there would be ice by its restart. Ice in the very minute of
 // the restart counts, since it would block it.
 pub fn WaterLoop.check_stop(self, weather: Weather, now: Minute) fails Refusal {
+  proved require @is_restart_ahead(now)
+  claim succeeds == @is_stop_safe(weather, now)
+
   :stopped(restart) = @pump else return
   ice = freezing.first_ice(@stretches, weather, now) else return
   if ice.minutes <= restart - now {
@@ -82,19 +99,53 @@ pub fn WaterLoop.moving_ml(self) -> Size {
 }
 
 // Runs the minute that starts at `now`: the water moves if it can, and then it cools.
-pub fn WaterLoop.run_minute(edit self, now: Minute, air: Air, supply: Heat) {
+pub fn WaterLoop.run_minute(edit self, now: Minute, weather: Weather, supply: Heat) {
   // A frozen stretch blocks its whole loop.
-  claim if (old self).is_frozen() { @meters == old @meters and @last_return.ml == 0 }
+  // So does a pump that isn't running. Otherwise, the pump's whole flow enters.
+  claim if (old self).is_frozen() or old @pump is not :running {
+    @meters == old @meters
+      and @last_return.ml == 0
+      and @stretches.size == old @stretches.size
+      and every i, stretch in @stretches { stretch.has_stood((old @stretches)[i], weather.at(now)) }
+  } else {
+    @meters.entered == old @meters.entered + @flow * liter
+  }
+
+  // The meter counts the water that really comes back.
+  claim @meters.returned == old @meters.returned + @last_return.ml
+
+  claim if old @pump is :stopped(restart) {
+    @pump == if now + 1 < restart { old @pump } else { Pump.running }
+  } else {
+    @pump is not :stopped(_)
+  }
+
+  // A safe stop stays safe, and leaves no ice.
+  claim if old @pump is :stopped(restart)
+      and now < restart
+      and (old self).is_stop_safe(weather, now) {
+    not @is_frozen() and @is_stop_safe(weather, now + 1)
+  }
 
   if @is_frozen() { @frozen_minutes += 1 }
   ml = @moving_ml()
   @last_return = circulate(edit @stretches, edit @meters, Slug { ml, heat: supply }, now)
-  for edit stretch in @stretches {
-    stretch.expose(air)
-    if @pump is :stopped(_) { stretch.repair_for_a_minute() }
+  expose(edit @stretches, weather.at(now), is_crew_working: @pump is :stopped(_))
+  prove if @pump is :stopped(restart) and now < restart and (old self).is_stop_safe(weather, now) {
+    every i, stretch in @stretches { freezing.can_stand(stretch, weather, now + 1, restart) }
   }
 
   if @pump.restart() is some(restart) and restart <= now + 1 { @pump = :running }
+}
+
+fn expose(edit stretches: List<Stretch>, air: Air, is_crew_working: Bool) {
+  claim stretches.size == old stretches.size
+  claim every i, stretch in stretches { stretch.has_stood((old stretches)[i], air) }
+
+  for edit stretch in stretches {
+    stretch.expose(air)
+    if is_crew_working { stretch.repair_for_a_minute() }
+  }
 }
 
 // Pushes water in, and returns what comes back. At each stretch's outlet, a leak takes its share
@@ -105,6 +156,11 @@ fn circulate(
   supply: Slug,
   now: Minute,
 ) -> Slug {
+  claim result.ml <= supply.ml and meters.entered == old meters.entered + supply.ml
+  claim meters.returned == old meters.returned + result.ml
+  claim meters.drawn + meters.leaked + result.ml == old meters.drawn + old meters.leaked + supply.ml
+  claim if supply.ml == 0 { identical(stretches, old stretches) and meters == old meters }
+
   meters.entered += supply.ml
   var moving = supply
   for edit stretch in stretches {

@@ -17,21 +17,27 @@ const sample = Layout {
   pipes: [sheltered, exposed, Pipe { ..sheltered, name: "c" }],
 }
 
-const bitter = Air { temperature: -40 * degree, wind_kph: 0 }
-const mild = Air { temperature: 10 * degree, wind_kph: 0 }
+fn bitter() -> Weather {
+  Weather.steady(Air { temperature: -40 * degree, wind_kph: 0 })
+}
+
+fn mild() -> Weather {
+  Weather.steady(Air { temperature: 10 * degree, wind_kph: 0 })
+}
+
 const midnight = 0
 
 fn frozen_sample() -> WaterLoop {
   var water_loop = WaterLoop.new(sample, 8 * degree)
   water_loop.set_flow(10)
-  while not water_loop.is_frozen() { water_loop.run_minute(midnight, bitter, 1 * degree) }
+  while not water_loop.is_frozen() { water_loop.run_minute(midnight, bitter(), 1 * degree) }
   water_loop
 }
 
 test "the homes draw more in the morning, and the rest returns" {
   (now, drawn) = each((midnight, 30 * 30), (7 * 60, 30 * 300))
   var water_loop = WaterLoop.new(sample, 8 * degree)
-  water_loop.run_minute(now, bitter, 8 * degree)
+  water_loop.run_minute(now, bitter(), 8 * degree)
   expect water_loop.meters == Meters { entered: 120_000, drawn, returned: 120_000 - drawn }
   expect water_loop.last_return == Slug { ml: 120_000 - drawn, heat: 8 * degree }
 }
@@ -40,7 +46,7 @@ test "the homes can't draw more than the pump sends" {
   var water_loop =
     WaterLoop.new(Layout { name: "crowded", pipes: [Pipe { ..sheltered, homes: 900 }] }, 0)
   water_loop.set_flow(10)
-  water_loop.run_minute(midnight, mild, 8 * degree)
+  water_loop.run_minute(midnight, mild(), 8 * degree)
   expect water_loop.meters == Meters { entered: 10_000, drawn: 10_000 }
 }
 
@@ -48,7 +54,7 @@ test "the homes can't draw more than the pump sends" {
 test "the return settles at the temperature that the textbook gives" {
   pipe = Pipe { ..exposed, meters: 1_000, loss_mw: 250, homes: 0 }
   var water_loop = WaterLoop.new(Layout { name: "plain", pipes: [pipe] }, 8 * degree)
-  for _ in 0..200 { water_loop.run_minute(midnight, bitter, 8 * degree) }
+  for _ in 0..200 { water_loop.run_minute(midnight, bitter(), 8 * degree) }
   expected = -40.0 + 48.0 * (-0.25 * 1_000.0 / (2.0 * 4_186.0)).exp()
   expect (F64(water_loop.last_return.heat) / 1e6 - expected).abs() < 0.02
 }
@@ -57,20 +63,20 @@ test "one frozen stretch blocks the whole loop until it thaws" {
   var water_loop = frozen_sample()
   expect water_loop.stretches.map(stretch => stretch.is_frozen()) == [false, true, false]
   meters = water_loop.meters
-  for _ in 0..10 { water_loop.run_minute(midnight, bitter, 30 * degree) }
-  while water_loop.is_frozen() { water_loop.run_minute(midnight, mild, 30 * degree) }
+  for _ in 0..10 { water_loop.run_minute(midnight, bitter(), 30 * degree) }
+  while water_loop.is_frozen() { water_loop.run_minute(midnight, mild(), 30 * degree) }
   expect water_loop.meters == meters
   expect water_loop.frozen_minutes > 40  // Ice melts at 10 °C a quarter as fast as it forms at -40.
 
-  water_loop.run_minute(midnight, mild, 30 * degree)
+  water_loop.run_minute(midnight, mild(), 30 * degree)
   expect water_loop.meters.entered == meters.entered + 10_000
 }
 
 test "a leak that takes everything leaves the water beyond it standing, to freeze" {
   var water_loop = WaterLoop.new(sample, 8 * degree)
   water_loop.spring_leak(0, 400)
-  for _ in 0..60 { water_loop.run_minute(midnight, bitter, 8 * degree) }
+  for _ in 0..60 { water_loop.run_minute(midnight, bitter(), 8 * degree) }
   expect water_loop.meters == Meters { entered: 7_200_000, leaked: 7_200_000 }
-  for _ in 0..60 { water_loop.run_minute(midnight, bitter, 8 * degree) }
+  for _ in 0..60 { water_loop.run_minute(midnight, bitter(), 8 * degree) }
   expect water_loop.stretches.map(stretch => stretch.is_frozen()) == [false, true, false]
 }
