@@ -100,3 +100,25 @@ test "nothing that a stop relies on can be taken away before its restart" {
   plant.set_cables(shore, none, false)
   plant.set_weather(storm)
 }
+
+// This works each loop out in floats, from the textbook's formula for a pipe in steady flow.
+test "the boiler's output matches the heat that the village loses" {
+  var plant = Plant.new(Weather.steady(Air { temperature: -40 * degree, wind_kph: 0 }))
+  plant.advance(5 * 60)
+
+  var watts = 0.0
+  for layout in village.layouts {
+    var celsius = 8.0, kg_per_second = 2.0
+    for pipe in layout.pipes {
+      outside = if pipe.laying is :buried { -12.0 } else { -40.0 }
+      watts_per_degree = F64(pipe.loss_mw * pipe.meters) / 1_000.0
+      celsius =
+        outside + (celsius - outside) * (-watts_per_degree / (kg_per_second * 4_186.0)).exp()
+      kg_per_second -= F64(pipe.homes) * 0.03 / 60.0
+    }
+
+    watts += 4_186.0 * (kg_per_second * (8.0 - celsius) + (2.0 - kg_per_second) * (8.0 - 1.0))
+  }
+
+  expect (F64(plant.tank.boiler_watts()) / watts - 1.0).abs() < 0.01
+}

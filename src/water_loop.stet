@@ -132,7 +132,7 @@ pub fn WaterLoop.run_minute(edit self, now: Minute, weather: Weather, supply: He
   @last_return = circulate(edit @stretches, edit @meters, Slug { ml, heat: supply }, now)
   expose(edit @stretches, weather.at(now), is_crew_working: @pump is :stopped(_))
   prove if @pump is :stopped(restart) and now < restart and (old self).is_stop_safe(weather, now) {
-    every i, stretch in @stretches { freezing.can_stand(stretch, weather, now + 1, restart) }
+    every stretch in @stretches { freezing.can_stand(stretch, weather, now + 1, restart) }
   }
 
   if @pump.restart() is some(restart) and restart <= now + 1 { @pump = :running }
