@@ -2,26 +2,83 @@
 import exec
 import net
 import settings
+import tasks
 import unix
+import server/listener { Connection }
 
-fn main() {
-  program = Env.get("PROGRAM") else panic("PROGRAM isn't set")
-  port = settings.port("PORT") else panic("PORT isn't set")
-  command = exec.any_program(program, ["--listen", "127.0.0.1:{port}"])
-  :started(server) = exec.start(command, exec.Start { output: :pipe, error: :inherit })
-    else panic("the server didn't start")
-  if Exec.stream(server, :output)?.next() is none { panic("the server didn't start") }
+fn check(holds: Bool, what: Str) {
+  if not holds { panic("expected that {what}") }
+}
 
+// Reads a reply, which has to be a success, and returns the lines after its first.
+fn receive(edit client: Connection) -> Text {
+  first = client.read_line(1_000).utf8_lossy()
+  count = first.strip_prefix("OK ")?.to_int() else panic("the server said {first}")
+  var lines = ""
+  for _ in 0..count { lines.add("{client.read_line(1_000).utf8_lossy()}\n") }
+  lines
+}
+
+fn ask(port: net.Port, lines: [Str]) -> Text {
+  socket = net.connect("127.0.0.1", port)
+  var client = listener.wrap_outgoing(socket.id(), 60s), replies = ""
+  for line in lines {
+    client.send("{line}\n")
+    replies.add(receive(edit client))
+  }
+
+  replies
+}
+
+// Slow pumps make the most slugs, and cables and a thaw make every prediction run its full length.
+fn check_heaviest_commands(port: net.Port) {
+  _ = ask(port, ["WEATHER STEADY 5 0"])
+  for name in ["town", "ridge", "shore"] { _ = ask(port, ["PUMP {name} 10", "CABLE {name} ON"]) }
+  started = Clock.monotonic()
+  replies = ask(port, ["ADVANCE 10080", "STOP shore 10080", "STATUS", "SLUGS ridge houses"])
+  check(replies.contains("restart_in_min=10080"), "the longest stop is accepted")
+  check(Clock.monotonic() - started < 5s, "the heaviest commands are quick")
+}
+
+// Between them, the clients run two years of made-up weather.
+fn check_many_clients(port: net.Port) {
+  _ = ask(port, ["RESET 1"])
   var clients = List<net.Conn>(), replies = List<Text>()
-  for _ in 0..100 { clients.push(net.connect("127.0.0.1", port)) }
+  for _ in 0..104 { clients.push(net.connect("127.0.0.1", port)) }
   for client in clients { client.add("ADVANCE 10080\n".bytes) }
   for client in clients {
     replies.push((client.next() else panic("no reply")).utf8_lossy())
   }
 
-  for week in 1..=100 {
-    if not replies.has("OK 1\nclock minute={week * 10_080}\n") { panic("week {week} is missing") }
+  for week in 1..=104 {
+    check(replies.has("OK 1\nclock minute={week * 10_080}\n"), "one client ran week {week}")
   }
+
+  meters = ask(port, ["SHOW town", "SHOW ridge", "SHOW shore"])
+  check(meters.count("entered_l=125798400.000 ") == 3, "every pump ran throughout")
+}
+
+fn check_clock_runs(port: net.Port) {
+  _ = ask(port, ["RESET 1", "RESUME"])
+  deadline = Clock.monotonic() + 30s
+  while ask(port, ["STATUS"]).contains(" day=1 time=00:") {
+    check(Clock.monotonic() < deadline, "the clock runs by itself")
+    _ = tasks.sleep(20ms)
+  }
+}
+
+fn main() {
+  program = Env.get("PROGRAM") else panic("PROGRAM isn't set")
+  port = settings.port("PORT") else panic("PORT isn't set")
+  command =
+    exec.any_program(program, ["--listen", "127.0.0.1:{port}", "--paused", "--speed", "6000"])
+  :started(server) = exec.start(command, exec.Start { output: :pipe, error: :inherit })
+    else panic("the server didn't start")
+  if Exec.stream(server, :output)?.next() is none { panic("the server didn't start") }
+
+  check_heaviest_commands(port)
+  check_many_clients(port)
+  check_clock_runs(port)
 
   // On Windows, :term is a kill.
   stopped = exec.stop(server, :term, 10s)
