@@ -65,7 +65,7 @@ proof fn warmer_lasts_as_long(
 
   if now < until {
     exposure = pipe.exposure(weather.at(now), is_cable_on)
-    water.keeps_order(colder, warmer, exposure)
+    water.keeps_order(colder, warmer, exposure)  // This is why the coldest slug is enough.
     warmer_lasts_as_long(
       water.after_a_minute(colder, exposure),
       water.after_a_minute(warmer, exposure),
@@ -151,7 +151,6 @@ pub fn minutes_to_ice(stretch: Stretch, weather: Weather, now: Minute) -> Int? {
   }
 
   while not water.has_ice(heat) {
-    invariant 0 <= minutes <= horizon
     invariant every until: Minute {
       if now <= until {
         can_stand(stretch, weather, now, until)

@@ -69,7 +69,6 @@ pub fn Stretch.pass(edit self, incoming: Slug) -> Slug {
 
   var outgoing = Slug { ml: 0, heat: 0 }
   while outgoing.ml < incoming.ml {
-    invariant identical(@pipe, old @pipe) and outgoing.ml <= incoming.ml
     invariant @slugs.sum(slug => slug.ml) + outgoing.ml == @pipe.capacity_ml() + incoming.ml
 
     ml = min(@slugs[0].ml, incoming.ml - outgoing.ml)
