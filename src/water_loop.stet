@@ -49,7 +49,13 @@ pub fn WaterLoop.find_stretch(self, name: Str) -> Size fails Refusal {
   @stretches.find_where(stretch => stretch.pipe.name == name) else fail Refusal.no_such_stretch
 }
 
-pub fn WaterLoop.is_frozen(self) -> Bool { @stretches.any(stretch => stretch.is_frozen()) }
+pub fn WaterLoop.is_frozen(self) -> Bool {
+  claim result == any stretch in @stretches {
+    any slug in stretch.slugs { slug.heat < 0 }
+  }
+
+  @stretches.any(stretch => stretch.is_frozen())
+}
 
 pub fn WaterLoop.set_flow(edit self, flow: Flow) { @flow = flow }
 
@@ -100,8 +106,8 @@ pub fn WaterLoop.moving_ml(self) -> Size {
 
 // Runs the minute that starts at `now`: the water moves if it can, and then it cools.
 pub fn WaterLoop.run_minute(edit self, now: Minute, weather: Weather, supply: Heat) {
-  // A frozen stretch blocks its whole loop.
-  // So does a pump that isn't running. Otherwise, the pump's whole flow enters.
+  // A frozen stretch blocks its whole loop, and so does a pump that isn't running. Otherwise, the
+  // pump's whole flow enters.
   claim if (old self).is_frozen() or old @pump is not :running {
     @meters == old @meters
       and @last_return.ml == 0
@@ -114,6 +120,7 @@ pub fn WaterLoop.run_minute(edit self, now: Minute, weather: Weather, supply: He
   // The meter counts the water that really comes back.
   claim @meters.returned == old @meters.returned + @last_return.ml
 
+  // A stop lasts until its restart, and never begins by itself.
   claim if old @pump is :stopped(restart) {
     @pump == if now + 1 < restart { old @pump } else { Pump.running }
   } else {
