@@ -12,3 +12,22 @@
 4. A frozen stretch blocks its whole loop until it thaws.
 5. The time left that a poll shows is when ice really forms if circulation stops, and it forms where the poll said.
 6. A refused command changes nothing.
+
+## Other rules
+- Ice in the very minute of the restart refuses a stop, since it would block the restart. So a frozen loop can't be stopped.
+- During a stop, a `CABLE` or `WEATHER` command that would bring ice by the restart is refused, and so is `TRIP`. Another `STOP` replaces the restart, and is checked like the first.
+- The warning about ice after a restart looks a day past the restart, and supposes that no more commands come.
+- A tripped pump can't be started or stopped until its time is up. Another `TRIP` replaces that time.
+- Any ice at all freezes a stretch, and it has thawed when all of it has melted. Water stays at 0 °C while it freezes, and melting takes back all the heat that freezing gave up. Ice doesn't burst pipes.
+- A running pump moves water again as soon as its loop has thawed.
+- While a loop is stopped, tripped or frozen, its homes draw nothing and its leaks lose nothing.
+- At a stretch's outlet, its leak takes its share before its homes do, and neither gets more than arrives. Homes draw most from 06:00 to 09:00 and from 17:00 to 21:00.
+- Another `LEAK` in the same stretch replaces the first, and its repair starts again. All of a loop's leaks are mended at the same time.
+- What's drawn or leaked is replaced in the 8,000-liter tank by lake water at 1 °C. The boiler gives up to 150 kW, and its fuel never runs out.
+- A cable gives up to 20 W a meter, and heats no water above 10 °C. That may not be enough in the worst weather.
+- Wind chills bridges twice as much as raised pipe. Buried pipe feels no wind, and a quarter of the air's swings.
+- The weather changes on the hour, and a made-up year repeats after 365 days.
+- The plant starts at midnight on January 1, with all its water at 8 °C, the boiler set to 8 °C, the pumps at 120 liters a minute and the cables off. Nothing is saved when the server ends.
+- `RESET` leaves the clock paused or running, as it was.
+- Temperatures are shown rounded down, and the share of ice rounded up.
+- A blank line is ignored. A line may have 256 bytes, and a client that's silent for 30 minutes is disconnected.

@@ -1,3 +1,92 @@
 # Arctic Water Loop Plant
 
-A TCP server on which new operators practice running a village's circulating water loops.
+A TCP server on which new operators practice keeping a village's drinking water from freezing. A boiler heats a tank, three pumps send its water around three loops of pipe, and electric cables can warm each stretch. The plant follows slugs of water, a minute at a time, as they cool along each stretch and mix on return.
+
+## Running it
+
+    stet build
+    tmp/main --listen 127.0.0.1:9000 --paused
+
+Without `--paused`, a simulated minute passes each second. `--speed N` runs the clock N times faster than real time (1 to 6000, and 60 by default), and `--seed N` chooses the weather. There's no sign-in, so listen only where everyone who can connect is welcome to run the plant.
+
+Connect with any line client, such as `nc 127.0.0.1 9000`. Here `>` marks what you type:
+
+    > ADVANCE 600
+    OK 1
+    clock minute=600
+    > STATUS
+    OK 6
+    clock minute=600 day=1 time=10:00 state=paused
+    weather time=10:00 air_c=-31.60 wind_kph=5
+    boiler set_c=8.00 tank_c=8.00 output_kw=40.654 fuel_l=44.043 refilled_l=8930.400
+    loop name=town pump=running restart_in_min=none pump_lpm=120 water=moving return_c=7.19 ice_in_min=538 ice_at=clinic cables_kwh=0.000
+    loop name=ridge pump=running restart_in_min=none pump_lpm=120 water=moving return_c=6.15 ice_in_min=367 ice_at=creek cables_kwh=0.000
+    loop name=shore pump=running restart_in_min=none pump_lpm=120 water=moving return_c=6.61 ice_in_min=208 ice_at=boardwalk cables_kwh=0.000
+    > STOP shore 240
+    ERR would_freeze loop=shore ice_in_min=208 ice_at=boardwalk
+    > CABLE shore ON
+    OK 0
+    > STOP shore 240
+    OK 0
+    > CABLE shore OFF
+    ERR would_freeze loop=shore ice_in_min=208 ice_at=boardwalk
+
+`ice_in_min` and `ice_at` say when and where ice would first form if the water stood still from now on. They're `none` if that's over a week away.
+
+A good first exercise is `WEATHER STEADY -45 40` and `LEAK shore dock 30`: get the leak mended without freezing the loop, on as little fuel and electricity as you can.
+
+## Commands
+A request is one line, in either case. The reply is `OK n` followed by n lines, or one line that starts with `ERR`.
+
+| Poll | What it shows |
+|-|-|
+| `STATUS` | The clock, the weather, the boiler and its fuel, and each loop |
+| `SHOW loop` | A loop's meters, and each stretch's coldest water and time left |
+| `SLUGS loop stretch` | The slugs in a stretch, from its inlet to its outlet |
+| `FORECAST` | The next 24 hours of weather |
+| `HELP` | The commands |
+
+| Operator's command | What it does |
+|-|-|
+| `PUMP loop liters_per_minute` | Sets the flow, from 10 to 400 |
+| `STOP loop minutes` | Stops the pump, which restarts by itself after that long. It may warn that ice would form `ice_after_restart_min` minutes after the restart |
+| `START loop` | Ends a stop early |
+| `BOILER celsius`, `BOILER OFF` | Sets the tank's temperature, from 1 to 30 |
+| `CABLE loop [stretch] ON`, or `OFF` | Switches one stretch's cable, or all of the loop's |
+| `QUIT` | Closes the connection |
+
+| Instructor's command | What it does |
+|-|-|
+| `LEAK loop stretch liters_per_minute` | Springs a leak of 1 to 400. A crew mends it once `STOP` has held the pump for 180 minutes in all |
+| `TRIP loop minutes` | Makes the pump fail for that long, even if the loop freezes |
+| `WEATHER STEADY celsius wind_kph` | Holds the air at -60 to 30, and the wind at 0 to 100 |
+| `WEATHER SEED number` | Goes back to a made-up year of seasons and storms |
+| `ADVANCE minutes` | Skips ahead |
+| `PAUSE`, `RESUME` | Holds and releases the clock |
+| `RESET seed` | Starts again on January 1 |
+
+`minutes` is from 1 to 10080, which is a week.
+
+| Loop | Its stretches, in the order of flow |
+|-|-|
+| `town` | `feed`, `school`, `clinic`, `return` |
+| `ridge` | `feed`, `creek`, `houses`, `airstrip`, `return` |
+| `shore` | `feed`, `boardwalk`, `dock`, `return` |
+
+The errors are `usage`, `no_such_loop`, `no_such_stretch`, `would_freeze`, `pump_tripped` and `pump_stopped`, and three that close the connection: `unknown_command`, `line_too_long` and `server_full`.
+
+## What's proved
+These hold for the plant's own model of cooling, in every call that returns.
+- On each loop's meters, the liters entering equal those drawn, leaked and returned. Every stretch stays exactly full, and gives out as much as it takes in.
+- A stop is refused exactly when the pump has tripped, or some slug in the loop would have ice by the restart.
+- A loop has no ice while an accepted stop lasts, or in the minute that it restarts, whatever is commanded meanwhile.
+- While any slug in a loop has ice, no water moves in that loop and its meters stand still. With no ice and a running pump, the whole flow enters.
+- The estimate gives the first minute in the coming week at which standing water would have ice, and a stretch that would have it. Each minute that the water stands follows that prediction.
+- When the plant refuses a stop, a start, a trip, or a change of cables or weather, it's left as it was.
+
+## What's only tested
+- That the model is sound physics. Cooling, freezing, mixing, the cables and the boiler's fuel are compared with textbook formulas.
+- How much the homes draw and the leaks take, repairs, the tank's refill, the weather, and the warning about ice after a restart.
+- That each command reaches the right rule, that polls print the right numbers, the running clock, and clients that act at the same time.
+
+Each number's range is checked as it's read, and arithmetic that isn't proved safe is checked as it runs. The rules of the model are in NOTES.md.
