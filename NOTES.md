@@ -15,6 +15,7 @@
 
 ## Other rules
 - Ice in the very minute of the restart refuses a stop, since it would block the restart. So a frozen loop can't be stopped.
+- A stop ends only at its restart, by `START` on its loop, or by `RESET`.
 - During a stop, a `CABLE` or `WEATHER` command that would bring ice by the restart is refused, and so is `TRIP`. Another `STOP` replaces the restart, and is checked like the first.
 - The warning about ice after a restart looks a day past the restart, and supposes that no more commands come.
 - A tripped pump can't be started or stopped until its time is up. Another `TRIP` replaces that time.

@@ -7,7 +7,10 @@ import ./weather { Weather }
 
 pub shared port Shared = SharedState<Simulator>
 
-pub data Simulator { plant: Plant, is_paused: Bool }
+// Its fields are read-only so that no other module can reach the plant except by a command or a
+// tick.
+pub type Simulator { pub readonly plant: Plant, pub readonly is_paused: Bool }
+  claim every method except [run] { @plant.keeps_stops(old @plant, none) }
 
 pub fn Simulator.new(seed: Int, is_paused: Bool) -> Simulator {
   Simulator { plant: Plant.new(Weather.made_up(seed)), is_paused }
@@ -19,6 +22,14 @@ pub fn Simulator.tick(edit self) {
 
 // Returns the lines of the reply.
 pub fn Simulator.run(edit self, command: Command) -> List<Text> {
+  // A stop holds until its restart, unless the command is a reset, or starts or stops that very
+  // loop.
+  claim match command {
+    :reset(_) => true
+    :start(name) | :stop(name, _) => @plant.keeps_stops(old @plant, (old @plant).loop_named(name))
+    else => @plant.keeps_stops(old @plant, none)
+  }
+
   match command {
     :pump(name, flow) => @plant.set_flow(@plant.find_loop(name), flow)
     :stop(name, minutes) => {

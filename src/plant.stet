@@ -25,6 +25,19 @@ pub type Plant {
   claim every each in @loops {
     if each.pump is :stopped(_) { not each.is_frozen() }
   }
+  // Only a start or another stop can end a stop before its restart.
+  claim every method except [start_pump, stop_pump] { @keeps_stops(old self, none) }
+
+// Each stop in `before` still holds if its restart is to come, and has left no ice if that's now.
+// The loop at `other_than` is left out.
+pub spec fn Plant.keeps_stops(self, before: Plant, other_than: Size?) -> Bool {
+  @now >= before.now and @loops.size == before.loops.size and every i, each in @loops {
+    if other_than != i and before.loops[i].pump is :stopped(restart) and @now <= restart {
+      not each.is_frozen()
+        and each.pump == if @now < restart { Pump.stopped(restart) } else { Pump.running }
+    }
+  }
+}
 
 pub fn Plant.new(take weather: Weather) -> Plant {
   Plant {
@@ -34,12 +47,28 @@ pub fn Plant.new(take weather: Weather) -> Plant {
   }
 }
 
+pub spec fn Plant.loop_named(self, name: Str) -> Size? {
+  @loops.find_where(each => each.name == name)
+}
+
 pub fn Plant.find_loop(self, name: Str) -> Size fails Refusal {
+  claim if @loop_named(name) is some(index) {
+    succeeds and result == index
+  } else {
+    fails :no_such_loop
+  }
+
   @loops.find_where(each => each.name == name) else fail Refusal.no_such_loop
 }
 
 pub fn Plant.advance(edit self, minutes: Span) {
-  for _ in 0..minutes { @run_minute() }
+  claim @now == old @now + minutes
+
+  for _ in 0..minutes {
+    invariant @keeps_stops(old self, none)
+
+    @run_minute()
+  }
 }
 
 fn Plant.run_minute(edit self) {
@@ -82,6 +111,7 @@ pub fn Plant.stop_pump(edit self, index: Size, minutes: Span) fails Refusal {
     @loops[index].pump is :stopped(restart) and restart == @now + minutes
   }
 
+  claim @keeps_stops(old self, index)
   claim if fails { identical(self, old self) }
 
   if @loops[index].pump is :tripped(_) { fail Refusal.pump_tripped }
@@ -106,6 +136,7 @@ pub fn Plant.ice_after_restart(self, index: Size, minutes: Span) -> Int? {
 }
 
 pub fn Plant.start_pump(edit self, index: Size) fails Refusal {
+  claim @keeps_stops(old self, index)
   claim if fails { identical(self, old self) }
 
   if @loops[index].pump is :tripped(_) { fail Refusal.pump_tripped }
