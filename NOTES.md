@@ -6,7 +6,7 @@
 - **May the estimate know the coming weather?** Here it does, so it's exact, where a real one would need a margin.
 
 ## What must always hold
-1. The liters entering a loop always equal those drawn, leaked and returned.
+1. The liters entering a loop always equal those drawn, leaked and returned. The tank sends just what enters the loops, and is refilled with just what's drawn and leaked.
 2. A pump stop is refused if the loop is predicted to freeze before the stated restart.
 3. If the plant accepts my stop, the loop has no ice up to and including its restart, whatever anyone commands meanwhile.
 4. A frozen stretch blocks its whole loop until it thaws.

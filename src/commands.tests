@@ -51,6 +51,7 @@ fn expect_books_to_balance(plant: Plant) {
     }
   }
 
+  expect plant.tank.sent_ml == plant.loops.sum(each => each.meters.entered)
   expect plant.tank.refilled_ml == plant.loops.sum(each => each.meters.drawn + each.meters.leaked)
   expect plant.tank.heat >= 0
 }

@@ -25,6 +25,11 @@ pub type Plant {
   claim every each in @loops {
     if each.pump is :stopped(_) { not each.is_frozen() }
   }
+  // What leaves the tank is what enters the loops, and what they return all reaches it.
+  claim @tank.sent_ml == @loops.sum(each => each.meters.entered)
+  claim @tank.returned_ml == @loops.sum(each => each.meters.returned)
+  // So the lake refills exactly what was drawn and leaked.
+  claim @tank.refilled_ml == @loops.sum(each => each.meters.drawn + each.meters.leaked)
   // Only a start or another stop can end a stop before its restart.
   claim every method except [start_pump, stop_pump] { @keeps_stops(old self, none) }
 

@@ -16,10 +16,14 @@ pub type Setpoint = Int where 1 * degree <= it <= 30 * degree
 pub type Tank {
   pub readonly heat: Heat,
   pub readonly setpoint: Setpoint?,  // none if the boiler is off
+  pub readonly sent_ml: Int = 0,
+  pub readonly returned_ml: Int = 0,
   pub readonly refilled_ml: Int = 0,
   last_minute_joules: Int = 0,
   total_joules: Int = 0,
 }
+  // The lake replaces exactly what was sent and didn't come back.
+  claim @sent_ml == @returned_ml + @refilled_ml
 
 pub fn Tank.new(setpoint: Setpoint) -> Tank { Tank { heat: setpoint, setpoint } }
 
@@ -33,9 +37,19 @@ pub fn Tank.fuel_ml(self) -> Int { @total_joules / joules_per_fuel_ml }
 pub fn Tank.exchange(edit self, sent_ml: Int, returned: Slug) {
   require returned.ml <= sent_ml <= capacity_liters * liter
 
+  claim @sent_ml == old @sent_ml + sent_ml and @returned_ml == old @returned_ml + returned.ml
+
+  // The tank is full again, and has the mean heat of those three. Each mixing rounds once.
+  spec total_heat = (capacity_liters * liter - sent_ml) * old @heat
+    + returned.ml * returned.heat
+    + (sent_ml - returned.ml) * lake_water
+  claim (@heat * capacity_liters * liter - total_heat).abs() < 2 * capacity_liters * liter
+
   left_behind = Slug { ml: capacity_liters * liter - sent_ml, heat: @heat }
   refill = Slug { ml: sent_ml - returned.ml, heat: lake_water }
   @heat = left_behind.mixed_with(returned).mixed_with(refill).heat
+  @sent_ml += sent_ml
+  @returned_ml += returned.ml
   @refilled_ml += refill.ml
 }
 

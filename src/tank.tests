@@ -2,6 +2,7 @@ test "returns and lake water mix into the tank" {
   var tank = Tank.new(8 * degree)
   tank.exchange(1_000 * liter, Slug { ml: 800 * liter, heat: 4 * degree })
   expect units.celsius(tank.heat) == "7.42"  // (7000 * 8 + 800 * 4 + 200 * 1) / 8000
+  expect (tank.sent_ml, tank.returned_ml) == (1_000 * liter, 800 * liter)
   expect tank.refilled_ml == 200 * liter
 }
 
