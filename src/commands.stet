@@ -2,6 +2,7 @@
 // so if it fails or panics, the state stays as it was and the other connections carry on.
 import shared_state { SharedState }
 import ./plant { Plant }
+import ./promises
 import ./protocol { Command }
 import ./weather { Weather }
 
@@ -17,11 +18,23 @@ pub fn Simulator.new(seed: Int, is_paused: Bool) -> Simulator {
 }
 
 pub fn Simulator.tick(edit self) {
+  claim @is_paused == old @is_paused
+  claim if @is_paused {
+    identical(@plant, old @plant)
+  } else {
+    promises.is_done(:advance(1), old @plant, @plant)
+  }
+
   if not @is_paused { @plant.advance(1) }
 }
 
 // Returns the lines of the reply.
 pub fn Simulator.run(edit self, command: Command) -> List<Text> {
+  claim succeeds == promises.is_accepted(command, old @plant)
+  claim if succeeds { promises.is_done(command, old @plant, @plant) }
+  claim @is_paused == promises.is_paused_after(command, old @is_paused)
+  claim if fails { identical(self, old self) }
+
   // A stop holds until its restart, unless the command is a reset, or starts or stops that very
   // loop.
   claim match command {

@@ -233,6 +233,22 @@ test "a reset starts the exercise again" with scenarios {
   })
 }
 
+test "a reset leaves the clock paused or running, and takes its seed" with scenarios {
+  (line, state) = each(("PAUSE", "paused"), ("RESUME", "running"))
+  with_server(() => {
+    first_year = send("ann", "FORECAST")
+    command(["WEATHER SEED 7"])
+    seventh_year = send("ann", "FORECAST")
+    expect seventh_year != first_year
+
+    command(["WEATHER SEED 1", line, "RESET 7"])
+    expect reading("STATUS", "clock", "state") == state
+    expect send("ann", "FORECAST") == seventh_year
+    wait(10s)
+    expect (reading("STATUS", "clock", "minute") == "0") == (state == "paused")
+  })
+}
+
 test "HELP lists every command" with scenarios {
   with_server(() => {
     expect send("ann", "HELP").starts_with("OK 18\nSTATUS\nSHOW loop\n")

@@ -157,6 +157,7 @@ pub fn Plant.trip_pump(edit self, index: Size, minutes: Span) fails Refusal {
 
 // A stop may rely on a cable, which then has to stay on.
 pub fn Plant.set_cables(edit self, index: Size, only: Size?, is_on: Bool) fails Refusal {
+  claim succeeds == (old @loops)[index].with_cables(only, is_on).is_stop_safe(@weather, @now)
   claim if fails { identical(self, old self) }
 
   var changed = copy @loops[index]
@@ -167,6 +168,7 @@ pub fn Plant.set_cables(edit self, index: Size, only: Size?, is_on: Bool) fails 
 
 // A stop relies on the forecast too.
 pub fn Plant.set_weather(edit self, take weather: Weather) fails Refusal {
+  claim succeeds == every each in @loops { each.is_stop_safe(weather, @now) }
   claim if fails { identical(self, old self) }
 
   for each in @loops { each.check_stop(weather, @now) }

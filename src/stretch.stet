@@ -41,7 +41,16 @@ pub fn Stretch.is_frozen(self) -> Bool {
   @slugs.any(slug => water.has_ice(slug.heat))
 }
 
+pub spec fn Stretch.with_cable(self, is_on: Bool) -> Stretch {
+  Stretch { ..self, is_cable_on: is_on }
+}
+
 pub fn Stretch.set_cable(edit self, is_on: Bool) { @is_cable_on = is_on }
+
+// Any earlier leak is replaced, and the crew has all of its three hours still to do.
+pub spec fn Stretch.with_leak(self, ml_per_minute: Size) -> Stretch {
+  Stretch { ..self, leak: Leak { ml_per_minute, repair_minutes_left: 180 } }
+}
 
 pub fn Stretch.spring_leak(edit self, ml_per_minute: Size) { @leak = Leak { ml_per_minute } }
 

@@ -27,6 +27,8 @@ pub type Tank {
 
 pub fn Tank.new(setpoint: Setpoint) -> Tank { Tank { heat: setpoint, setpoint } }
 
+pub spec fn Tank.with_setpoint(self, setpoint: Setpoint?) -> Tank { Tank { ..self, setpoint } }
+
 pub fn Tank.set_boiler(edit self, setpoint: Setpoint?) { @setpoint = setpoint }
 
 pub fn Tank.boiler_watts(self) -> Int { @last_minute_joules / 60 }

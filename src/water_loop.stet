@@ -45,7 +45,17 @@ pub fn WaterLoop.new(layout: Layout, heat: Heat) -> WaterLoop {
   WaterLoop { name: layout.name, stretches: layout.pipes.map(pipe => Stretch.new(pipe, heat)) }
 }
 
+pub spec fn WaterLoop.stretch_named(self, name: Str) -> Size? {
+  @stretches.find_where(stretch => stretch.pipe.name == name)
+}
+
 pub fn WaterLoop.find_stretch(self, name: Str) -> Size fails Refusal {
+  claim if @stretch_named(name) is some(index) {
+    succeeds and result == index
+  } else {
+    fails :no_such_stretch
+  }
+
   @stretches.find_where(stretch => stretch.pipe.name == name) else fail Refusal.no_such_stretch
 }
 
@@ -57,7 +67,11 @@ pub fn WaterLoop.is_frozen(self) -> Bool {
   @stretches.any(stretch => stretch.is_frozen())
 }
 
+pub spec fn WaterLoop.with_flow(self, flow: Flow) -> WaterLoop { WaterLoop { ..self, flow } }
+
 pub fn WaterLoop.set_flow(edit self, flow: Flow) { @flow = flow }
+
+pub spec fn WaterLoop.with_pump(self, pump: Pump) -> WaterLoop { WaterLoop { ..self, pump } }
 
 pub fn WaterLoop.set_pump(edit self, pump: Pump) { @pump = pump }
 
@@ -88,11 +102,25 @@ pub fn WaterLoop.check_stop(self, weather: Weather, now: Minute) fails Refusal {
   }
 }
 
+pub spec fn WaterLoop.with_cables(self, only: Size?, is_on: Bool) -> WaterLoop {
+  index = only
+    else return WaterLoop { ..self, stretches: @stretches.map(each => each.with_cable(is_on)) }
+  stretch = @stretches.get(index) else return self
+  WaterLoop { ..self, stretches: @stretches.with_item_at(index, stretch.with_cable(is_on)) }
+}
+
 // Switches one stretch's cable, or with no stretch, all of them.
 pub fn WaterLoop.set_cables(edit self, only: Size?, is_on: Bool) {
+  claim identical(self, (old self).with_cables(only, is_on))
+
   for index in 0..@stretches.size {
     if only is none or only == index { @stretches[index].set_cable(is_on) }
   }
+}
+
+pub spec fn WaterLoop.with_leak(self, index: Size, rate: LeakRate) -> WaterLoop {
+  stretch = @stretches.get(index) else return self
+  WaterLoop { ..self, stretches: @stretches.with_item_at(index, stretch.with_leak(rate * 1_000)) }
 }
 
 pub fn WaterLoop.spring_leak(edit self, stretch: Size, rate: LeakRate) {

@@ -1,0 +1,101 @@
+// What each command promises: when it's accepted, and all that it then changes. `Simulator.run` is
+// proved against this, so it follows README.md and NOTES.md, and calls none of the commands' code.
+import ./freezing
+import ./plant { Plant }
+import ./protocol { Command }
+import ./water_loop { WaterLoop }
+import ./weather { Weather }
+
+pub spec fn is_accepted(command: Command, plant: Plant) -> Bool {
+  match command {
+    :pump(name, _) => find(plant, name) is not none
+    :stop(name, minutes) => {
+      found = find(plant, name) else return false
+      found.pump is not :tripped(_) and every stretch in found.stretches {
+        freezing.can_stand(stretch, plant.weather, plant.now, plant.now + minutes)
+      }
+    }
+    :start(name) => find(plant, name) is some(found) and found.pump is not :tripped(_)
+    :trip(name, _) => find(plant, name) is some(found) and found.pump is not :stopped(_)
+    :cables(name, stretch_name, is_on) => {
+      found = find(plant, name) else return false
+      switched = with_cables(found, stretch_name, is_on) else return false
+      switched.is_stop_safe(plant.weather, plant.now)
+    }
+    :leak(name, stretch_name, _) => {
+      find(plant, name) is some(found) and found.stretch_named(stretch_name) is not none
+    }
+    :steady_weather(air) => are_stops_safe(plant, Weather.steady(air))
+    :made_up_weather(seed) => are_stops_safe(plant, Weather.made_up(seed))
+    :boiler(_) | :advance(_) | :pause | :resume | :reset(_) => true
+  }
+}
+
+// `after` is what an accepted command makes of `before`.
+pub spec fn is_done(command: Command, before: Plant, after: Plant) -> Bool {
+  match command {
+    :pump(name, flow) => changes_loop(before, after, name, find(before, name)?.with_flow(flow))
+    :stop(name, minutes) => {
+      find(after, name)?.pump is some(:stopped(restart))
+        and restart == before.now + minutes
+        and changes_loop(before, after, name, find(before, name)?.with_pump(:stopped(restart)))
+    }
+    :start(name) => changes_loop(before, after, name, find(before, name)?.with_pump(:running))
+    :trip(name, minutes) => {
+      find(after, name)?.pump is some(:tripped(restart))
+        and restart == before.now + minutes
+        and changes_loop(before, after, name, find(before, name)?.with_pump(:tripped(restart)))
+    }
+    :cables(name, stretch_name, is_on) => {
+      found = find(before, name) else return false
+      changes_loop(before, after, name, with_cables(found, stretch_name, is_on))
+    }
+    :leak(name, stretch_name, rate) => {
+      found = find(before, name) else return false
+      stretch = found.stretch_named(stretch_name) else return false
+      changes_loop(before, after, name, found.with_leak(stretch, rate))
+    }
+    :boiler(setpoint) => {
+      identical(after.tank, before.tank.with_setpoint(setpoint))
+        and identical(
+          (after.now, after.weather, after.loops),
+          (before.now, before.weather, before.loops),
+        )
+    }
+    :steady_weather(air) => changes_weather(before, after, Weather.steady(air))
+    :made_up_weather(seed) => changes_weather(before, after, Weather.made_up(seed))
+    :advance(minutes) =>
+      after.now == before.now + minutes and identical(after.weather, before.weather)
+    :pause | :resume => identical(after, before)
+    :reset(seed) => identical(after, Plant.new(Weather.made_up(seed)))
+  }
+}
+
+pub spec fn is_paused_after(command: Command, was_paused: Bool) -> Bool {
+  if command is :pause { true } else if command is :resume { false } else { was_paused }
+}
+
+spec fn find(plant: Plant, name: Str) -> WaterLoop? { plant.loops[try plant.loop_named(name)] }
+
+// This is none if there's no such stretch.
+spec fn with_cables(found: WaterLoop, stretch_name: Text?, is_on: Bool) -> WaterLoop? {
+  name = stretch_name else return found.with_cables(none, is_on)
+  found.with_cables(try found.stretch_named(name), is_on)
+}
+
+spec fn are_stops_safe(plant: Plant, weather: Weather) -> Bool {
+  every each in plant.loops { each.is_stop_safe(weather, plant.now) }
+}
+
+// The named loop has become `changed`, and all else is as it was.
+spec fn changes_loop(before: Plant, after: Plant, name: Str, changed: WaterLoop?) -> Bool {
+  before.loop_named(name) is some(index)
+    and changed is some(expected)
+    and identical(after.loops, before.loops.with_item_at(index, expected))
+    and identical((after.now, after.weather, after.tank), (before.now, before.weather, before.tank))
+}
+
+spec fn changes_weather(before: Plant, after: Plant, weather: Weather) -> Bool {
+  identical(after.weather, weather)
+    and identical((after.now, after.tank, after.loops), (before.now, before.tank, before.loops))
+}
