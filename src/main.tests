@@ -186,6 +186,23 @@ test "a leak runs until the pump has been stopped for three hours in all" with s
   })
 }
 
+test "the crew mends all of a loop's leaks during a stop, and none during a trip" with scenarios {
+  with_server(() => {
+    command(["WEATHER STEADY 5 0", "LEAK town feed 1", "LEAK town clinic 2", "LEAK ridge feed 3"])
+    command(["TRIP town 200", "ADVANCE 200"])
+    expect send("ann", "SHOW town").count(" repair_min=180 ") == 2
+
+    command(["STOP town 180", "ADVANCE 100", "LEAK town clinic 4"])
+    expect send("ann", "SHOW town").contains("leak_lpm=1 repair_min=80 ")
+    expect send("ann", "SHOW town").contains("leak_lpm=4 repair_min=180 ")
+    command(["ADVANCE 80"])
+    expect reading("SHOW town", "stretch name=feed", "repair_min") == "none"
+    expect reading("SHOW town", "stretch name=clinic", "repair_min") == "100"
+    expect reading("SHOW town", "meters", "leaked_l") == "0.000"
+    expect reading("SHOW ridge", "stretch name=feed", "repair_min") == "180"
+  })
+}
+
 test "after a trip, ice forms just when and where the poll said" with scenarios {
   name = each("town", "ridge", "shore")
   with_server(() => {

@@ -79,6 +79,12 @@ pub fn Plant.advance(edit self, minutes: Span) {
 fn Plant.run_minute(edit self) {
   claim @now == old @now + 1 and @loops.size == old @loops.size
 
+  // Every loop is run, whatever its state, and in this minute's weather.
+  claim every i, each in @loops {
+    each.has_moved_if_able((old @loops)[i], @weather.at(old @now))
+      and each.has_kept_settings((old @loops)[i], old @now)
+  }
+
   // A stopped pump restarts at the stated minute, in a loop that has no ice.
   claim every i, each in @loops {
     if (old @loops)[i].pump is :stopped(restart) {

@@ -56,6 +56,13 @@ pub fn Stretch.spring_leak(edit self, ml_per_minute: Size) { @leak = Leak { ml_p
 
 pub fn Stretch.leak_ml_per_minute(self) -> Size { @leak?.ml_per_minute else 0 }
 
+// The leak that's left after a minute's work on it.
+pub spec fn Stretch.leak_after_repair(self) -> Leak? {
+  leak = try @leak
+  if leak.repair_minutes_left <= 1 { return none }
+  Leak { ..leak, repair_minutes_left: leak.repair_minutes_left - 1 }
+}
+
 pub fn Stretch.repair_for_a_minute(edit self) {
   leak = @leak else return
   left = leak.repair_minutes_left - 1

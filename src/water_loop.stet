@@ -132,28 +132,42 @@ pub fn WaterLoop.moving_ml(self) -> Size {
   if @pump is :running and not @is_frozen() { @flow * liter } else { 0 }
 }
 
+// A frozen stretch blocks its whole loop, and so does a pump that isn't running. Otherwise, the
+// pump's whole flow enters.
+pub spec fn WaterLoop.has_moved_if_able(self, before: WaterLoop, air: Air) -> Bool {
+  if before.is_frozen() or before.pump is not :running {
+    @meters == before.meters
+      and @last_return.ml == 0
+      and @stretches.size == before.stretches.size
+      and every i, stretch in @stretches { stretch.has_stood(before.stretches[i], air) }
+  } else {
+    @meters.entered == before.meters.entered + before.flow * liter
+  }
+}
+
+// A stop or a trip lasts until its restart, and never begins by itself. Nothing else that a command
+// sets changes with time, except that the crew works on every leak during a stop, and only then.
+pub spec fn WaterLoop.has_kept_settings(self, before: WaterLoop, now: Minute) -> Bool {
+  is_held = before.pump is :stopped(restart) | :tripped(restart) and now + 1 < restart
+  @pump == (if is_held { before.pump } else { Pump.running })
+    and @name == before.name
+    and @flow == before.flow
+    and @stretches.size == before.stretches.size
+    and every i, earlier in before.stretches {
+      identical(@stretches[i].pipe, earlier.pipe)
+        and @stretches[i].is_cable_on == earlier.is_cable_on
+        and @stretches[i].leak
+          == if before.pump is :stopped(_) { earlier.leak_after_repair() } else { earlier.leak }
+    }
+}
+
 // Runs the minute that starts at `now`: the water moves if it can, and then it cools.
 pub fn WaterLoop.run_minute(edit self, now: Minute, weather: Weather, supply: Heat) {
-  // A frozen stretch blocks its whole loop, and so does a pump that isn't running. Otherwise, the
-  // pump's whole flow enters.
-  claim if (old self).is_frozen() or old @pump is not :running {
-    @meters == old @meters
-      and @last_return.ml == 0
-      and @stretches.size == old @stretches.size
-      and every i, stretch in @stretches { stretch.has_stood((old @stretches)[i], weather.at(now)) }
-  } else {
-    @meters.entered == old @meters.entered + @flow * liter
-  }
+  claim @has_moved_if_able(old self, weather.at(now))
+  claim @has_kept_settings(old self, now)
 
   // The meter counts the water that really comes back.
   claim @meters.returned == old @meters.returned + @last_return.ml
-
-  // A stop lasts until its restart, and never begins by itself.
-  claim if old @pump is :stopped(restart) {
-    @pump == if now + 1 < restart { old @pump } else { Pump.running }
-  } else {
-    @pump is not :stopped(_)
-  }
 
   // A safe stop stays safe, and leaves no ice.
   claim if old @pump is :stopped(restart)
@@ -176,6 +190,9 @@ pub fn WaterLoop.run_minute(edit self, now: Minute, weather: Weather, supply: He
 fn expose(edit stretches: List<Stretch>, air: Air, is_crew_working: Bool) {
   claim stretches.size == old stretches.size
   claim every i, stretch in stretches { stretch.has_stood((old stretches)[i], air) }
+  claim every i, earlier in old stretches {
+    stretches[i].leak == if is_crew_working { earlier.leak_after_repair() } else { earlier.leak }
+  }
 
   for edit stretch in stretches {
     stretch.expose(air)
@@ -195,6 +212,11 @@ fn circulate(
   claim meters.returned == old meters.returned + result.ml
   claim meters.drawn + meters.leaked + result.ml == old meters.drawn + old meters.leaked + supply.ml
   claim if supply.ml == 0 { identical(stretches, old stretches) and meters == old meters }
+  claim stretches.size == old stretches.size and every i, earlier in old stretches {
+    identical(stretches[i].pipe, earlier.pipe)
+      and stretches[i].is_cable_on == earlier.is_cable_on
+      and stretches[i].leak == earlier.leak
+  }
 
   meters.entered += supply.ml
   var moving = supply
