@@ -2,6 +2,7 @@
 import ./calendar { Minute, Span }
 import ./freezing
 import ./refusal { Refusal }
+import ./standing
 import ./tank { Setpoint, Tank }
 import ./units { degree }
 import ./village
@@ -69,10 +70,49 @@ pub fn Plant.find_loop(self, name: Str) -> Size fails Refusal {
 pub fn Plant.advance(edit self, minutes: Span) {
   claim @now == old @now + minutes
 
+  // In a loop whose pump is off throughout, the first ice forms just when and where the estimate
+  // said.
+  claim every i, before in old @loops {
+    if standing.is_off_until(before, @now) {
+      standing.is_as_estimated(
+        @loops[i],
+        freezing.first_ice(before.stretches, @weather, old @now),
+        minutes,
+      )
+    }
+  } by {
+    if standing.is_off_until(before, @now) {
+      standing.ends_as_estimated(before, @loops[i], @weather, old @now, @now)
+    }
+  }
+
   for _ in 0..minutes {
     invariant @keeps_stops(old self, none)
+    invariant every i, before in old @loops {
+      if standing.is_off_until(before, @now) {
+        standing.is_on_course(before, @loops[i], @weather, old @now, @now)
+      }
+    }
 
+    spec last = self
     @run_minute()
+    prove every i, before in old @loops {
+      if standing.is_off_until(before, @now) {
+        standing.is_on_course(before, @loops[i], @weather, old @now, @now)
+      }
+    } by {
+      if standing.is_off_until(before, @now) {
+        standing.stays_on_course(
+          before,
+          last.loops[i],
+          @loops[i],
+          @weather,
+          old @now,
+          last.now,
+          @now,
+        )
+      }
+    }
   }
 }
 
