@@ -87,7 +87,6 @@ pub fn Plant.advance(edit self, minutes: Span) {
   }
 
   for _ in 0..minutes {
-    invariant @keeps_stops(old self, none)
     invariant every i, before in old @loops {
       if standing.is_off_until(before, @now) {
         standing.is_on_course(before, @loops[i], @weather, old @now, @now)

@@ -72,6 +72,7 @@ proof fn still_agrees(
         == (not last.is_frozen() and can_stand(after, weather, next, until))
     }
   } by {
+    // Standing for a minute uses up exactly that minute of the prediction.
     if until >= next { freezing.comes_true(last, after, weather, now, until) }
   }
 }
