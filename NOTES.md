@@ -25,6 +25,7 @@
 - At a stretch's outlet, its leak takes its share before its homes do, and neither gets more than arrives. Homes draw most from 06:00 to 09:00 and from 17:00 to 21:00.
 - Another `LEAK` in the same stretch replaces the first, and its repair starts again. All of a loop's leaks are mended at the same time.
 - What's drawn or leaked is replaced in the 8,000-liter tank by lake water at 1 °C. The boiler gives up to 150 kW, and its fuel never runs out.
+- The tank never has ice, even with the boiler off.
 - A cable gives up to 20 W a meter, and heats no water above 10 °C. That may not be enough in the worst weather.
 - Wind chills bridges twice as much as raised pipe. Buried pipe feels no wind, and a quarter of the air's swings.
 - The weather changes on the hour, and a made-up year repeats after 365 days.

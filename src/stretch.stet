@@ -73,7 +73,12 @@ pub fn Stretch.repair_for_a_minute(edit self) {
 // slug.
 pub fn Stretch.pass(edit self, incoming: Slug) -> Slug {
   claim result.ml == incoming.ml
-  claim if incoming.ml == 0 { identical(self, old self) }
+  claim if incoming.ml == 0 { identical(self, old self) and result == incoming }
+
+  // Moving and mixing make no ice.
+  claim if incoming.heat >= 0 and not (old self).is_frozen() {
+    result.heat >= 0 and not @is_frozen()
+  }
 
   if incoming.ml == 0 { return incoming }
   newest = @slugs.size - 1

@@ -22,6 +22,8 @@ pub type Tank {
   last_minute_joules: Int = 0,
   total_joules: Int = 0,
 }
+  // The tank never has ice, even with the boiler off.
+  claim @heat >= 0
   // The lake replaces exactly what was sent and didn't come back.
   claim @sent_ml == @returned_ml + @refilled_ml
 
@@ -38,6 +40,7 @@ pub fn Tank.fuel_ml(self) -> Int { @total_joules / joules_per_fuel_ml }
 // Mixes what the loops returned into what they left behind, and fills the tank up from the lake.
 pub fn Tank.exchange(edit self, sent_ml: Int, returned: Slug) {
   require returned.ml <= sent_ml <= capacity_liters * liter
+  proved require returned.heat >= 0
 
   claim @sent_ml == old @sent_ml + sent_ml and @returned_ml == old @returned_ml + returned.ml
 
@@ -57,6 +60,14 @@ pub fn Tank.exchange(edit self, sent_ml: Int, returned: Slug) {
 
 // Burns what it takes to reach the setpoint, or as much as the boiler can in a minute.
 pub fn Tank.fire_boiler(edit self) {
+  // It never cools the tank or overshoots, and gives at most 150 kW.
+  claim old @heat <= @heat <= max(old @heat, @setpoint else 0)
+  claim 0 <= @boiler_watts() <= 150_000
+
+  // It burns exactly when the tank is below its setpoint.
+  claim (@total_joules > old @total_joules)
+    == (@setpoint is some(setpoint) and old @heat < setpoint)
+
   shortfall = if @setpoint is some(setpoint) and setpoint > @heat { setpoint - @heat } else { 0 }
   warming = min(shortfall, boiler_max_joules_per_minute * degree / joules_per_degree)
   @heat += warming

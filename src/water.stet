@@ -45,6 +45,16 @@ pub fn without_cable(heat: Heat, exposure: Exposure) -> Heat {
 pub fn after_a_minute(heat: Heat, exposure: Exposure) -> Heat {
   claim never panics
 
+  // Water never cools past its surroundings, and a cable never takes it above 10 °C.
+  claim temperature(result) >= min(temperature(heat), exposure.surroundings)
+  claim temperature(result) <= max(max(temperature(heat), exposure.surroundings), 10 * degree)
+
+  // A cable never cools water, and ice never melts unless a cable or its surroundings warm it.
+  claim result >= without_cable(heat, exposure)
+  claim if exposure.cable_warming == 0 and exposure.surroundings <= temperature(heat) {
+    result <= heat
+  }
+
   unheated = without_cable(heat, exposure)
   if unheated >= cable_cutoff {
     unheated
@@ -70,6 +80,7 @@ pub fn cable_joules(slugs: [Slug], exposure: Exposure) -> Int {
 
 pub fn Slug.mixed_with(self, other: Slug) -> Slug {
   claim result.ml == @ml + other.ml
+  claim min(@heat, other.heat) <= result.heat <= max(@heat, other.heat)
 
   if other.ml == 0 { return self }
   ml = @ml + other.ml

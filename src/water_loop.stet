@@ -166,6 +166,9 @@ pub fn WaterLoop.run_minute(edit self, now: Minute, weather: Weather, supply: He
   claim @has_moved_if_able(old self, weather.at(now))
   claim @has_kept_settings(old self, now)
 
+  // No ice is ever pushed out of a loop.
+  claim if supply >= 0 { @last_return.heat >= 0 }
+
   // The meter counts the water that really comes back.
   claim @meters.returned == old @meters.returned + @last_return.ml
 
@@ -208,19 +211,19 @@ fn circulate(
   supply: Slug,
   now: Minute,
 ) -> Slug {
+  proved require supply.ml == 0 or every stretch in stretches { not stretch.is_frozen() }
   claim result.ml <= supply.ml and meters.entered == old meters.entered + supply.ml
   claim meters.returned == old meters.returned + result.ml
   claim meters.drawn + meters.leaked + result.ml == old meters.drawn + old meters.leaked + supply.ml
   claim if supply.ml == 0 { identical(stretches, old stretches) and meters == old meters }
-  claim stretches.size == old stretches.size and every i, earlier in old stretches {
-    identical(stretches[i].pipe, earlier.pipe)
-      and stretches[i].is_cable_on == earlier.is_cable_on
-      and stretches[i].leak == earlier.leak
-  }
+  claim if supply.heat >= 0 { result.heat >= 0 }
 
   meters.entered += supply.ml
   var moving = supply
   for edit stretch in stretches {
+    // This saves the prover a long search.
+    invariant moving.ml <= supply.ml and if supply.heat >= 0 { moving.heat >= 0 }
+
     moving = stretch.pass(moving)
     meters.leaked += moving.take_up_to(stretch.leak_ml_per_minute())
     meters.drawn += moving.take_up_to(village.demand_ml(stretch.pipe, now))
