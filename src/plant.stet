@@ -120,7 +120,7 @@ fn Plant.run_minute(edit self) {
 
   // Every loop is run, whatever its state, and in this minute's weather.
   claim every i, each in @loops {
-    each.has_moved_if_able((old @loops)[i], @weather.at(old @now))
+    each.has_moved_if_able((old @loops)[i], @weather, old @now)
       and each.has_kept_settings((old @loops)[i], old @now)
   }
 

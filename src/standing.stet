@@ -89,7 +89,7 @@ pub proof fn stays_on_course(
   require next == now + 1,
     is_off_until(before, next),
     is_on_course(before, last, weather, start, now)
-  require after.has_moved_if_able(last, weather.at(now)), after.has_kept_settings(last, now)
+  require after.has_moved_if_able(last, weather, now), after.has_kept_settings(last, now)
   claim is_on_course(before, after, weather, start, next)
 
   prove every i, stretch in before.stretches {

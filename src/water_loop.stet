@@ -132,16 +132,40 @@ pub fn WaterLoop.moving_ml(self) -> Size {
   if @pump is :running and not @is_frozen() { @flow * liter } else { 0 }
 }
 
+pub spec data Shares { leaked: Int, drawn: Int, left: Int }
+
+// Where `ml` of water goes. At each stretch's outlet, the leak takes its share before the homes do,
+// and neither gets more than arrives.
+pub spec fn shares(stretches: [Stretch], ml: Size, now: Minute) -> Shares {
+  last = stretches.last() else return Shares { leaked: 0, drawn: 0, left: ml }
+  before = shares(stretches[..stretches.size - 1], ml, now)
+  leaked = min(before.left, last.leak?.ml_per_minute else 0)
+  drawn = min(before.left - leaked, village.exact_demand_ml(last.pipe, now))
+  Shares {
+    leaked: before.leaked + leaked,
+    drawn: before.drawn + drawn,
+    left: before.left - leaked - drawn,
+  }
+}
+
 // A frozen stretch blocks its whole loop, and so does a pump that isn't running. Otherwise, the
-// pump's whole flow enters.
-pub spec fn WaterLoop.has_moved_if_able(self, before: WaterLoop, air: Air) -> Bool {
+// pump's whole flow enters, and the leaks and the homes take their shares.
+pub spec fn WaterLoop.has_moved_if_able(
+  self,
+  before: WaterLoop,
+  weather: Weather,
+  now: Minute,
+) -> Bool {
   if before.is_frozen() or before.pump is not :running {
     @meters == before.meters
       and @last_return.ml == 0
       and @stretches.size == before.stretches.size
-      and every i, stretch in @stretches { stretch.has_stood(before.stretches[i], air) }
+      and every i, stretch in @stretches { stretch.has_stood(before.stretches[i], weather.at(now)) }
   } else {
+    expected = shares(before.stretches, before.flow * liter, now)
     @meters.entered == before.meters.entered + before.flow * liter
+      and @meters.leaked == before.meters.leaked + expected.leaked
+      and @meters.drawn == before.meters.drawn + expected.drawn
   }
 }
 
@@ -163,7 +187,7 @@ pub spec fn WaterLoop.has_kept_settings(self, before: WaterLoop, now: Minute) ->
 
 // Runs the minute that starts at `now`: the water moves if it can, and then it cools.
 pub fn WaterLoop.run_minute(edit self, now: Minute, weather: Weather, supply: Heat) {
-  claim @has_moved_if_able(old self, weather.at(now))
+  claim @has_moved_if_able(old self, weather, now)
   claim @has_kept_settings(old self, now)
 
   // No ice is ever pushed out of a loop.
@@ -213,6 +237,8 @@ fn circulate(
 ) -> Slug {
   proved require supply.ml == 0 or every stretch in stretches { not stretch.is_frozen() }
   claim result.ml <= supply.ml and meters.entered == old meters.entered + supply.ml
+  claim meters.leaked == old meters.leaked + shares(old stretches, supply.ml, now).leaked
+  claim meters.drawn == old meters.drawn + shares(old stretches, supply.ml, now).drawn
   claim meters.returned == old meters.returned + result.ml
   claim meters.drawn + meters.leaked + result.ml == old meters.drawn + old meters.leaked + supply.ml
   claim if supply.ml == 0 { identical(stretches, old stretches) and meters == old meters }
@@ -220,7 +246,13 @@ fn circulate(
 
   meters.entered += supply.ml
   var moving = supply
-  for edit stretch in stretches {
+  for at, edit stretch in stretches {
+    spec done = shares((old stretches)[..at], supply.ml, now)
+
+    invariant moving.ml == done.left
+    invariant meters.leaked == old meters.leaked + done.leaked
+    invariant meters.drawn == old meters.drawn + done.drawn
+
     // This saves the prover a long search.
     invariant moving.ml <= supply.ml and if supply.heat >= 0 { moving.heat >= 0 }
 

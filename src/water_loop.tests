@@ -50,6 +50,14 @@ test "the homes can't draw more than the pump sends" {
   expect water_loop.meters == Meters { entered: 10_000, drawn: 10_000 }
 }
 
+test "a leak takes its share before the homes at its outlet" {
+  var water_loop = WaterLoop.new(sample, 8 * degree)
+  water_loop.set_flow(10)
+  water_loop.spring_leak(1, 6)
+  water_loop.run_minute(7 * 60, mild(), 8 * degree)  // Each stretch's homes want 3 liters.
+  expect water_loop.meters == Meters { entered: 10_000, leaked: 6_000, drawn: 3_000 + 1_000 }
+}
+
 // A pipe in steady flow leaves its water exp(-loss * length / flow) of the way from the air.
 test "the return settles at the temperature that the textbook gives" {
   pipe = Pipe { ..exposed, meters: 1_000, loss_mw: 250, homes: 0 }
