@@ -104,8 +104,92 @@ test "polls show the water, the meters and the fuel" with scenarios {
   })
 }
 
+test "the plant starts at midnight, at 8 °C, with its pumps at 120 and its cables off"
+    with scenarios {
+  with_server(() => {
+    status = send("ann", "STATUS")
+    expect status.lines()[1] == "clock minute=0 day=1 time=00:00 state=paused"
+    expect status.lines()[3]
+      == "boiler set_c=8.00 tank_c=8.00 output_kw=0.000 fuel_l=0.000 refilled_l=0.000"
+    expect status.count("pump=running restart_in_min=none pump_lpm=120 ") == 3
+    for (name, stretch_count) in [("town", 4), ("ridge", 5), ("shore", 4)] {
+      expect send("ann", "SHOW {name}")
+          .count("cable=off leak_lpm=0 repair_min=none coldest_c=8.00 ")
+        == stretch_count
+    }
+  })
+}
+
+// After this, each kind of reading has its own value, so a poll that mixes two up is noticed.
+fn run_leaky_night() {
+  command(["WEATHER STEADY -40 25", "PUMP shore 100", "BOILER 12.5"])
+  command(["LEAK shore dock 7", "CABLE shore dock ON", "ADVANCE 120"])
+}
+
+// The liters are worked out by hand: the leak takes 7 a minute, and each of the village's 122
+// homes, of which 27 are on the shore, takes 0.03. The other figures are as recorded.
+test "each poll prints every reading under its own name" with scenarios {
+  shore_line = "loop name=shore pump=running restart_in_min=none pump_lpm=100 water=moving return_c=10.08 ice_in_min=223 ice_at=boardwalk cables_kwh=1.027"
+  with_server(() => {
+    run_leaky_night()
+    expect send("ann", "STATUS") == """
+      OK 6
+      clock minute=120 day=1 time=02:00 state=paused
+      weather time=02:00 air_c=-40.00 wind_kph=25
+      boiler set_c=12.50 tank_c=12.50 output_kw=87.760 fuel_l=28.984 refilled_l=1279.200
+      loop name=town pump=running restart_in_min=none pump_lpm=120 water=moving return_c=11.32 ice_in_min=568 ice_at=clinic cables_kwh=0.000
+      loop name=ridge pump=running restart_in_min=none pump_lpm=120 water=moving return_c=5.98 ice_in_min=360 ice_at=creek cables_kwh=0.000
+      {shore_line}\n
+      """
+    expect send("ann", "SHOW shore") == """
+      OK 6
+      {shore_line}
+      meters entered_l=12000.000 drawn_l=97.200 leaked_l=840.000 returned_l=11062.800 frozen_min=0
+      stretch name=feed laid=raised length_m=200 cable=off leak_lpm=0 repair_min=none coldest_c=12.09 ice_pct=0 ice_in_min=304
+      stretch name=boardwalk laid=raised length_m=450 cable=off leak_lpm=0 repair_min=none coldest_c=10.97 ice_pct=0 ice_in_min=223
+      stretch name=dock laid=bridge length_m=60 cable=on leak_lpm=7 repair_min=180 coldest_c=10.80 ice_pct=0 ice_in_min=none
+      stretch name=return laid=raised length_m=350 cable=off leak_lpm=0 repair_min=none coldest_c=10.07 ice_pct=0 ice_in_min=259\n
+      """
+    expect send("ann", "SLUGS shore dock") == """
+      OK 3
+      slug volume_l=99.250 temperature_c=10.92 ice_pct=0
+      slug volume_l=99.250 temperature_c=10.86 ice_pct=0
+      slug volume_l=66.520 temperature_c=10.80 ice_pct=0\n
+      """
+  })
+}
+
+test "polls show ice, and how long a loop has had it" with scenarios {
+  with_server(() => {
+    run_leaky_night()
+    command(["TRIP shore 3000", "ADVANCE 2500"])
+    shown = send("ann", "SHOW shore")
+    expect shown.contains(
+      "pump=tripped restart_in_min=500 pump_lpm=100 water=frozen return_c=none ice_in_min=0 "
+    )
+    expect shown.contains(" frozen_min={2_500 - 223}\n")
+    expect shown.contains(" coldest_c=0.00 ice_pct=96 ice_in_min=0\n")
+    expect shown.contains(" coldest_c=-24.94 ice_pct=100 ice_in_min=0\n")
+    expect send("ann", "SLUGS shore feed").count(" temperature_c=0.00 ice_pct=96\n") == 9
+  })
+}
+
+test "STATUS tells the boiler's setting from the tank's temperature" with scenarios {
+  with_server(() => {
+    command(["BOILER 20"])
+    expect send("ann", "STATUS").contains("boiler set_c=20.00 tank_c=8.00 ")
+    command(["ADVANCE 1", "BOILER OFF"])
+    expect send("ann", "STATUS").contains("boiler set_c=off tank_c=8.26 output_kw=149.999 ")
+    command(["ADVANCE 1"])
+
+    // 9 MJ, at 30.8 a liter
+    expect send("ann", "STATUS").contains(" output_kw=0.000 fuel_l=0.292 ")
+  })
+}
+
 test "an unknown name is refused" with scenarios {
   with_server(() => {
+    expect send("ann", each("LEAK town creek 5", "CABLE town creek ON")) == "ERR no_such_stretch\n"
     expect send("ann", each("SHOW moon", "PUMP moon 50", "SLUGS moon feed")) == "ERR no_such_loop\n"
     expect send("ann", "SLUGS town creek") == "ERR no_such_stretch\n"
   })
