@@ -64,6 +64,33 @@ test "QUIT, a long line or an unknown command closes the connection" with scenar
   })
 }
 
+test "a line may have 256 bytes, not counting its ending" with scenarios {
+  ending = each("", "\r")
+  with_server(() => {
+    expect send("ann", "PAUSE".pad_end(256) + ending) == "OK 0\n"
+    expect send("ann", "PAUSE".pad_end(257) + ending) == "ERR line_too_long\n"
+  })
+}
+
+test "a blank line gets no reply" with scenarios {
+  with_server(() => { expect send("ann", "\n \t\r\nPAUSE") == "OK 0\n" })
+}
+
+fn is_closed(connection: Str) -> Bool { write_bytes(connection, "", 100ms).is_closed() }
+
+test "a client is disconnected after 30 silent minutes, and no sooner" with scenarios {
+  last_sent = each("", "PAUSE\n", "PAU")
+  scenarios.run(main, settings: ["--listen", "127.0.0.1:8090", "--paused", "--speed", "1"], () => {
+    _ = write_bytes("ann", last_sent, 100ms)
+    _ = write_bytes("bo", last_sent, 100ms)
+    wait(29m + 50s)
+    expect not is_closed("ann")
+    _ = send("bo", "")
+    wait(20s)
+    expect is_closed("ann") and not is_closed("bo")
+  })
+}
+
 test "a shutdown doesn't wait for an idle client" with scenarios {
   with_server(() => {
     expect send("ann", "STATUS").starts_with("OK ")
@@ -323,6 +350,21 @@ test "the clock runs by itself, at its speed, until it's paused" with scenarios 
     command(["RESUME"])
     wait(20s)
     expect reading("STATUS", "clock", "minute") == "7"
+  })
+}
+
+test "by default, a simulated minute passes each second" with scenarios {
+  scenarios.run(main, settings: ["--listen", "127.0.0.1:8090"], () => {
+    wait(100.5s)
+    expect reading("STATUS", "clock", "minute") == "100"
+  })
+}
+
+test "--seed chooses the weather" with scenarios {
+  scenarios.run(main, settings: ["--listen", "127.0.0.1:8090", "--paused", "--seed", "7"], () => {
+    forecast = send("ann", "FORECAST")
+    command(["WEATHER SEED 7"])
+    expect send("ann", "FORECAST") == forecast
   })
 }
 

@@ -21,3 +21,37 @@ test "a pump can't be set to nothing, nor a boiler to ice" {
 }
 
 expect parse("STOP town") fails :bad_arguments(:stop)  // A stop has to state its restart.
+
+test "each command's words reach the right fields" {
+  (line, expected) = each<(Str, Command)>(
+    ("PUMP ridge 400", :pump("ridge", 400)),
+    ("STOP ridge 1", :stop("ridge", 1)),
+    ("START ridge", :start("ridge")),
+    ("BOILER 1", :boiler(1_000_000)),
+    ("BOILER 30", :boiler(30_000_000)),
+    ("BOILER OFF", :boiler(none)),
+    ("CABLE ridge ON", :cables("ridge", none, true)),
+    ("CABLE ridge OFF", :cables("ridge", none, false)),
+    ("CABLE ridge creek ON", :cables("ridge", "creek", true)),
+    ("CABLE ridge creek OFF", :cables("ridge", "creek", false)),
+    ("LEAK ridge creek 1", :leak("ridge", "creek", 1)),
+    ("LEAK ridge creek 400", :leak("ridge", "creek", 400)),
+    ("TRIP ridge 10080", :trip("ridge", 10_080)),
+    ("WEATHER STEADY 30 0", :steady_weather(Air { temperature: 30_000_000, wind_kph: 0 })),
+    ("WEATHER SEED -3", :made_up_weather(-3)),
+    ("PAUSE", :pause),
+    ("RESUME", :resume),
+    ("RESET 4", :reset(4)),
+  )
+  expect parse(line) == :command(expected)
+}
+
+test "a cable needs ON or OFF, and a leak, a stop and a trip have to be in range" {
+  expect parse("CABLE ridge {each("creek", "creek maybe", "creek ON now")}") fails :bad_arguments(
+    :cable
+  )
+  expect parse("LEAK ridge creek {each(0, 401)}") fails :bad_arguments(:leak)
+  minutes = each(0, 10_081)
+  expect parse("STOP ridge {minutes}") fails :bad_arguments(:stop)
+  expect parse("TRIP ridge {minutes}") fails :bad_arguments(:trip)
+}
