@@ -201,6 +201,13 @@ test "polls show ice, and how long a loop has had it" with scenarios {
   })
 }
 
+test "the loops get the tank's water as it is, however hot" with scenarios {
+  with_server(() => {
+    command(["WEATHER STEADY 30 0", "BOILER 30", "ADVANCE 1440"])
+    expect reading("SLUGS shore feed", "slug", "temperature_c") == "30.00"
+  })
+}
+
 test "STATUS tells the boiler's setting from the tank's temperature" with scenarios {
   with_server(() => {
     command(["BOILER 20"])
@@ -284,6 +291,19 @@ test "of a stop and a command that would undermine it, only the first is accepte
   })
 }
 
+// The race above is too long to be sure of reaching every order.
+test "a stop and the commands that would undermine it exclude each other in any order"
+    with scenarios {
+  lines = ["STOP ridge 1440", "CABLE ridge OFF", "WEATHER STEADY -60 100"]
+  order = each([0, 1, 2], [0, 2, 1], [1, 0, 2], [1, 2, 0], [2, 0, 1], [2, 1, 0])
+  with_server(() => {
+    command(["WEATHER STEADY -30 0", "CABLE ridge ON"])
+    for i in order {
+      expect send("client-{i}", lines[i]).starts_with("OK ") == ((i == 0) == (order[0] == 0))
+    }
+  })
+}
+
 test "a leak runs until the pump has been stopped for three hours in all" with scenarios {
   with_server(() => {
     command(["WEATHER STEADY -20 0", "LEAK town school 15", "ADVANCE 200"])
@@ -320,6 +340,7 @@ test "after a trip, ice forms just when and where the poll said" with scenarios 
     command(["ADVANCE 2000"])
     left = reading("STATUS", "loop name={name}", "ice_in_min").to_int() else panic("it's winter")
     place = reading("STATUS", "loop name={name}", "ice_at")
+    expect reading("SHOW {name}", "stretch name={place}", "ice_in_min") == "{left}"
 
     command(["TRIP {name} {left}", "ADVANCE {left - 1}"])
     expect send("ann", "SHOW {name}")
@@ -337,6 +358,16 @@ test "a trip can't be cut short, and can't lengthen a stop" with scenarios {
     expect send("ann", each("START town", "STOP town 1")) == "ERR pump_tripped\n"
     expect send("ann", "TRIP ridge 1000") == "ERR pump_stopped\n"
     command(["ADVANCE 30", "START town", "TRIP ridge 1000"])
+  })
+}
+
+test "another trip replaces the first one's time" with scenarios {
+  minutes = each(5, 50)
+  with_server(() => {
+    command(["TRIP town 30", "ADVANCE 10", "TRIP town {minutes}", "ADVANCE {minutes - 1}"])
+    expect send("ann", "SHOW town").contains("pump=tripped restart_in_min=1 ")
+    command(["ADVANCE 1"])
+    expect reading("SHOW town", "loop", "pump") == "running"
   })
 }
 
@@ -368,6 +399,13 @@ test "--seed chooses the weather" with scenarios {
   })
 }
 
+test "a bad option ends the program with 2, and a port that's taken with 1" with scenarios {
+  (options, exit_code) = each(("--speed 0", 2), ("--speed 6001", 2), ("--speed 6000", 1))
+  with_server(() => {
+    expect scenarios.run_command("--listen 127.0.0.1:8090 {options}").exit_code == exit_code
+  })
+}
+
 test "a reset starts the exercise again" with scenarios {
   with_server(() => {
     fresh = send("ann", "STATUS") + send("ann", "SHOW town")
@@ -395,6 +433,7 @@ test "a reset leaves the clock paused or running, and takes its seed" with scena
 test "HELP lists every command" with scenarios {
   with_server(() => {
     expect send("ann", "HELP").starts_with("OK 18\nSTATUS\nSHOW loop\n")
+    expect send("ann", "HELP").contains("\nLEAK loop stretch liters_per_minute(1..400)\n")
   })
 }
 
@@ -408,5 +447,26 @@ test "a stop that cuts it too fine is accepted with a warning, which comes true"
     expect reading("STATUS", "loop name=shore", "water") == "moving"
     command(["ADVANCE 1"])
     expect reading("STATUS", "loop name=shore", "water") == "frozen"
+  })
+}
+
+test "a stop's warning is about its own loop" with scenarios {
+  with_server(() => {
+    command(["PUMP ridge 10", "ADVANCE 1"])
+    expect send("ann", "STOP shore 1") == "OK 0\n"
+    expect send("ann", "STOP ridge 1").starts_with("OK 1\nwarning ice_after_restart_min=")
+  })
+}
+
+test "README.md's session has a stop refused, and then a cable that it relies on" with scenarios {
+  refusal = "ERR would_freeze loop=shore ice_in_min=208 ice_at=boardwalk\n"
+  with_server(() => {
+    command(["ADVANCE 600"])
+    expect send("ann", "STOP shore 240") == refusal
+    expect send("ann", "CABLE shore ON") == "OK 0\n"
+    expect send("ann", "STOP shore 240") == "OK 0\n"
+    expect send("ann", "CABLE shore OFF") == refusal
+    command(["START shore", "CABLE shore OFF"])
+    expect send("ann", "SHOW shore").count(" cable=off ") == 4
   })
 }
