@@ -30,6 +30,7 @@ fn Pipe.warming_by(self, milliwatts: Int) -> Int {
 
 pub fn Pipe.exposure(self, air: Air, is_cable_on: Bool) -> Exposure {
   claim never panics
+  claim (result.cable_warming > 0) == is_cable_on
 
   // The ground is permafrost, which feels a quarter of the air's swings and none of the wind.
   (surroundings, wind_percent) = match @laying {

@@ -64,6 +64,10 @@ pub fn Tank.fire_boiler(edit self) {
   claim old @heat <= @heat <= max(old @heat, @setpoint else 0)
   claim 0 <= @boiler_watts() <= 150_000
 
+  // All the heat that the tank gains is counted, and paid for in fuel.
+  claim @last_minute_joules == (@heat - old @heat) * joules_per_degree / degree
+  claim @total_joules == old @total_joules + @last_minute_joules
+
   // It burns exactly when the tank is below its setpoint.
   claim (@total_joules > old @total_joules)
     == (@setpoint is some(setpoint) and old @heat < setpoint)

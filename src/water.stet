@@ -46,6 +46,7 @@ pub fn after_a_minute(heat: Heat, exposure: Exposure) -> Heat {
   claim never panics
 
   // Water never cools past its surroundings, and a cable never takes it above 10 °C.
+  claim result <= max(without_cable(heat, exposure), 10 * degree)
   claim temperature(result) >= min(temperature(heat), exposure.surroundings)
   claim temperature(result) <= max(max(temperature(heat), exposure.surroundings), 10 * degree)
 
