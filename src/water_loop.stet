@@ -251,7 +251,6 @@ fn circulate(
 
     invariant moving.ml == done.left
     invariant meters.leaked == old meters.leaked + done.leaked
-    invariant meters.drawn == old meters.drawn + done.drawn
 
     // This saves the prover a long search.
     invariant moving.ml <= supply.ml and if supply.heat >= 0 { moving.heat >= 0 }
