@@ -2,20 +2,20 @@
 
 ## Open questions about the spec
 - **Should a stop be refused if the loop would freeze just after its restart?** Water that has cooled almost to 0 °C goes on cooling until the pump has flushed it out. The spec only refuses ice before the restart, so such a stop is accepted, with a warning.
+- **Should `START` be refused if it could bring ice before the stated restart?** Here it's accepted from anyone, and ends the stop along with its protection. So after it, `CABLE ... OFF` and `TRIP` can freeze the loop before the time that the stop had named.
 - **Does each operator get a plant?** The spec speaks of one village, so all connections share one, and anyone may give any command.
 - **May the estimate know the coming weather?** Here it does, so it's exact, where a real one would need a margin.
 
 ## What must always hold
 1. The liters entering a loop always equal those drawn, leaked and returned. The tank sends just what enters the loops, and is refilled with just what's drawn and leaked.
 2. A pump stop is refused if the loop is predicted to freeze before the stated restart.
-3. If the plant accepts my stop, the loop has no ice up to and including its restart, whatever anyone commands meanwhile.
+3. If the plant accepts my stop, the loop has no ice up to and including its restart, whatever anyone commands meanwhile. Only `START` or another `STOP` for that loop, or `RESET`, ends or moves a stop.
 4. A frozen stretch blocks its whole loop until it thaws.
 5. The time left that a poll shows is when ice really forms if circulation stops, and it forms where the poll said.
 6. A refused command changes nothing.
 
 ## Other rules
 - Ice in the very minute of the restart refuses a stop, since it would block the restart. So a frozen loop can't be stopped.
-- A stop ends only at its restart, by `START` on its loop, or by `RESET`.
 - During a stop, a `CABLE` or `WEATHER` command that would bring ice by the restart is refused, and so is `TRIP`. Another `STOP` replaces the restart, and is checked like the first.
 - The warning about ice after a restart looks a day past the restart, and supposes that no more commands come.
 - A tripped pump can't be started or stopped until its time is up. Another `TRIP` replaces that time.
@@ -32,4 +32,4 @@
 - The plant starts at midnight on January 1, with all its water at 8 °C, the boiler set to 8 °C, the pumps at 120 liters a minute and the cables off. Nothing is saved when the server ends.
 - `RESET` leaves the clock paused or running, as it was.
 - Temperatures are shown rounded down, and the share of ice rounded up.
-- A blank line is ignored. A line may have 256 bytes, and a client that's silent for 30 minutes is disconnected.
+- A blank line is ignored. A line may have 256 bytes before its ending, and a client that's silent for 30 minutes is disconnected.

@@ -76,17 +76,41 @@ A request is one line, in either case. The reply is `OK n` followed by n lines, 
 The errors are `usage`, `no_such_loop`, `no_such_stretch`, `would_freeze`, `pump_tripped` and `pump_stopped`, and three that close the connection: `unknown_command`, `line_too_long` and `server_full`.
 
 ## What's proved
-These hold for the plant's own model of cooling, in every call that returns.
+These hold for the plant's own model of cooling, in every call that returns. The proofs begin at a command that has been parsed, and end at the plant's state.
+
+**Water**
 - On each loop's meters, the liters entering equal those drawn, leaked and returned. Every stretch stays exactly full, and gives out as much as it takes in.
-- A stop is refused exactly when the pump has tripped, or some slug in the loop would have ice by the restart.
-- A loop has no ice while an accepted stop lasts, or in the minute that it restarts, whatever is commanded meanwhile.
+- The tank sends exactly what enters the loops, gets all that they return, and is refilled with exactly what's drawn and leaked. It never has ice.
+- In each minute, each leak takes its share of what arrives, and then the homes take theirs for that hour.
 - While any slug in a loop has ice, no water moves in that loop and its meters stand still. With no ice and a running pump, the whole flow enters.
-- The estimate gives the first minute in the coming week at which standing water would have ice, and a stretch that would have it. Each minute that the water stands follows that prediction.
-- When the plant refuses a stop, a start, a trip, or a change of cables or weather, it's left as it was.
+
+**Stops, trips and the estimate**
+- A stop is refused exactly when there's no such loop, the pump has tripped, or some slug in the loop would have ice by the restart.
+- An accepted stop lasts until its restart. Only `START` or another `STOP` for that loop, or `RESET`, can end or move it.
+- A loop has no ice while its stop lasts, or in the minute that it restarts by itself, whatever else is commanded meanwhile. That promises nothing once `START` has ended the stop.
+- Each minute of a stop is a minute's work on every leak in that loop, and no other minute is. A tripped pump restarts on time.
+- The estimate gives the first minute in the coming week at which standing water would have ice, and a stretch that would have it. If the pump is off and time advances with no other command, there's no ice before that minute, and then there is in that stretch.
+
+**Commands**
+- Each command is accepted exactly when src/promises.stet says, and a refused one changes nothing.
+- An accepted one sets what it names, and changes nothing else. `ADVANCE` moves the clock by its minutes, and `RESET` makes a new plant with its seed.
+- Only `PAUSE` and `RESUME` hold or release the clock. A tick moves it one minute, or changes nothing if it's paused.
+
+**Limits of the physics**
+- Standing water never cools below its surroundings. A cable warms only while it's on, and never beyond 10 °C.
+- The boiler burns exactly when the tank is below its setting. It never overshoots or gives more than 150 kW, and all of its heat is counted.
 
 ## What's only tested
-- That the model is sound physics. Cooling, freezing, mixing, the cables and the boiler's fuel are compared with textbook formulas.
-- How much the homes draw and the leaks take, repairs, the tank's refill, the weather, and the warning about ice after a restart.
-- That each command reaches the right rule, that polls print the right numbers, the running clock, and clients that act at the same time.
+- That the model is sound physics. Cooling, freezing, mixing, the cables and the boiler's fuel are compared with textbook formulas. The proofs about ice use the same formula for cooling as the plant does, so they can't show that it's right.
+- The temperature of moving water, from the tank and back to it.
+- That `ADVANCE` does nothing but run its minutes, and the state in which a new plant starts.
+- The weather, and the warning about ice after a restart.
+- Parsing, which error a refusal gives and its figures, and all that polls print.
+- The options, the pace of the running clock, the limits on a line and on silence, and clients that act at the same time.
 
-Each number's range is checked as it's read, and arithmetic that isn't proved safe is checked as it runs. The rules of the model are in NOTES.md.
+No test covers `server_full`, or that the clock keeps its pace when its ticks are late.
+
+## What's checked as it runs
+Each number's range is checked as it's read, and arithmetic and indexes that aren't proved safe are checked as they run. A command runs on a draft, so if one of those fails, the plant is left as it was.
+
+The rules of the model are in NOTES.md.
