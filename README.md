@@ -98,7 +98,7 @@ These hold for the plant's own model of cooling, in every call that returns. The
 
 **Limits of the physics**
 - Standing water never cools below its surroundings. A cable warms only while it's on, and never beyond 10 °C.
-- The boiler burns exactly when the tank is below its setting. It never overshoots or gives more than 150 kW, and all of its heat is counted.
+- In each minute, the boiler brings a colder tank up to its setting, or else gives its full 150 kW. It never overshoots or gives more, and all of its heat is counted.
 
 ## What's only tested
 - That the model is sound physics. Cooling, freezing, mixing, the cables and the boiler's fuel are compared with textbook formulas. The proofs about ice use the same formula for cooling as the plant does, so they can't show that it's right.

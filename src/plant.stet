@@ -124,6 +124,9 @@ fn Plant.run_minute(edit self) {
       and each.has_kept_settings((old @loops)[i], old @now)
   }
 
+  // The boiler runs once, after the returns have mixed in.
+  claim @tank.has_fired_once(old @tank)
+
   // A stopped pump restarts at the stated minute, in a loop that has no ice.
   claim every i, each in @loops {
     if (old @loops)[i].pump is :stopped(restart) {

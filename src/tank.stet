@@ -58,15 +58,28 @@ pub fn Tank.exchange(edit self, sent_ml: Int, returned: Slug) {
   @refilled_ml += refill.ml
 }
 
+// The boiler has had one minute since `before`. It gave at most 150 kW and didn't overshoot, and if
+// the tank is still below its setpoint, it gave all but a watt of that.
+pub spec fn Tank.has_fired_once(self, before: Tank) -> Bool {
+  joules = @total_joules - before.total_joules
+  setpoint = before.setpoint else 0
+  @setpoint == before.setpoint
+    and @last_minute_joules == joules
+    and 0 <= joules <= 150_000 * 60
+    and (joules == 0 or @heat <= setpoint)
+    and (@heat >= setpoint or joules >= 149_999 * 60)
+}
+
 // Burns what it takes to reach the setpoint, or as much as the boiler can in a minute.
 pub fn Tank.fire_boiler(edit self) {
-  // It never cools the tank or overshoots, and gives at most 150 kW.
+  claim @has_fired_once(old self)
+
+  // It never cools the tank or overshoots, and shows at most 150 kW.
   claim old @heat <= @heat <= max(old @heat, @setpoint else 0)
   claim 0 <= @boiler_watts() <= 150_000
 
-  // All the heat that the tank gains is counted, and paid for in fuel.
+  // All the heat that the tank gains is counted.
   claim @last_minute_joules == (@heat - old @heat) * joules_per_degree / degree
-  claim @total_joules == old @total_joules + @last_minute_joules
 
   // It burns exactly when the tank is below its setpoint.
   claim (@total_joules > old @total_joules)
