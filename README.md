@@ -93,8 +93,8 @@ These hold for the plant's own model of cooling, in every call that returns. The
 
 **Commands**
 - Each command is accepted exactly when src/promises.stet says, and a refused one changes nothing.
-- An accepted one sets what it names, and changes nothing else. `ADVANCE` moves the clock by its minutes, and `RESET` makes a new plant with its seed.
-- Only `PAUSE` and `RESUME` hold or release the clock. A tick moves it one minute, or changes nothing if it's paused.
+- An accepted one sets what it names, and changes nothing else. `ADVANCE` runs its minutes one by one and does nothing else, and `RESET` makes a new plant with its seed.
+- Only `PAUSE` and `RESUME` hold or release the clock. A tick runs one minute, or changes nothing if it's paused.
 
 **Limits of the physics**
 - Standing water never cools below its surroundings. A cable warms only while it's on, and never beyond 10 °C.
@@ -103,7 +103,7 @@ These hold for the plant's own model of cooling, in every call that returns. The
 ## What's only tested
 - That the model is sound physics. Cooling, freezing, mixing, the cables and the boiler's fuel are compared with textbook formulas. The proofs about ice use the same formula for cooling as the plant does, so they can't show that it's right.
 - The temperature of moving water, from the tank and back to it.
-- That `ADVANCE` does nothing but run its minutes, and the state in which a new plant starts.
+- The state in which a new plant starts.
 - The weather, and the warning about ice after a restart.
 - Parsing, which error a refusal gives and its figures, and all that polls print.
 - The options, the pace of the running clock, the limits on a line and on silence, and clients that act at the same time.

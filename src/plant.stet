@@ -67,7 +67,24 @@ pub fn Plant.find_loop(self, name: Str) -> Size fails Refusal {
   @loops.find_where(each => each.name == name) else fail Refusal.no_such_loop
 }
 
+// The plant once that many minutes have run, and nothing else has happened.
+pub spec fn Plant.after_minutes(self, minutes: Int) -> Plant {
+  decreases minutes
+
+  if minutes <= 0 { return self }
+  @after_minutes(minutes - 1).after_a_minute()
+}
+
+// Only `after_minutes` calls this, since a spec can't call a method that edits.
+fn Plant.after_a_minute(self) -> Plant {
+  var later = copy self
+  later.run_minute()
+  later
+}
+
 pub fn Plant.advance(edit self, minutes: Span) {
+  // So all that `run_minute` claims holds for each of these minutes.
+  claim identical(self, (old self).after_minutes(minutes))
   claim @now == old @now + minutes
 
   // In a loop whose pump is off throughout, the first ice forms just when and where the estimate
@@ -86,7 +103,8 @@ pub fn Plant.advance(edit self, minutes: Span) {
     }
   }
 
-  for _ in 0..minutes {
+  for done in 0..minutes {
+    invariant identical(self, (old self).after_minutes(done))
     invariant every i, before in old @loops {
       if standing.is_off_until(before, @now) {
         standing.is_on_course(before, @loops[i], @weather, old @now, @now)

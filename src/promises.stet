@@ -64,8 +64,11 @@ pub spec fn is_done(command: Command, before: Plant, after: Plant) -> Bool {
     }
     :steady_weather(air) => changes_weather(before, after, Weather.steady(air))
     :made_up_weather(seed) => changes_weather(before, after, Weather.made_up(seed))
-    :advance(minutes) =>
-      after.now == before.now + minutes and identical(after.weather, before.weather)
+    :advance(minutes) => {
+      identical(after, before.after_minutes(minutes))
+        and after.now == before.now + minutes
+        and identical(after.weather, before.weather)
+    }
     :pause | :resume => identical(after, before)
     :reset(seed) => identical(after, Plant.new(Weather.made_up(seed)))
   }
