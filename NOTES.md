@@ -30,6 +30,7 @@
 - Wind chills bridges twice as much as raised pipe. Buried pipe feels no wind, and a quarter of the air's swings.
 - The weather changes on the hour, and a made-up year repeats after 365 days.
 - The plant starts at midnight on January 1, with all its water at 8 °C, the boiler set to 8 °C, the pumps at 120 liters a minute and the cables off. Nothing is saved when the server ends.
+- If the server is held up for more than a tick or two, the clock carries on from where it was, and doesn't make up the minutes that it missed.
 - `RESET` leaves the clock paused or running, as it was.
 - Temperatures are shown rounded down, and the share of ice rounded up.
 - A blank line is ignored. A line may have 256 bytes before its ending, and a client that's silent for 30 minutes is disconnected.

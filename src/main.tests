@@ -1,4 +1,5 @@
 // These tests run the real main on a simulated network and clock.
+import sim
 import tasks
 import server/scenarios { checkpoint, send_sigterm, wait, write_bytes }
 
@@ -389,6 +390,35 @@ test "by default, a simulated minute passes each second" with scenarios {
     wait(100.5s)
     expect reading("STATUS", "clock", "minute") == "100"
   })
+}
+
+// Runs the clock at a minute a second beside `other_work`, and returns the minute that it reached.
+fn minute_after(other_work: concurrent fn()) -> Int {
+  with Shared = shared_state.new(Simulator.new(1, false)) {
+    tasks.cancel_when(other_work, () => run_clock(60))
+    shared_state.read(Shared, simulator => simulator.plant.now)
+  }
+}
+
+test "the clock keeps its pace when other work makes its ticks late" {
+  minute = minute_after(() => {
+    for _ in 0..335 {  // 100.5 seconds in all
+      sim.block_core(300ms)
+      _ = tasks.sleep(0s)
+    }
+  })
+
+  expect minute == 100
+}
+
+test "after a stall, the clock carries on without the minutes that it missed" {
+  minute = minute_after(() => {
+    _ = tasks.sleep(5.5s)
+    sim.block_core(60s)
+    _ = tasks.sleep(10.5s)
+  })
+
+  expect minute == 5 + 2 + 10  // The tick that was held up runs, and the next is due at once.
 }
 
 test "--seed chooses the weather" with scenarios {
