@@ -106,9 +106,7 @@ These hold for the plant's own model of cooling, in every call that returns. The
 - The state in which a new plant starts.
 - The weather, and the warning about ice after a restart.
 - Parsing, which error a refusal gives and its figures, and all that polls print.
-- The options, the pace of the running clock, even when its ticks are late, the limits on a line and on silence, and clients that act at the same time.
-
-No test covers `server_full`.
+- The options, the pace of the running clock, even when its ticks are late, the limits on a line, on silence and on clients, and clients that act at the same time.
 
 ## What's checked as it runs
 Each number's range is checked as it's read, and arithmetic and indexes that aren't proved safe are checked as they run. A command runs on a draft, so if one of those fails, the plant is left as it was.

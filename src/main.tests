@@ -92,6 +92,34 @@ test "a client is disconnected after 30 silent minutes, and no sooner" with scen
   })
 }
 
+// The real server has room for as many clients as the machine does.
+fn serve_one_client() -> u8 {
+  with Shared = shared_state.new(Simulator.new(1, true)) {
+    has_listened = listener.serve(
+      "127.0.0.1",
+      scenarios.port,
+      listener.Options { ..talk.options, max_connections: 1 },
+      _ => {},
+      connection => talk.handle_connection(edit connection),
+      talk.send_goodbye,
+    )
+    if has_listened { 0 } else { 1 }
+  }
+}
+
+test "a full server turns a newcomer away, until a client has left" with scenarios {
+  scenarios.run(serve_one_client, () => {
+    command(["ADVANCE 1"])
+    refusal = write_bytes("bo", "ADVANCE 5\n", 1s)
+    expect refusal.bytes() == "ERR server_full\n".bytes
+    expect refusal.is_closed()
+
+    command(["QUIT"])
+    scenarios.close("ann")
+    expect send("cy", "ADVANCE 1") == "OK 1\nclock minute=2\n"
+  })
+}
+
 test "a shutdown doesn't wait for an idle client" with scenarios {
   with_server(() => {
     expect send("ann", "STATUS").starts_with("OK ")
