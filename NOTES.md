@@ -1,8 +1,9 @@
 # Notes
 
 ## Open questions about the spec
-- **Should a stop be refused if the loop would freeze just after its restart?** Water that has cooled almost to 0 °C goes on cooling until the pump has flushed it out. The spec only refuses ice before the restart, so such a stop is accepted, with a warning.
-- **Should `START` be refused if it could bring ice before the stated restart?** Here it's accepted from anyone, and ends the stop along with its protection. So after it, `CABLE ... OFF` and `TRIP` can freeze the loop before the time that the stop had named.
+- **Should a stop be refused if the loop would freeze just after its restart?** Water that has cooled almost to 0 °C goes on cooling until the pump has flushed it out. The spec only refuses ice before the restart, so such a stop is accepted, with a warning. After `RESET 1` and `ADVANCE 600`, `STOP shore 205` is one.
+- **Should other commands give that warning too?** Only `STOP` gives it, so a later command can lead to ice just after the restart and get a plain `OK`. From that same start, `STOP shore 180` and `PUMP shore 40` do, and so do `CABLE shore ON`, `STOP shore 205` and `CABLE shore OFF`. They could warn, or be refused.
+- **Should `START` be refused if it could bring ice before the stated restart?** Here it's accepted from anyone, and ends the stop along with its protection. So after it, `CABLE ... OFF` and `TRIP` can freeze the loop before the time that the stop had named. So can `START` itself, with no warning, if a slow pump then draws on a cold tank.
 - **Does each operator get a plant?** The spec speaks of one village, so all connections share one, and anyone may give any command.
 - **May the estimate know the coming weather?** Here it does, so it's exact, where a real one would need a margin.
 
@@ -27,10 +28,10 @@
 - What's drawn or leaked is replaced in the 8,000-liter tank by lake water at 1 °C. The boiler gives up to 150 kW, and its fuel never runs out.
 - The tank never has ice, even with the boiler off.
 - A cable gives up to 20 W a meter, and heats no water above 10 °C. That may not be enough in the worst weather.
-- Wind chills bridges twice as much as raised pipe. Buried pipe feels no wind, and a quarter of the air's swings.
+- Wind chills bridges twice as much as raised pipe. Buried pipe feels no wind, and a quarter of the air's swings. Its ground is at -2 °C when the air is at 0 °C, so it can freeze in any air below 8 °C.
 - The weather changes on the hour, and a made-up year repeats after 365 days.
 - The plant starts at midnight on January 1, with all its water at 8 °C, the boiler set to 8 °C, the pumps at 120 liters a minute and the cables off. Nothing is saved when the server ends.
 - If the server is held up for more than a tick or two, the clock carries on from where it was, and doesn't make up the minutes that it missed.
 - `RESET` leaves the clock paused or running, as it was.
-- Temperatures are shown rounded down, and the share of ice rounded up.
+- Temperatures are shown rounded down, and the share of ice rounded up. A stretch's `ice_pct` is that of its coldest slug, and `return_c` and `output_kw` are those of the last minute.
 - A blank line is ignored. A line may have 256 bytes before its ending, and a client that's silent for 30 minutes is disconnected.

@@ -92,17 +92,17 @@ These hold for the plant's own model of cooling, in every call that returns. The
 - The estimate gives the first minute in the coming week at which standing water would have ice, and a stretch that would have it. If the pump is off and time advances with no other command, there's no ice before that minute, and then there is in that stretch.
 
 **Commands**
-- Each command is accepted exactly when src/promises.stet says, and a refused one changes nothing.
+- Apart from `STOP`, a command is refused exactly when it names no such loop or stretch, starts a tripped pump, trips a stopped one, or would bring ice during a stop. A refused command changes nothing.
 - An accepted one sets what it names, and changes nothing else. `ADVANCE` runs its minutes one by one and does nothing else, and `RESET` makes a new plant with its seed.
 - Only `PAUSE` and `RESUME` hold or release the clock. A tick runs one minute, or changes nothing if it's paused.
 
 **Limits of the physics**
-- Standing water never cools below its surroundings. A cable warms only while it's on, and never beyond 10 °C.
+- In a loop that stands still, water never cools below its surroundings, and a cable warms it only while it's on, and never beyond 10 °C.
 - In each minute, the boiler brings a colder tank up to its setting, or else gives its full 150 kW. It never overshoots or gives more, and all of its heat is counted.
 
 ## What's only tested
 - That the model is sound physics. Cooling, freezing, mixing, the cables and the boiler's fuel are compared with textbook formulas. The proofs about ice use the same formula for cooling as the plant does, so they can't show that it's right.
-- The temperature of moving water, from the tank and back to it.
+- That slugs move along a stretch in order, and the temperature of moving water, from the tank and back to it. Of moving water, only the liters are proved.
 - The state in which a new plant starts.
 - The weather, and the warning about ice after a restart.
 - Parsing, which error a refusal gives and its figures, and all that polls print.

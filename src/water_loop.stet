@@ -17,7 +17,7 @@ pub type LeakRate = Int where 1 <= it <= 400
 pub type Pump =
   | running
   | stopped(restart: Minute)  // by an operator, and only if that's safe
-  | tripped(restart: Minute)  // by a fault, which nobody can refuse or cut short
+  | tripped(restart: Minute)  // by a fault, which no start or stop can cut short
 
 pub fn Pump.restart(self) -> Minute? {
   match self {
