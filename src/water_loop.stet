@@ -249,8 +249,8 @@ fn circulate(
   for at, edit stretch in stretches {
     spec done = shares((old stretches)[..at], supply.ml, now)
 
-    invariant moving.ml == done.left
-    invariant meters.leaked == old meters.leaked + done.leaked
+    // The water and the leaks' meter are as `shares` says for the stretches so far.
+    invariant moving.ml == done.left and meters.leaked == old meters.leaked + done.leaked
 
     // This saves the prover a long search.
     invariant moving.ml <= supply.ml and if supply.heat >= 0 { moving.heat >= 0 }
