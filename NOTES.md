@@ -1,12 +1,5 @@
 # Notes
 
-## Open questions about the spec
-- **Should a stop be refused if the loop would freeze just after its restart?** Water that has cooled almost to 0 °C goes on cooling until the pump has flushed it out. The spec only refuses ice before the restart, so such a stop is accepted, with a warning. After `RESET 1` and `ADVANCE 600`, `STOP shore 205` is one.
-- **Should other commands give that warning too?** Only `STOP` gives it, so a later command can lead to ice just after the restart and get a plain `OK`. From that same start, `STOP shore 180` and `PUMP shore 40` do, and so do `CABLE shore ON`, `STOP shore 205` and `CABLE shore OFF`. They could warn, or be refused.
-- **Should `START` be refused if it could bring ice before the stated restart?** Here it's accepted from anyone, and ends the stop along with its protection. So after it, `CABLE ... OFF` and `TRIP` can freeze the loop before the time that the stop had named. So can `START` itself, with no warning, if a slow pump then draws on a cold tank.
-- **Does each operator get a plant?** The spec speaks of one village, so all connections share one, and anyone may give any command.
-- **May the estimate know the coming weather?** Here it does, so it's exact, where a real one would need a margin.
-
 ## What must always hold
 1. The liters entering a loop always equal those drawn, leaked and returned. The tank sends just what enters the loops, and is refilled with just what's drawn and leaked.
 2. A pump stop is refused if the loop is predicted to freeze before the stated restart.
@@ -14,11 +7,20 @@
 4. A frozen stretch blocks its whole loop until it thaws.
 5. The time left that a poll shows is when ice really forms if circulation stops, and it forms where the poll said.
 6. A refused command changes nothing.
+7. A warning comes true. If only time passes, that loop has no ice before the minute given, and then has ice in the stretch given.
+8. Silence can be trusted. If my accepted `PUMP`, `STOP`, `START`, `BOILER` or `CABLE` gives no warning for a loop that has no ice, and only time passes, that loop has none for its whole span. That's the next 1,440 minutes, including the last, or if its pump is stopped or tripped, until 1,440 minutes after its restart.
+9. Looking ahead changes nothing in the plant: not its clock, its water, its meters or its fuel.
 
 ## Other rules
 - Ice in the very minute of the restart refuses a stop, since it would block the restart. So a frozen loop can't be stopped.
 - During a stop, a `CABLE` or `WEATHER` command that would bring ice by the restart is refused, and so is `TRIP`. Another `STOP` replaces the restart, and is checked like the first.
-- The warning about ice after a restart looks a day past the restart, and supposes that no more commands come.
+- An accepted `PUMP`, `STOP`, `START`, `BOILER` or `CABLE` warns of each loop that has no ice now, and would have some within its span if no more commands came. It does so whichever loop it names, and whether or not it's the cause. No other reply warns.
+- A loop that has ice now gets no warning, even if it would thaw and freeze again.
+- A warning names the stretch with the loop's first ice, or of several in that minute, the first in the order of flow.
+- A warning never refuses a command. So a stop that freezes only after its restart is accepted, with the warning.
+- `START` isn't refused for the sake of ice. It ends the stop and its protection.
+- The estimate and the warnings know the coming weather. The warnings also take in the shared tank, restarts, mended leaks, and other loops that freeze or thaw.
+- All connections share one plant, and anyone may give any command.
 - A tripped pump can't be started or stopped until its time is up. Another `TRIP` replaces that time.
 - Any ice at all freezes a stretch, and it has thawed when all of it has melted. Water stays at 0 °C while it freezes, and melting takes back all the heat that freezing gave up. Ice doesn't burst pipes.
 - A running pump moves water again as soon as its loop has thawed.
