@@ -49,11 +49,21 @@ A request is one line, in either case. The reply is `OK n` followed by n lines, 
 | Operator's command | What it does |
 |-|-|
 | `PUMP loop liters_per_minute` | Sets the flow, from 10 to 400 |
-| `STOP loop minutes` | Stops the pump, which restarts by itself after that long. It may warn that ice would form `ice_after_restart_min` minutes after the restart |
+| `STOP loop minutes` | Stops the pump, which restarts by itself after that long |
 | `START loop` | Ends a stop early |
 | `BOILER celsius`, `BOILER OFF` | Sets the tank's temperature, from 1 to 30 |
 | `CABLE loop [stretch] ON`, or `OFF` | Switches one stretch's cable, or all of the loop's |
 | `QUIT` | Closes the connection |
+
+When `PUMP`, `STOP`, `START`, `BOILER` or `CABLE` is accepted, its reply has a warning for each loop that's heading for ice, whichever loop it names and whatever the cause. After `RESET 1` and `ADVANCE 600`:
+
+    > STOP shore 180
+    OK 0
+    > PUMP shore 40
+    OK 1
+    warning loop=shore freezes_in_min=214 freezes_at=return
+
+That's when and where the loop's first ice forms if no more commands come, counted from now. A warning looks 1,440 minutes ahead, or if that loop's pump is stopped or tripped, until 1,440 minutes after its restart. A loop that has ice already gets none, and a warning never refuses a command.
 
 | Instructor's command | What it does |
 |-|-|
@@ -104,7 +114,7 @@ These hold for the plant's own model of cooling, in every call that returns. The
 - That the model is sound physics. Cooling, freezing, mixing, the cables and the boiler's fuel are compared with textbook formulas. The proofs about ice use the same formula for cooling as the plant does, so they can't show that it's right.
 - That slugs move along a stretch in order, and the temperature of moving water, from the tank and back to it. Of moving water, only the liters are proved.
 - The state in which a new plant starts.
-- The weather, and the warning about ice after a restart.
+- The weather, and the warnings.
 - Parsing, which error a refusal gives and its figures, and all that polls print.
 - The options, the pace of the running clock, even when its ticks are late, the limits on a line, on silence and on clients, and clients that act at the same time.
 

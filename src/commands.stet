@@ -4,6 +4,7 @@ import shared_state { SharedState }
 import ./plant { Plant }
 import ./promises
 import ./protocol { Command }
+import ./warnings
 import ./weather { Weather }
 
 pub shared port Shared = SharedState<Simulator>
@@ -45,13 +46,7 @@ pub fn Simulator.run(edit self, command: Command) -> List<Text> {
 
   match command {
     :pump(name, flow) => @plant.set_flow(@plant.find_loop(name), flow)
-    :stop(name, minutes) => {
-      index = @plant.find_loop(name)
-      @plant.stop_pump(index, minutes)
-      if @plant.ice_after_restart(index, minutes) is some(after) {
-        return ["warning ice_after_restart_min={after}"]
-      }
-    }
+    :stop(name, minutes) => @plant.stop_pump(@plant.find_loop(name), minutes)
     :start(name) => @plant.start_pump(@plant.find_loop(name))
     :boiler(setpoint) => @plant.set_boiler(setpoint)
     :cables(name, stretch_name, is_on) => {
@@ -75,5 +70,5 @@ pub fn Simulator.run(edit self, command: Command) -> List<Text> {
     :made_up_weather(seed) => @plant.set_weather(Weather.made_up(seed))
   }
 
-  []
+  if command.is_operators() { warnings.lines(@plant) } else { [] }
 }

@@ -500,7 +500,8 @@ test "a stop that cuts it too fine is accepted with a warning, which comes true"
     command(["ADVANCE 600"])
     expect reading("STATUS", "loop name=shore", "ice_in_min") == "208"
     expect send("ann", "STOP shore 180") == "OK 0\n"
-    expect send("ann", "STOP shore 205") == "OK 1\nwarning ice_after_restart_min=5\n"
+    expect send("ann", "STOP shore 205")
+      == "OK 1\nwarning loop=shore freezes_in_min=210 freezes_at=return\n"
     command(["ADVANCE 209"])
     expect reading("STATUS", "loop name=shore", "water") == "moving"
     command(["ADVANCE 1"])
@@ -508,11 +509,121 @@ test "a stop that cuts it too fine is accepted with a warning, which comes true"
   })
 }
 
-test "a stop's warning is about its own loop" with scenarios {
+// The reply that has these warnings, each of which is a loop, the minutes and a stretch.
+fn warns(expected: [(Str, Int, Str)]) -> Text {
+  var reply = "OK {expected.size}\n"
+  for (name, minutes, place) in expected {
+    reply.add("warning loop={name} freezes_in_min={minutes} freezes_at={place}\n")
+  }
+
+  reply
+}
+
+test "a stop warns of other loops too" with scenarios {
   with_server(() => {
     command(["PUMP ridge 10", "ADVANCE 1"])
-    expect send("ann", "STOP shore 1") == "OK 0\n"
-    expect send("ann", "STOP ridge 1").starts_with("OK 1\nwarning ice_after_restart_min=")
+    expect send("ann", "STOP shore 1").starts_with("OK 1\nwarning loop=ridge ")
+    expect send("ann", "STOP ridge 1").starts_with("OK 1\nwarning loop=ridge ")
+  })
+}
+
+test "slowing a stopped pump brings a warning, which comes true" with scenarios {
+  with_server(() => {
+    command(["RESET 1", "ADVANCE 600"])
+    expect send("ann", "STOP shore 180") == "OK 0\n"
+    expect send("ann", "PUMP shore 40") == warns([("shore", 214, "return")])
+    command(["ADVANCE 213"])
+    expect reading("STATUS", "loop name=shore", "water") == "moving"
+    command(["ADVANCE 1"])
+    expect reading("STATUS", "loop name=shore", "water") == "frozen"
+    expect send("ann", "SHOW shore").count(" ice_pct=0 ") == 3
+    expect reading("SHOW shore", "stretch name=return", "ice_pct") == "1"
+  })
+}
+
+test "a cable clears a warning, and switching it off brings it back" with scenarios {
+  with_server(() => {
+    command(["RESET 1", "ADVANCE 600"])
+    expect send("ann", "STOP shore 205") == warns([("shore", 210, "return")])
+    expect send("ann", "CABLE shore ON") == "OK 0\n"
+    expect send("ann", "CABLE shore OFF") == warns([("shore", 210, "return")])
+  })
+}
+
+// Ridge's airstrip and return freeze in the same minute.
+test "switching the boiler off warns of every loop each time, and changes nothing else"
+    with scenarios {
+  with_server(() => {
+    command(["RESET 1", "ADVANCE 600"])
+    polls = "STATUS\nSHOW town\nSHOW ridge\nSHOW shore"
+    before = send("ann", polls)
+    for _ in 0..2 {
+      expect send("ann", "BOILER OFF")
+        == warns([("town", 784, "return"), ("ridge", 671, "airstrip"), ("shore", 613, "return")])
+    }
+
+    expect send("ann", "BOILER 8") == "OK 0\n"
+    expect send("ann", polls) == before
+  })
+}
+
+test "a start that brings ice sooner is accepted, with a warning" with scenarios {
+  with_server(() => {
+    command(["RESET 1", "ADVANCE 600"])
+    command(["STOP shore 190", "BOILER OFF", "PUMP town 400", "LEAK town feed 400", "ADVANCE 100"])
+    expect send("ann", "PUMP shore 10")
+      == warns([("town", 438, "clinic"), ("ridge", 205, "airstrip"), ("shore", 109, "boardwalk")])
+    expect send("ann", "START shore")
+      == warns([("town", 438, "clinic"), ("ridge", 205, "airstrip"), ("shore", 86, "feed")])
+  })
+}
+
+test "a tripped loop is warned of until it has ice, but not by a trip or a refusal" with scenarios {
+  with_server(() => {
+    command(["RESET 1", "ADVANCE 600"])
+    expect send("ann", "TRIP shore 300") == "OK 0\n"
+    expect send("ann", "PUMP town 120") == warns([("shore", 208, "boardwalk")])
+    expect send("ann", "STOP town 600")
+      == "ERR would_freeze loop=town ice_in_min=538 ice_at=clinic\n"
+    command(["ADVANCE 208"])
+    expect reading("STATUS", "loop name=shore", "water") == "frozen"
+    expect send("ann", "PUMP town 120") == "OK 0\n"
+  })
+}
+
+test "the day that a warning looks at includes its last minute" with scenarios {
+  with_server(() => {
+    command(["RESET 1", "ADVANCE 600", "WEATHER STEADY -10 0"])
+    expect send("ann", "BOILER OFF") == warns([("shore", 1409, "return")])
+    command(["ADVANCE 18"])
+    expect send("ann", "BOILER OFF") == warns([("shore", 1391, "return")])
+    command(["ADVANCE 1"])
+    expect send("ann", "BOILER OFF")
+      == warns([("ridge", 1440, "airstrip"), ("shore", 1390, "return")])
+  })
+}
+
+test "one loop's stop doesn't lengthen another's day" with scenarios {
+  with_server(() => {
+    command(["RESET 1", "ADVANCE 600", "WEATHER STEADY -5 0"])
+    expect send("ann", "BOILER OFF") == "OK 0\n"
+    expect send("ann", "STOP town 1000") == warns([("town", 2374, "clinic")])
+    command(["ADVANCE 2310"])
+    expect reading("STATUS", "loop name=shore", "water") == "moving"
+    command(["ADVANCE 1"])
+    expect reading("STATUS", "loop name=shore", "water") == "frozen"
+  })
+}
+
+test "the instructor's commands don't warn" with scenarios {
+  with_server(() => {
+    expect send("ann", "BOILER OFF").starts_with("OK 3\n")
+    expect send("ann", "ADVANCE 1") == "OK 1\nclock minute=1\n"
+    for line in ["LEAK town feed 5", "TRIP ridge 5", "WEATHER STEADY -40 0", "WEATHER SEED 1"] {
+      expect send("ann", line) == "OK 0\n"
+    }
+
+    for line in ["RESUME", "PAUSE", "RESET 1"] { expect send("ann", line) == "OK 0\n" }
   })
 }
 

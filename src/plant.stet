@@ -192,20 +192,6 @@ pub fn Plant.stop_pump(edit self, index: Size, minutes: Span) fails Refusal {
   @loops[index] = changed
 }
 
-// Water that's almost frozen at a restart goes on cooling until it's flushed out. This rehearses a
-// stop of `minutes` that has just begun, and returns how long after the restart the loop would
-// freeze, if that's within a day.
-pub fn Plant.ice_after_restart(self, index: Size, minutes: Span) -> Int? {
-  var rehearsal = copy self
-  rehearsal.advance(minutes)
-  for minutes_after in 1..=calendar.minutes_per_day {
-    rehearsal.advance(1)
-    if rehearsal.loops[index].is_frozen() { return minutes_after }
-  }
-
-  none
-}
-
 pub fn Plant.start_pump(edit self, index: Size) fails Refusal {
   claim @keeps_stops(old self, index)
   claim if fails { identical(self, old self) }

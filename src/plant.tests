@@ -101,44 +101,6 @@ test "nothing that a stop relies on can be taken away before its restart" {
   plant.set_weather(storm)
 }
 
-fn minutes_until_frozen(take plant: Plant, index: Size) -> Int {
-  start = plant.now
-  while not plant.loops[index].is_frozen() { plant.advance(1) }
-  plant.now - start
-}
-
-// Without the boiler, the shore loop freezes on the second day, so a later stop restarts nearer to
-// that.
-test "the warning looks exactly a day past the restart" {
-  var plant = Plant.new(Weather.steady(Air { temperature: -6 * degree, wind_kph: 0 }))
-  plant.set_boiler(none)
-  plant.advance(minutes_until_frozen(copy plant, shore) - minutes_per_day - 5)
-
-  var seen = List<Int>()
-  for _ in 0..8 {
-    var stopped = copy plant
-    stopped.stop_pump(shore, 1)
-    after_restart = minutes_until_frozen(copy stopped, shore) - 1
-    expect stopped.ice_after_restart(shore, 1)
-      == if after_restart <= 1_440 { after_restart } else { none }
-    seen.push(after_restart)
-    plant.advance(1)
-  }
-
-  expect seen.has(1_440) and seen.has(1_441)
-}
-
-test "the warning sees ice in the first minute after the restart, and only in the stopped loop" {
-  var plant = warmed_up(steady(-40 * degree))
-  plant.set_flow(shore, 10)
-  minutes = plant.minutes_left(shore) - 1
-  plant.stop_pump(shore, minutes)
-  expect plant.ice_after_restart(shore, minutes) == 1
-
-  plant.stop_pump(0, 10)
-  expect plant.ice_after_restart(0, 10) is none
-}
-
 // This works each loop out in floats, from the textbook's formula for a pipe in steady flow.
 test "the boiler's output matches the heat that the village loses" {
   var plant = Plant.new(Weather.steady(Air { temperature: -40 * degree, wind_kph: 0 }))

@@ -27,6 +27,15 @@ pub type Command =
   | steady_weather(Air)
   | made_up_weather(seed: Int)
 
+// Whether it's one of the operator's commands. The rest are the instructor's.
+pub fn Command.is_operators(self) -> Bool {
+  match self {
+    :pump(_, _) | :stop(_, _) | :start(_) | :boiler(_) | :cables(_, _, _) => true
+    :leak(_, _, _) | :trip(_, _) | :advance(_) | :pause | :resume | :reset(_) => false
+    :steady_weather(_) | :made_up_weather(_) => false
+  }
+}
+
 pub type Request = poll(Poll) | command(Command) | help | quit
 
 pub table Verb | usage: Str {

@@ -4,9 +4,24 @@ import ./freezing { Ice }
 import ./plant { Plant }
 import ./water_loop { WaterLoop }
 
+// One line for each loop that's heading for ice, in the plant's order.
+pub fn lines(plant: Plant) -> List<Text> {
+  var warnings = List<Text>()
+  for i, first in coming_ice(plant) {
+    if first is some(ice) { warnings.push(line(plant.loops[i], ice)) }
+  }
+
+  warnings
+}
+
+fn line(warned: WaterLoop, ice: Ice) -> Text {
+  place = warned.stretches[ice.stretch].pipe.name
+  "warning loop={warned.name} freezes_in_min={ice.minutes} freezes_at={place}"
+}
+
 // For each loop, its first ice if no more commands come. That's none if it has ice already, or has
 // none within its span. The loops share a tank, so one rehearsal serves them all.
-pub fn coming_ice(plant: Plant) -> List<Ice?> {
+fn coming_ice(plant: Plant) -> List<Ice?> {
   spans = plant.loops.map(each => minutes_to_watch(each, plant.now))
   var rehearsal = copy plant
   var found: List<Ice?> = plant.loops.map(_ => none)
