@@ -95,3 +95,41 @@ test "no exercise breaks a rule" (air: Air, steps: [Step; 8], watched: LoopName)
 
   expect_estimate_to_come_true(simulator.plant, Int(watched))
 }
+
+// The warning that a loop is due, found the slow way: by letting the clock tick, and watching it.
+fn warning_by_waiting(plant: Plant, index: Size) -> Text? {
+  watched = plant.loops[index]
+  if watched.is_frozen() { return none }
+  last_minute = match watched.pump {
+    :running => plant.now + 1_440
+    :stopped(restart) | :tripped(restart) => restart + 1_440
+  }
+
+  var waiting = Simulator { plant, is_paused: false }
+  while waiting.plant.now < last_minute {
+    waiting.tick()
+    for stretch in waiting.plant.loops[index].stretches {
+      if stretch.coldest() >= 0 { continue }
+      minutes = waiting.plant.now - plant.now
+      return "warning loop={watched.name} freezes_in_min={minutes} freezes_at={stretch.pipe.name}"
+    }
+  }
+
+  none
+}
+
+test "after any exercise, an operator is warned of just the ice that comes" (
+  air: Air,
+  steps: [Step; 5],
+  setpoint: Setpoint?,
+) {
+  set_time_limit(120s)
+  var simulator = Simulator { plant: Plant.new(Weather.steady(air)), is_paused: true }
+  for step in steps {
+    _ = simulator.run(command_for(step)) catch _ {}
+    simulator.plant.advance(30)
+  }
+
+  reply = simulator.run(:boiler(setpoint))
+  expect reply == [0, 1, 2].filter_map(index => warning_by_waiting(simulator.plant, index))
+}

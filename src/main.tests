@@ -615,6 +615,15 @@ test "one loop's stop doesn't lengthen another's day" with scenarios {
   })
 }
 
+test "of two commands that freeze a loop between them, the later one warns" with scenarios {
+  lines = ["STOP shore 180", "PUMP shore 40"]
+  with_server(() => {
+    command(["ADVANCE 600"])
+    replies = simulate(only: [], () => tasks.map_index(2, i => send("client-{i}", lines[i])))
+    expect replies.sorted() == ["OK 0\n", warns([("shore", 214, "return")])]
+  })
+}
+
 test "the instructor's commands don't warn" with scenarios {
   with_server(() => {
     expect send("ann", "BOILER OFF").starts_with("OK 3\n")

@@ -40,6 +40,16 @@ fn check_heaviest_commands(port: net.Port) {
   check(Clock.monotonic() - started < 5s, "the heaviest commands are quick")
 }
 
+// In that same plant, each of these looks eight days ahead.
+fn check_longest_warnings(port: net.Port) {
+  _ = ask(port, ["TRIP town 10080"])
+  for line in ["PUMP ridge 10", "STOP shore 10080", "START ridge", "BOILER 8", "CABLE town ON"] {
+    started = Clock.monotonic()
+    check(ask(port, [line]) == "", "{line} gives no warning")
+    check(Clock.monotonic() - started < 1s, "{line} is quick during a stop and a trip of a week")
+  }
+}
+
 // Between them, the clients run two years of made-up weather.
 fn check_many_clients(port: net.Port) {
   _ = ask(port, ["RESET 1"])
@@ -77,6 +87,7 @@ fn main() {
   if Exec.stream(server, :output)?.next() is none { panic("the server didn't start") }
 
   check_heaviest_commands(port)
+  check_longest_warnings(port)
   check_many_clients(port)
   check_clock_runs(port)
 
