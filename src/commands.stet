@@ -36,6 +36,9 @@ pub fn Simulator.run(edit self, command: Command) -> List<Text> {
   claim @is_paused == promises.is_paused_after(command, old @is_paused)
   claim if fails { identical(self, old self) }
 
+  // An operator is warned about the plant as the command has left it.
+  claim if succeeds and promises.is_warned(command) { result == warnings.lines(@plant) }
+
   // A stop holds until its restart, unless the command is a reset, or starts or stops that very
   // loop.
   claim match command {

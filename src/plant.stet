@@ -75,6 +75,18 @@ pub spec fn Plant.after_minutes(self, minutes: Int) -> Plant {
   @after_minutes(minutes - 1).after_a_minute()
 }
 
+// It makes no difference how the time is split into ticks and advances.
+pub proof fn minutes_add_up(plant: Plant, first: Int, second: Int) {
+  require first >= 0, second >= 0
+  claim identical(
+    plant.after_minutes(first).after_minutes(second),
+    plant.after_minutes(first + second),
+  )
+  decreases second
+
+  if second > 0 { minutes_add_up(plant, first, second - 1) }
+}
+
 // Only `after_minutes` calls this, since a spec can't call a method that edits.
 fn Plant.after_a_minute(self) -> Plant {
   var later = copy self

@@ -74,6 +74,10 @@ pub spec fn is_done(command: Command, before: Plant, after: Plant) -> Bool {
   }
 }
 
+pub spec fn is_warned(command: Command) -> Bool {
+  command is :pump(_, _) | :stop(_, _) | :start(_) | :boiler(_) | :cables(_, _, _)
+}
+
 pub spec fn is_paused_after(command: Command, was_paused: Bool) -> Bool {
   if command is :pause { true } else if command is :resume { false } else { was_paused }
 }
