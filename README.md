@@ -86,7 +86,7 @@ That's when and where the loop's first ice forms if no more commands come, count
 The errors are `usage`, `no_such_loop`, `no_such_stretch`, `would_freeze`, `pump_tripped` and `pump_stopped`, and three that close the connection: `unknown_command`, `line_too_long` and `server_full`.
 
 ## What's proved
-These hold for the plant's own model of cooling, in every call that returns. The proofs begin at a command that has been parsed, and end at the plant's state.
+These hold for the plant's own model of cooling, in every call that returns. The proofs begin at a command that has been parsed, and end at the plant's state and the warnings that are found in it.
 
 **Water**
 - On each loop's meters, the liters entering equal those drawn, leaked and returned. Every stretch stays exactly full, and gives out as much as it takes in.
@@ -101,6 +101,11 @@ These hold for the plant's own model of cooling, in every call that returns. The
 - Each minute of a stop is a minute's work on every leak in that loop, and no other minute is. A tripped pump restarts on time.
 - The estimate gives the first minute in the coming week at which standing water would have ice, and a stretch that would have it. If the pump is off and time advances with no other command, there's no ice before that minute, and then there is in that stretch.
 
+**Warnings**
+- An accepted `PUMP`, `STOP`, `START`, `BOILER` or `CABLE` replies with the warnings for the plant as that command has left it. Looking ahead changes nothing in the plant.
+- A warning comes true. If only time passes, by ticks or by `ADVANCE`, the loop has no ice before that minute, and then has ice in that stretch and in none before it in the order of flow.
+- Silence can be trusted. A loop that has no ice and gets no warning has none for the next 1,440 minutes, or if its pump is off, until 1,440 minutes after its restart, so long as only time passes. No warning is about a later minute, or about a loop that has ice already.
+
 **Commands**
 - Apart from `STOP`, a command is refused exactly when it names no such loop or stretch, starts a tripped pump, trips a stopped one, or would bring ice during a stop. A refused command changes nothing.
 - An accepted one sets what it names, and changes nothing else. `ADVANCE` runs its minutes one by one and does nothing else, and `RESET` makes a new plant with its seed.
@@ -114,7 +119,8 @@ These hold for the plant's own model of cooling, in every call that returns. The
 - That the model is sound physics. Cooling, freezing, mixing, the cables and the boiler's fuel are compared with textbook formulas. The proofs about ice use the same formula for cooling as the plant does, so they can't show that it's right.
 - That slugs move along a stretch in order, and the temperature of moving water, from the tank and back to it. Of moving water, only the liters are proved.
 - The state in which a new plant starts.
-- The weather, and the warnings.
+- The weather.
+- How a warning's loop, minute and stretch are written in its line, that the lines come once each and in order, that the instructor's commands give none, and that a reply is quick even during a stop or a trip of a week.
 - Parsing, which error a refusal gives and its figures, and all that polls print.
 - The options, the pace of the running clock, even when its ticks are late, the limits on a line, on silence and on clients, and clients that act at the same time.
 
