@@ -3,13 +3,17 @@
 ## What must always hold
 1. The liters entering a loop always equal those drawn, leaked and returned. The tank sends just what enters the loops, and is refilled with just what's drawn and leaked.
 2. A pump stop is refused if the loop is predicted to freeze before the stated restart.
-3. If the plant accepts my stop, the loop has no ice up to and including its restart, whatever anyone commands meanwhile. Only `START` or another `STOP` for that loop, or `RESET`, ends or moves a stop.
+3. If the plant accepts my stop, the loop has no ice up to and including its restart, whatever anyone commands meanwhile, and whatever is scheduled. Only `START` or another `STOP` for that loop, or `RESET`, ends or moves a stop.
 4. A frozen stretch blocks its whole loop until it thaws.
 5. The time left that a poll shows is when ice really forms if circulation stops, and it forms where the poll said.
 6. A refused command changes nothing.
 7. A warning comes true. If only time passes, that loop has no ice before the minute given, and then has ice in the stretch given.
 8. Silence can be trusted. If my accepted `PUMP`, `STOP`, `START`, `BOILER` or `CABLE` gives no warning for a loop that has no ice, and only time passes, that loop has none for its whole span. That's the next 1,440 minutes, including the last, or if its pump is stopped or tripped, until 1,440 minutes after its restart.
 9. Looking ahead changes nothing in the plant: not its clock, its water, its meters or its fuel.
+10. A scheduled fault leaves the plant just as typing it at its minute would, however time passes: by the running clock, `ADVANCE` or `WAIT`.
+11. The log misses no freeze or thaw, and invents none.
+
+In rules 5, 7 and 8, a scheduled fault that falls due counts as a command. Estimates, warnings, `FORECAST` and refusals know nothing of those that are waiting.
 
 ## Other rules
 - Ice in the very minute of the restart refuses a stop, since it would block the restart. So a frozen loop can't be stopped.
@@ -33,7 +37,15 @@
 - Wind chills bridges twice as much as raised pipe. Buried pipe feels no wind, and a quarter of the air's swings. Its ground is at -2 °C when the air is at 0 °C, so it can freeze in any air below 8 °C.
 - The weather changes on the hour, and a made-up year repeats after 365 days.
 - The plant starts at midnight on January 1, with all its water at 8 °C, the boiler set to 8 °C, the pumps at 120 liters a minute and the cables off. Nothing is saved when the server ends.
+- Faults that fall due in a minute are carried out in order of id, after the plant has reached that minute. So a trip that's due in the very minute of a stop's restart is accepted. One that would be refused is logged and dropped.
+- `AT` checks a fault's names, but not whether the plant would accept it. Any whole number is a minute, so a negative one is `too_late`. Likewise `CANCEL 0` is `no_such_fault`.
+- A fault's id isn't reused, and a refused `AT` takes none.
+- The log has accepted operator's commands, accepted typed faults, scheduled faults that fall due, mended leaks, restarts, freezes and thaws, and nothing else. It keeps the latest 1,000.
+- An event's minute is the first at which a poll could show it. Within a minute, town's events come first, then ridge's, then shore's, each as mended (in the order of flow), restarted, and frozen or thawed. Then come the faults that fall due, and then typed commands.
+- A stop that `START` ends isn't logged as restarted, nor is a stop or a trip that another replaces. A leak that another replaces isn't logged as mended.
+- A command is listed and logged in the words that were sent, in lower case and singly spaced. So its numbers keep their spelling, as in `trip town 05`.
+- `WAIT` ends at the first minute that brings a new event, even if that's only a scheduled fault being refused. It runs all at once, as `ADVANCE` does, whether or not the clock is paused.
 - If the server is held up for more than a tick or two, the clock carries on from where it was, and doesn't make up the minutes that it missed.
-- `RESET` leaves the clock paused or running, as it was.
+- `RESET` leaves the clock paused or running, as it was. It empties the schedule and the log, and both count from 1 again.
 - Temperatures are shown rounded down, and the share of ice rounded up. A stretch's `ice_pct` is that of its coldest slug, and `return_c` and `output_kw` are those of the last minute.
 - A blank line is ignored. A line may have 256 bytes before its ending, and a client that's silent for 30 minutes is disconnected.
