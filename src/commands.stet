@@ -1,6 +1,7 @@
 // The state that all connections share, and what each command does to it. A change runs on a draft,
 // so if it fails or panics, the state stays as it was and the other connections carry on.
 import shared_state { SharedState }
+import ./faults
 import ./plant { Plant }
 import ./promises
 import ./protocol { Command }
@@ -57,11 +58,7 @@ pub fn Simulator.run(edit self, command: Command) -> List<Text> {
       only = stretch_name.map(each => @plant.loops[index].find_stretch(each))
       @plant.set_cables(index, only, is_on)
     }
-    :leak(name, stretch_name, rate) => {
-      index = @plant.find_loop(name)
-      @plant.spring_leak(index, @plant.loops[index].find_stretch(stretch_name), rate)
-    }
-    :trip(name, minutes) => @plant.trip_pump(@plant.find_loop(name), minutes)
+    :fault(fault) => faults.inflict(edit @plant, fault)
     :advance(minutes) => {
       @plant.advance(minutes)
       return ["clock minute={@plant.now}"]
@@ -69,8 +66,6 @@ pub fn Simulator.run(edit self, command: Command) -> List<Text> {
     :pause => @is_paused = true
     :resume => @is_paused = false
     :reset(seed) => self = Simulator.new(seed, @is_paused)
-    :steady_weather(air) => @plant.set_weather(Weather.steady(air))
-    :made_up_weather(seed) => @plant.set_weather(Weather.made_up(seed))
   }
 
   if command.is_operators() { warnings.lines(@plant) } else { [] }

@@ -34,11 +34,11 @@ fn command_for(step: Step) -> Command {
     :boiler(setpoint) => :boiler(setpoint)
     :cables(which, none, is_on) => :cables(which.name, none, is_on)
     :cables(which, some(place), is_on) => :cables(which.name, stretch_name(place), is_on)
-    :leak(which, place, rate) => :leak(which.name, stretch_name(place), rate)
-    :trip(which, minutes) => :trip(which.name, minutes)
+    :leak(which, place, rate) => :fault(:leak(which.name, stretch_name(place), rate))
+    :trip(which, minutes) => :fault(:trip(which.name, minutes))
     :advance(minutes) => :advance(Int(minutes) + 1)
-    :weather(air) => :steady_weather(air)
-    :seed(seed) => :made_up_weather(seed)
+    :weather(air) => :fault(:steady_weather(air))
+    :seed(seed) => :fault(:made_up_weather(seed))
   }
 }
 

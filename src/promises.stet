@@ -1,5 +1,6 @@
 // What each command promises: when it's accepted, and all that it then changes. `Simulator.run` is
 // proved against this, so it follows README.md and NOTES.md, and calls none of the commands' code.
+import ./faults { Fault }
 import ./freezing
 import ./plant { Plant }
 import ./protocol { Command }
@@ -16,17 +17,12 @@ pub spec fn is_accepted(command: Command, plant: Plant) -> Bool {
       }
     }
     :start(name) => find(plant, name) is some(found) and found.pump is not :tripped(_)
-    :trip(name, _) => find(plant, name) is some(found) and found.pump is not :stopped(_)
     :cables(name, stretch_name, is_on) => {
       found = find(plant, name) else return false
       switched = with_cables(found, stretch_name, is_on) else return false
       switched.is_stop_safe(plant.weather, plant.now)
     }
-    :leak(name, stretch_name, _) => {
-      find(plant, name) is some(found) and found.stretch_named(stretch_name) is not none
-    }
-    :steady_weather(air) => are_stops_safe(plant, Weather.steady(air))
-    :made_up_weather(seed) => are_stops_safe(plant, Weather.made_up(seed))
+    :fault(fault) => is_fault_accepted(fault, plant)
     :boiler(_) | :advance(_) | :pause | :resume | :reset(_) => true
   }
 }
@@ -41,19 +37,9 @@ pub spec fn is_done(command: Command, before: Plant, after: Plant) -> Bool {
         and changes_loop(before, after, name, find(before, name)?.with_pump(:stopped(restart)))
     }
     :start(name) => changes_loop(before, after, name, find(before, name)?.with_pump(:running))
-    :trip(name, minutes) => {
-      find(after, name)?.pump is some(:tripped(restart))
-        and restart == before.now + minutes
-        and changes_loop(before, after, name, find(before, name)?.with_pump(:tripped(restart)))
-    }
     :cables(name, stretch_name, is_on) => {
       found = find(before, name) else return false
       changes_loop(before, after, name, with_cables(found, stretch_name, is_on))
-    }
-    :leak(name, stretch_name, rate) => {
-      found = find(before, name) else return false
-      stretch = found.stretch_named(stretch_name) else return false
-      changes_loop(before, after, name, found.with_leak(stretch, rate))
     }
     :boiler(setpoint) => {
       identical(after.tank, before.tank.with_setpoint(setpoint))
@@ -62,8 +48,7 @@ pub spec fn is_done(command: Command, before: Plant, after: Plant) -> Bool {
           (before.now, before.weather, before.loops),
         )
     }
-    :steady_weather(air) => changes_weather(before, after, Weather.steady(air))
-    :made_up_weather(seed) => changes_weather(before, after, Weather.made_up(seed))
+    :fault(fault) => is_fault_done(fault, before, after)
     :advance(minutes) => {
       identical(after, before.after_minutes(minutes))
         and after.now == before.now + minutes
@@ -71,6 +56,34 @@ pub spec fn is_done(command: Command, before: Plant, after: Plant) -> Bool {
     }
     :pause | :resume => identical(after, before)
     :reset(seed) => identical(after, Plant.new(Weather.made_up(seed)))
+  }
+}
+
+pub spec fn is_fault_accepted(fault: Fault, plant: Plant) -> Bool {
+  match fault {
+    :leak(name, stretch_name, _) => {
+      find(plant, name) is some(found) and found.stretch_named(stretch_name) is not none
+    }
+    :trip(name, _) => find(plant, name) is some(found) and found.pump is not :stopped(_)
+    :steady_weather(air) => are_stops_safe(plant, Weather.steady(air))
+    :made_up_weather(seed) => are_stops_safe(plant, Weather.made_up(seed))
+  }
+}
+
+pub spec fn is_fault_done(fault: Fault, before: Plant, after: Plant) -> Bool {
+  match fault {
+    :leak(name, stretch_name, rate) => {
+      found = find(before, name) else return false
+      stretch = found.stretch_named(stretch_name) else return false
+      changes_loop(before, after, name, found.with_leak(stretch, rate))
+    }
+    :trip(name, minutes) => {
+      find(after, name)?.pump is some(:tripped(restart))
+        and restart == before.now + minutes
+        and changes_loop(before, after, name, find(before, name)?.with_pump(:tripped(restart)))
+    }
+    :steady_weather(air) => changes_weather(before, after, Weather.steady(air))
+    :made_up_weather(seed) => changes_weather(before, after, Weather.made_up(seed))
   }
 }
 

@@ -1,5 +1,6 @@
 // Parses a line into a request. Every number's range is checked here.
 import ./calendar { Span }
+import ./faults { Fault }
 import ./tank { Setpoint }
 import ./units
 import ./water_loop { Flow, LeakRate }
@@ -18,21 +19,17 @@ pub type Command =
   | start(loop_name: Text)
   | boiler(Setpoint?)
   | cables(loop_name: Text, stretch_name: Text?, is_on: Bool)
-  | leak(loop_name: Text, stretch_name: Text, rate: LeakRate)
-  | trip(loop_name: Text, minutes: Span)
+  | fault(Fault)
   | advance(Span)
   | pause
   | resume
   | reset(seed: Int)
-  | steady_weather(Air)
-  | made_up_weather(seed: Int)
 
 // Whether it's one of the operator's commands. The rest are the instructor's.
 pub fn Command.is_operators(self) -> Bool {
   match self {
     :pump(_, _) | :stop(_, _) | :start(_) | :boiler(_) | :cables(_, _, _) => true
-    :leak(_, _, _) | :trip(_, _) | :advance(_) | :pause | :resume | :reset(_) => false
-    :steady_weather(_) | :made_up_weather(_) => false
+    :fault(_) | :advance(_) | :pause | :resume | :reset(_) => false
   }
 }
 
@@ -81,18 +78,23 @@ fn parse_arguments(verb: Verb, arguments: [Str]) -> Request? {
     (:boiler, [celsius]) => :command(:boiler(try Setpoint.of(try units.parse_celsius(celsius))))
     (:cable, [name, switch]) => :command(:cables(name, none, try parse_switch(switch)))
     (:cable, [name, stretch, switch]) => :command(:cables(name, stretch, try parse_switch(switch)))
-    (:leak, [name, stretch, rate]) => {
-      :command(:leak(name, stretch, try LeakRate.of(try rate.to_int())))
-    }
-    (:trip, [name, minutes]) => :command(:trip(name, try parse_span(minutes)))
+    (:leak | :trip | :weather, _) => :command(:fault(try parse_fault(verb, arguments)))
     (:advance, [minutes]) => :command(:advance(try parse_span(minutes)))
-    (:weather, ["seed", seed]) => :command(:made_up_weather(try seed.to_int()))
-    (:weather, ["steady", celsius, wind]) => :command(:steady_weather(try parse_air(celsius, wind)))
     (:pause, []) => :command(:pause)
     (:resume, []) => :command(:resume)
     (:reset, [seed]) => :command(:reset(try seed.to_int()))
     (:help, []) => :help
     (:quit, []) => :quit
+    else => none
+  }
+}
+
+fn parse_fault(verb: Verb, arguments: [Str]) -> Fault? {
+  match (verb, arguments) {
+    (:leak, [name, stretch, rate]) => :leak(name, stretch, try LeakRate.of(try rate.to_int()))
+    (:trip, [name, minutes]) => :trip(name, try parse_span(minutes))
+    (:weather, ["seed", seed]) => :made_up_weather(try seed.to_int())
+    (:weather, ["steady", celsius, wind]) => :steady_weather(try parse_air(celsius, wind))
     else => none
   }
 }

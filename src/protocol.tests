@@ -9,7 +9,7 @@ test "a number has to be in its range" {
 }
 
 test "steady weather has to be in range" {
-  expect parse("WEATHER STEADY -60 100") is :command(:steady_weather(_))
+  expect parse("WEATHER STEADY -60 100") is :command(:fault(:steady_weather(_)))
   air = each("-60.1 0", "30.1 0", "0 101", "0 -1", "cold 0", "0")
   expect parse("WEATHER STEADY {air}") fails :bad_arguments(:weather)
 }
@@ -34,11 +34,11 @@ test "each command's words reach the right fields" {
     ("CABLE ridge OFF", :cables("ridge", none, false)),
     ("CABLE ridge creek ON", :cables("ridge", "creek", true)),
     ("CABLE ridge creek OFF", :cables("ridge", "creek", false)),
-    ("LEAK ridge creek 1", :leak("ridge", "creek", 1)),
-    ("LEAK ridge creek 400", :leak("ridge", "creek", 400)),
-    ("TRIP ridge 10080", :trip("ridge", 10_080)),
-    ("WEATHER STEADY 30 0", :steady_weather(Air { temperature: 30_000_000, wind_kph: 0 })),
-    ("WEATHER SEED -3", :made_up_weather(-3)),
+    ("LEAK ridge creek 1", :fault(:leak("ridge", "creek", 1))),
+    ("LEAK ridge creek 400", :fault(:leak("ridge", "creek", 400))),
+    ("TRIP ridge 10080", :fault(:trip("ridge", 10_080))),
+    ("WEATHER STEADY 30 0", :fault(:steady_weather(Air { temperature: 30_000_000, wind_kph: 0 }))),
+    ("WEATHER SEED -3", :fault(:made_up_weather(-3))),
     ("PAUSE", :pause),
     ("RESUME", :resume),
     ("RESET 4", :reset(4)),

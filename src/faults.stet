@@ -1,0 +1,30 @@
+// The faults that an instructor can inflict on the plant.
+import ./calendar { Span }
+import ./plant { Plant }
+import ./promises
+import ./refusal { Refusal }
+import ./water_loop { LeakRate }
+import ./weather { Air, Weather }
+
+pub type Fault =
+  | leak(loop_name: Text, stretch_name: Text, rate: LeakRate)
+  | trip(loop_name: Text, minutes: Span)
+  | steady_weather(Air)
+  | made_up_weather(seed: Int)
+
+pub fn inflict(edit plant: Plant, fault: Fault) fails Refusal {
+  claim succeeds == promises.is_fault_accepted(fault, old plant)
+  claim if succeeds { promises.is_fault_done(fault, old plant, plant) }
+  claim if fails { identical(plant, old plant) }
+  claim plant.keeps_stops(old plant, none)
+
+  match fault {
+    :leak(name, stretch_name, rate) => {
+      index = plant.find_loop(name)
+      plant.spring_leak(index, plant.loops[index].find_stretch(stretch_name), rate)
+    }
+    :trip(name, minutes) => plant.trip_pump(plant.find_loop(name), minutes)
+    :steady_weather(air) => plant.set_weather(Weather.steady(air))
+    :made_up_weather(seed) => plant.set_weather(Weather.made_up(seed))
+  }
+}
