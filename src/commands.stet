@@ -1,6 +1,7 @@
 // The state that all connections share, and what each command does to it. A change runs on a draft,
 // so if it fails or panics, the state stays as it was and the other connections carry on.
 import shared_state { SharedState }
+import ./events { EventLog }
 import ./faults
 import ./plant { Plant }
 import ./promises
@@ -12,7 +13,11 @@ pub shared port Shared = SharedState<Simulator>
 
 // Its fields are read-only so that no other module can reach the plant except by a command or a
 // tick.
-pub type Simulator { pub readonly plant: Plant, pub readonly is_paused: Bool }
+pub type Simulator {
+  pub readonly plant: Plant,
+  pub readonly log: EventLog = EventLog.new(),
+  pub readonly is_paused: Bool,
+}
   claim every method except [run] { @plant.keeps_stops(old @plant, none) }
 
 pub fn Simulator.new(seed: Int, is_paused: Bool) -> Simulator {
@@ -30,15 +35,17 @@ pub fn Simulator.tick(edit self) {
   if not @is_paused { @plant.advance(1) }
 }
 
-// Returns the lines of the reply.
-pub fn Simulator.run(edit self, command: Command) -> List<Text> {
+// Returns the lines of the reply. `words` are how the command appears in the log.
+pub fn Simulator.run(edit self, command: Command, words: Str) -> List<Text> {
   claim succeeds == promises.is_accepted(command, old @plant)
   claim if succeeds { promises.is_done(command, old @plant, @plant) }
   claim @is_paused == promises.is_paused_after(command, old @is_paused)
   claim if fails { identical(self, old self) }
 
   // An operator is warned about the plant as the command has left it.
-  claim if succeeds and promises.is_warned(command) { result == warnings.lines(@plant) }
+  claim if succeeds and promises.is_warned(command) {
+    result == warnings.find(@plant).map(warning => warning.line())
+  }
 
   // A stop holds until its restart, unless the command is a reset, or starts or stops that very
   // loop.
@@ -58,7 +65,10 @@ pub fn Simulator.run(edit self, command: Command) -> List<Text> {
       only = stretch_name.map(each => @plant.loops[index].find_stretch(each))
       @plant.set_cables(index, only, is_on)
     }
-    :fault(fault) => faults.inflict(edit @plant, fault)
+    :fault(fault) => {
+      faults.inflict(edit @plant, fault)
+      @log.record(@plant.now, :fault(words))
+    }
     :advance(minutes) => {
       @plant.advance(minutes)
       return ["clock minute={@plant.now}"]
@@ -68,5 +78,8 @@ pub fn Simulator.run(edit self, command: Command) -> List<Text> {
     :reset(seed) => self = Simulator.new(seed, @is_paused)
   }
 
-  if command.is_operators() { warnings.lines(@plant) } else { [] }
+  if not command.is_operators() { return [] }
+  found = warnings.find(@plant)
+  @log.record(@plant.now, :operator(words, found.map(warning => warning.loop_name)))
+  found.map(warning => warning.line())
 }

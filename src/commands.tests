@@ -88,7 +88,7 @@ test "no exercise breaks a rule" (air: Air, steps: [Step; 8], watched: LoopName)
   var simulator = Simulator { plant: Plant.new(Weather.steady(air)), is_paused: true }
   for step in steps {
     before = copy simulator
-    _ = simulator.run(command_for(step)) catch _ { expect simulator == before }
+    _ = simulator.run(command_for(step), "") catch _ { expect simulator == before }
     expect_loops_to_behave(edit simulator.plant, 30)
     expect_books_to_balance(simulator.plant)
   }
@@ -126,10 +126,10 @@ test "after any exercise, an operator is warned of just the ice that comes" (
   set_time_limit(120s)
   var simulator = Simulator { plant: Plant.new(Weather.steady(air)), is_paused: true }
   for step in steps {
-    _ = simulator.run(command_for(step)) catch _ {}
+    _ = simulator.run(command_for(step), "") catch _ {}
     simulator.plant.advance(30)
   }
 
-  reply = simulator.run(:boiler(setpoint))
+  reply = simulator.run(:boiler(setpoint), "")
   expect reply == [0, 1, 2].filter_map(index => warning_by_waiting(simulator.plant, index))
 }

@@ -490,7 +490,7 @@ test "a reset leaves the clock paused or running, and takes its seed" with scena
 
 test "HELP lists every command" with scenarios {
   with_server(() => {
-    expect send("ann", "HELP").starts_with("OK 18\nSTATUS\nSHOW loop\n")
+    expect send("ann", "HELP").starts_with("OK 19\nSTATUS\nSHOW loop\n")
     expect send("ann", "HELP").contains("\nLEAK loop stretch liters_per_minute(1..400)\n")
   })
 }
@@ -646,5 +646,82 @@ test "README.md's session has a stop refused, and then a cable that it relies on
     expect send("ann", "CABLE shore OFF") == refusal
     command(["START shore", "CABLE shore OFF"])
     expect send("ann", "SHOW shore").count(" cable=off ") == 4
+  })
+}
+
+// In these, "3 914 thawed loop=shore" stands for `event n=3 minute=914 kind=thawed loop=shore`.
+fn event_lines(events: [Str]) -> Text {
+  var lines = ""
+  for event in events {
+    words = event.words().list()
+    lines.add("event n={words[0]} minute={words[1]} kind={words[2..].join(" ")}\n")
+  }
+
+  lines
+}
+
+fn logs(events: [Str]) -> Text { "OK {events.size}\n{event_lines(events)}" }
+
+// Runs the scenario in a plant that has had ten hours to settle.
+fn at_minute_600(scenario: fn()) {
+  with_server(() => {
+    command(["RESET 1", "ADVANCE 600"])
+    scenario()
+  })
+}
+
+test "the log has each accepted command in its own words, with the loops that it warned of"
+    with scenarios {
+  at_minute_600(() => {
+    command([" Stop\tShore  0205", "START shore", "ADVANCE 1", "boiler OFF", "BOILER 8.0"])
+    command(["CABLE town feed ON", "PUMP town 120"])
+    command(["Leak town feed 1", "TRIP ridge 5", "WEATHER STEADY -5.5 0", "WEATHER SEED 1"])
+    expect send("bo", "LOG") == logs([
+      "1 600 operator warned=shore command=stop shore 0205",
+      "2 600 operator warned=none command=start shore",
+      "3 601 operator warned=town,ridge,shore command=boiler off",
+      "4 601 operator warned=none command=boiler 8.0",
+      "5 601 operator warned=none command=cable town feed on",
+      "6 601 operator warned=none command=pump town 120",
+      "7 601 fault result=ok command=leak town feed 1",
+      "8 601 fault result=ok command=trip ridge 5",
+      "9 601 fault result=ok command=weather steady -5.5 0",
+      "10 601 fault result=ok command=weather seed 1",
+    ])
+    expect send("bo", "LOG 9") == logs(["10 601 fault result=ok command=weather seed 1"])
+    expect send("bo", "LOG {each(10, 11, Int.max_value())}") == "OK 0\n"
+  })
+}
+
+test "polls, refusals and the clock's commands aren't logged" with scenarios {
+  at_minute_600(() => {
+    command(["STOP shore 180", "STATUS", "FORECAST", "LOG", "HELP", "ADVANCE 5", "RESUME", "PAUSE"])
+    for line in [
+      "STOP shore 240",
+      "TRIP shore 5",
+      "WEATHER STEADY -55 60",
+      "PUMP moon 50",
+      "LOG -1",
+    ] {
+      expect send("ann", line).starts_with("ERR ")
+    }
+
+    expect send("ann", "LOG") == logs(["1 600 operator warned=none command=stop shore 180"])
+  })
+}
+
+test "the log keeps the latest 1,000 events, until a reset" with scenarios {
+  at_minute_600(() => {
+    expect send("ann", "TRIP ridge 5\n".repeat(1_005)) == "OK 0\n".repeat(1_005)
+    kept = List.filled_by(1_000, i => "{i + 6} 600 fault result=ok command=trip ridge 5")
+    for line in ["LOG", "LOG 3", "LOG 5"] {
+      expect send("ann", line) == logs(kept.map(event => event[..]))
+    }
+
+    expect send("ann", "LOG 6").starts_with("OK 999\nevent n=7 ")
+    expect send("ann", "LOG 1005") == "OK 0\n"
+
+    command(["RESET 1", "TRIP town 5"])
+    expect send("ann", "LOG") == logs(["1 0 fault result=ok command=trip town 5"])
   })
 }

@@ -6,12 +6,13 @@ import ./units
 import ./water_loop { Flow, LeakRate }
 import ./weather { Air, AirTemperature, WindKph }
 
-// A poll only reads the plant.
+// A poll changes nothing.
 pub type Poll =
   | status
   | forecast
   | one_loop(loop_name: Text)
   | slugs(loop_name: Text, stretch_name: Text)
+  | log(above: Int)
 
 pub type Command =
   | pump(loop_name: Text, flow: Flow)
@@ -40,6 +41,7 @@ pub table Verb | usage: Str {
   show         | "SHOW loop"
   slugs        | "SLUGS loop stretch"
   forecast     | "FORECAST"
+  log          | "LOG [after_event_number(0 or more)]"
   pump         | "PUMP loop liters_per_minute(10..400)"
   stop         | "STOP loop minutes_until_restart(1..10080)"
   start        | "START loop"
@@ -59,11 +61,14 @@ pub table Verb | usage: Str {
 pub type ParseError = unknown_verb | bad_arguments(Verb)
 
 pub fn parse(line: [u8]) -> Request fails ParseError {
-  text = line.utf8_lossy().lower_ascii()
+  text = plain_words(line)
   words = text.words().list()
   verb = Verb.from_name(words.first() else "") else fail ParseError.unknown_verb
   parse_arguments(verb, words[1..]) else fail ParseError.bad_arguments(verb)
 }
+
+// The line's words in lower case, and singly spaced.
+pub fn plain_words(line: [u8]) -> Text { line.utf8_lossy().lower_ascii().words().list().join(" ") }
 
 fn parse_arguments(verb: Verb, arguments: [Str]) -> Request? {
   match (verb, arguments) {
@@ -71,6 +76,8 @@ fn parse_arguments(verb: Verb, arguments: [Str]) -> Request? {
     (:show, [name]) => :poll(:one_loop(name))
     (:slugs, [name, stretch]) => :poll(:slugs(name, stretch))
     (:forecast, []) => :poll(:forecast)
+    (:log, []) => :poll(:log(0))
+    (:log, [word]) if word.to_int() is some(number) and number >= 0 => :poll(:log(number))
     (:pump, [name, flow]) => :command(:pump(name, try Flow.of(try flow.to_int())))
     (:stop, [name, minutes]) => :command(:stop(name, try parse_span(minutes)))
     (:start, [name]) => :command(:start(name))

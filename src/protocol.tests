@@ -55,3 +55,11 @@ test "a cable needs ON or OFF, and a leak, a stop and a trip have to be in range
   expect parse("STOP ridge {minutes}") fails :bad_arguments(:stop)
   expect parse("TRIP ridge {minutes}") fails :bad_arguments(:trip)
 }
+
+test "LOG takes a number from 0 up, or none" {
+  expect parse(each("LOG", "LOG 0")) == :poll(:log(0))
+  expect parse("LOG 1005") == :poll(:log(1_005))
+  expect parse("LOG {each("-1", "all", "1.5", "1 2")}") fails :bad_arguments(:log)
+}
+
+expect plain_words(" Trip\tSHORE   05\r") == "trip shore 05"

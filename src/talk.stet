@@ -32,7 +32,7 @@ pub fn handle_connection(edit connection: listener.Connection) {
 
     match request {
       :poll(poll) => connection.send(answer_poll(poll))
-      :command(command) => connection.send(run_command(command))
+      :command(command) => connection.send(run_command(command, protocol.plain_words(line)))
       :help => connection.send(ok(protocol.Verb.all.map(verb => "{verb.usage}")))
       :quit => return connection.send(ok([]))
     }
@@ -45,8 +45,8 @@ fn answer_poll(poll: Poll) -> Text {
   }
 }
 
-fn run_command(command: Command) -> Text {
-  ok(shared_state.change(Shared, (simulator, _) => simulator.run(command))) catch refusal {
+fn run_command(command: Command, words: Str) -> Text {
+  ok(shared_state.change(Shared, (simulator, _) => simulator.run(command, words))) catch refusal {
     refused(refusal)
   }
 }

@@ -28,30 +28,36 @@ spec fn comes_true(plant: Plant, index: Size, ice: Ice) -> Bool {
     and every earlier in 0..ice.stretch { not stretches[earlier].is_frozen() }
 }
 
-// One line for each loop that's heading for ice, in the plant's order.
-pub fn lines(plant: Plant) -> List<Text> {
+pub data Warning { loop_name: Text, stretch_name: Text, minutes: Int }
+
+pub fn Warning.line(self) -> Text {
+  "warning loop={@loop_name} freezes_in_min={@minutes} freezes_at={@stretch_name}"
+}
+
+// One for each loop that's heading for ice, in the plant's order.
+pub fn find(plant: Plant) -> List<Warning> {
   // All the ice that's found is reported, under its own loop's name, and nothing else is.
   claim every i, first in coming_ice(plant) {
-    if first is some(ice) { result.has(line(plant.loops[i], ice)) }
+    if first is some(ice) { result.has(warning_of(plant.loops[i], ice)) }
   }
 
   claim every warning in result {
     any i, first in coming_ice(plant) {
-      first is some(ice) and warning == line(plant.loops[i], ice)
+      first is some(ice) and warning == warning_of(plant.loops[i], ice)
     }
   }
 
-  var warnings = List<Text>()
+  var warnings = List<Warning>()
   for i, first in coming_ice(plant) {
-    if first is some(ice) { warnings.push(line(plant.loops[i], ice)) }
+    if first is some(ice) { warnings.push(warning_of(plant.loops[i], ice)) }
   }
 
   warnings
 }
 
-fn line(warned: WaterLoop, ice: Ice) -> Text {
-  place = warned.stretches[ice.stretch].pipe.name
-  "warning loop={warned.name} freezes_in_min={ice.minutes} freezes_at={place}"
+fn warning_of(warned: WaterLoop, ice: Ice) -> Warning {
+  stretch_name = warned.stretches[ice.stretch].pipe.name
+  Warning { loop_name: warned.name, stretch_name, minutes: ice.minutes }
 }
 
 // For each loop, its first ice if no more commands come. That's none if it has ice already, or has
