@@ -1,6 +1,7 @@
 // The state that all connections share, and what each command does to it. A change runs on a draft,
 // so if it fails or panics, the state stays as it was and the other connections carry on.
 import shared_state { SharedState }
+import ./changes
 import ./events { EventLog }
 import ./faults
 import ./plant { Plant }
@@ -32,7 +33,12 @@ pub fn Simulator.tick(edit self) {
     promises.is_done(:advance(1), old @plant, @plant)
   }
 
-  if not @is_paused { @plant.advance(1) }
+  if not @is_paused { @pass_minute() }
+}
+
+// However time passes, it does so here.
+fn Simulator.pass_minute(edit self) {
+  for change in changes.watch_minute(edit @plant) { @log.record(@plant.now, :change(change)) }
 }
 
 // Returns the lines of the reply. `words` are how the command appears in the log.
@@ -70,7 +76,7 @@ pub fn Simulator.run(edit self, command: Command, words: Str) -> List<Text> {
       @log.record(@plant.now, :fault(words))
     }
     :advance(minutes) => {
-      @plant.advance(minutes)
+      for _ in 0..minutes { @pass_minute() }
       return ["clock minute={@plant.now}"]
     }
     :pause => @is_paused = true

@@ -1,10 +1,15 @@
 // The log of what has happened in an exercise, for going over afterward.
 import ./calendar { Minute }
+import ./changes { Change }
+import ./plant { Plant }
 
 const max_kept = 1_000
 
 // `words` are a command's, as they were sent.
-pub type Happening = operator(words: Text, warned_loops: List<Text>) | fault(words: Text)
+pub type Happening =
+  | operator(words: Text, warned_loops: List<Text>)
+  | fault(words: Text)
+  | change(Change)
 
 pub data Event { number: Int, minute: Minute, happening: Happening }
 
@@ -24,14 +29,15 @@ pub fn EventLog.record(edit self, minute: Minute, take happening: Happening) {
 // The events that are numbered above `number`, and are still kept.
 pub fn EventLog.since(self, number: Int) -> [Event] { @latest.last_items(max(@count - number, 0)) }
 
-pub fn Event.line(self) -> Text {
-  "event n={@number} minute={@minute} kind={@happening.details()}"
+pub fn Event.line(self, plant: Plant) -> Text {
+  "event n={@number} minute={@minute} kind={@happening.details(plant)}"
 }
 
-fn Happening.details(self) -> Text {
+fn Happening.details(self, plant: Plant) -> Text {
   match self {
     :operator(words, []) => "operator warned=none command={words}"
     :operator(words, names) => "operator warned={names.join(",")} command={words}"
     :fault(words) => "fault result=ok command={words}"
+    :change(change) => change.details(plant)
   }
 }

@@ -725,3 +725,62 @@ test "the log keeps the latest 1,000 events, until a reset" with scenarios {
     expect send("ann", "LOG") == logs(["1 0 fault result=ok command=trip town 5"])
   })
 }
+
+test "a freeze, a restart in the ice and a thaw are logged, however time is split" with scenarios {
+  step = each(25, 300)
+  at_minute_600(() => {
+    command(["ADVANCE 100", "TRIP shore 240"])
+    for _ in 0..300 / step { command(["ADVANCE {step}"]) }
+    command(["CABLE shore ON", "ADVANCE 600"])
+    expect send("ann", "LOG 1") == logs([
+      "2 914 frozen loop=shore at=boardwalk",
+      "3 940 restarted loop=shore",
+      "4 1000 operator warned=none command=cable shore on",
+      "5 1070 thawed loop=shore",
+    ])
+  })
+}
+
+test "a minute's events come loop by loop, with leaks in the order of flow" with scenarios {
+  at_minute_600(() => {
+    command(["LEAK shore dock 5", "LEAK shore feed 5", "LEAK town clinic 5"])
+    command(["STOP shore 180", "TRIP ridge 180", "STOP town 180", "ADVANCE 180", "TRIP town 1"])
+    expect send("ann", "LOG 6") == logs([
+      "7 780 mended loop=town at=clinic",
+      "8 780 restarted loop=town",
+      "9 780 restarted loop=ridge",
+      "10 780 mended loop=shore at=feed",
+      "11 780 mended loop=shore at=dock",
+      "12 780 restarted loop=shore",
+      "13 780 fault result=ok command=trip town 1",
+    ])
+  })
+}
+
+test "a restart comes before a freeze in the same minute" with scenarios {
+  at_minute_600(() => {
+    command(["TRIP shore 208", "ADVANCE 1000"])
+    expect send("ann", "LOG 1")
+      == logs(["2 808 restarted loop=shore", "3 808 frozen loop=shore at=boardwalk"])
+  })
+}
+
+test "a stop, a trip or a leak that a command ends or replaces doesn't run out" with scenarios {
+  at_minute_600(() => {
+    command(["LEAK town feed 5", "STOP town 180", "STOP shore 20", "TRIP ridge 20", "ADVANCE 10"])
+    command(["LEAK town feed 6", "STOP town 200", "START shore", "TRIP ridge 30", "ADVANCE 300"])
+    expect send("ann", "LOG 8") == logs([
+      "9 640 restarted loop=ridge",
+      "10 790 mended loop=town at=feed",
+      "11 810 restarted loop=town",
+    ])
+  })
+}
+
+test "the running clock logs events too" with scenarios {
+  with_server(() => {
+    command(["TRIP town 5", "RESUME"])
+    wait(10s)
+    expect send("ann", "LOG 1") == logs(["2 5 restarted loop=town"])
+  })
+}

@@ -23,7 +23,7 @@ pub fn answer(simulator: Simulator, poll: Poll) -> List<Text> {
       found.stretches[found.find_stretch(stretch_name)].slugs.reversed().map(slug_line)
     }
     :forecast => forecast(plant)
-    :log(number) => simulator.log.since(number).map(event => event.line())
+    :log(number) => simulator.log.since(number).map(event => event.line(plant))
   }
 }
 
