@@ -3,10 +3,12 @@
 import shared_state { SharedState }
 import ./changes
 import ./events { EventLog }
-import ./faults
+import ./faults { Fault }
 import ./plant { Plant }
 import ./promises
 import ./protocol { Command }
+import ./refusal { Refusal }
+import ./schedule { Schedule }
 import ./warnings
 import ./weather { Weather }
 
@@ -16,6 +18,7 @@ pub shared port Shared = SharedState<Simulator>
 // tick.
 pub type Simulator {
   pub readonly plant: Plant,
+  pub readonly schedule: Schedule = Schedule.new(),
   pub readonly log: EventLog = EventLog.new(),
   pub readonly is_paused: Bool,
 }
@@ -39,6 +42,15 @@ pub fn Simulator.tick(edit self) {
 // However time passes, it does so here.
 fn Simulator.pass_minute(edit self) {
   for change in changes.watch_minute(edit @plant) { @log.record(@plant.now, :change(change)) }
+  for due in @schedule.take_due(@plant.now) {
+    refusal = try_to_inflict(edit @plant, due.fault)
+    @log.record(@plant.now, :fault(due.words, refusal))
+  }
+}
+
+fn try_to_inflict(edit plant: Plant, fault: Fault) -> Refusal? {
+  faults.inflict(edit plant, fault) catch refusal { return refusal }
+  none
 }
 
 // Returns the lines of the reply. `words` are how the command appears in the log.
@@ -73,8 +85,13 @@ pub fn Simulator.run(edit self, command: Command, words: Str) -> List<Text> {
     }
     :fault(fault) => {
       faults.inflict(edit @plant, fault)
-      @log.record(@plant.now, :fault(words))
+      @log.record(@plant.now, :fault(words, none))
     }
+    :at(minute, fault, fault_words) => {
+      faults.check_names(@plant, fault)
+      return [@schedule.add(@plant.now, minute, fault, fault_words).line()]
+    }
+    :cancel(id) => @schedule.cancel(id)
     :advance(minutes) => {
       for _ in 0..minutes { @pass_minute() }
       return ["clock minute={@plant.now}"]

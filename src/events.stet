@@ -2,13 +2,14 @@
 import ./calendar { Minute }
 import ./changes { Change }
 import ./plant { Plant }
+import ./refusal { Refusal }
 
 const max_kept = 1_000
 
 // `words` are a command's, as they were sent.
 pub type Happening =
   | operator(words: Text, warned_loops: List<Text>)
-  | fault(words: Text)
+  | fault(words: Text, refusal: Refusal?)
   | change(Change)
 
 pub data Event { number: Int, minute: Minute, happening: Happening }
@@ -37,7 +38,8 @@ fn Happening.details(self, plant: Plant) -> Text {
   match self {
     :operator(words, []) => "operator warned=none command={words}"
     :operator(words, names) => "operator warned={names.join(",")} command={words}"
-    :fault(words) => "fault result=ok command={words}"
+    :fault(words, none) => "fault result=ok command={words}"
+    :fault(words, some(refusal)) => "fault result={refusal.name} command={words}"
     :change(change) => change.details(plant)
   }
 }

@@ -12,6 +12,16 @@ pub type Fault =
   | steady_weather(Air)
   | made_up_weather(seed: Int)
 
+// Fails if the fault names a place that the plant doesn't have.
+pub fn check_names(plant: Plant, fault: Fault) fails Refusal {
+  match fault {
+    :leak(name, stretch_name, _) =>
+      _ = plant.loops[plant.find_loop(name)].find_stretch(stretch_name)
+    :trip(name, _) => _ = plant.find_loop(name)
+    :steady_weather(_) | :made_up_weather(_) => {}
+  }
+}
+
 pub fn inflict(edit plant: Plant, fault: Fault) fails Refusal {
   claim succeeds == promises.is_fault_accepted(fault, old plant)
   claim if succeeds { promises.is_fault_done(fault, old plant, plant) }

@@ -13,6 +13,7 @@ pub type Poll =
   | one_loop(loop_name: Text)
   | slugs(loop_name: Text, stretch_name: Text)
   | log(above: Int)
+  | schedule
 
 pub type Command =
   | pump(loop_name: Text, flow: Flow)
@@ -21,6 +22,8 @@ pub type Command =
   | boiler(Setpoint?)
   | cables(loop_name: Text, stretch_name: Text?, is_on: Bool)
   | fault(Fault)
+  | at(minute: Int, fault: Fault, words: Text)
+  | cancel(id: Int)
   | advance(Span)
   | pause
   | resume
@@ -30,7 +33,8 @@ pub type Command =
 pub fn Command.is_operators(self) -> Bool {
   match self {
     :pump(_, _) | :stop(_, _) | :start(_) | :boiler(_) | :cables(_, _, _) => true
-    :fault(_) | :advance(_) | :pause | :resume | :reset(_) => false
+    :fault(_) | :at(_, _, _) | :cancel(_) => false
+    :advance(_) | :pause | :resume | :reset(_) => false
   }
 }
 
@@ -50,6 +54,9 @@ pub table Verb | usage: Str {
   leak         | "LEAK loop stretch liters_per_minute(1..400)"
   trip         | "TRIP loop minutes(1..10080)"
   weather      | "WEATHER STEADY celsius(-60..30) wind_kph(0..100), or WEATHER SEED number"
+  at           | "AT minute fault(a LEAK, TRIP or WEATHER command)"
+  schedule     | "SCHEDULE"
+  cancel       | "CANCEL id"
   advance      | "ADVANCE minutes(1..10080)"
   pause        | "PAUSE"
   resume       | "RESUME"
@@ -86,6 +93,12 @@ fn parse_arguments(verb: Verb, arguments: [Str]) -> Request? {
     (:cable, [name, switch]) => :command(:cables(name, none, try parse_switch(switch)))
     (:cable, [name, stretch, switch]) => :command(:cables(name, stretch, try parse_switch(switch)))
     (:leak | :trip | :weather, _) => :command(:fault(try parse_fault(verb, arguments)))
+    (:at, [minute, word, ..]) => {
+      fault = try parse_fault(try Verb.from_name(word), arguments[2..])
+      :command(:at(try minute.to_int(), fault, arguments[1..].join(" ")))
+    }
+    (:schedule, []) => :poll(:schedule)
+    (:cancel, [id]) => :command(:cancel(try id.to_int()))
     (:advance, [minutes]) => :command(:advance(try parse_span(minutes)))
     (:pause, []) => :command(:pause)
     (:resume, []) => :command(:resume)

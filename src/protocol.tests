@@ -63,3 +63,13 @@ test "LOG takes a number from 0 up, or none" {
 }
 
 expect plain_words(" Trip\tSHORE   05\r") == "trip shore 05"
+
+test "AT takes a minute and a fault, and no other command" {
+  expect parse("At 700  TRIP Town 05") == :command(:at(700, :trip("town", 5), "trip town 05"))
+  rest =
+    each("", "700", "soon TRIP town 5", "7.5 TRIP town 5", "700 TRIP", "700 AT 800 TRIP town 5")
+  expect parse("AT {rest}") fails :bad_arguments(:at)
+}
+
+expect parse("CANCEL {each("", "first", "1 2")}") fails :bad_arguments(:cancel)
+expect parse("SCHEDULE 1") fails :bad_arguments(:schedule)
