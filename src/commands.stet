@@ -1,6 +1,7 @@
 // The state that all connections share, and what each command does to it. A change runs on a draft,
 // so if it fails or panics, the state stays as it was and the other connections carry on.
 import shared_state { SharedState }
+import ./calendar { Span }
 import ./changes
 import ./events { EventLog }
 import ./faults { Fault }
@@ -37,6 +38,19 @@ pub fn Simulator.tick(edit self) {
   }
 
   if not @is_paused { @pass_minute() }
+}
+
+fn Simulator.advance(edit self, minutes: Span) {
+  for _ in 0..minutes { @pass_minute() }
+}
+
+// Ends early, at the first minute that brings an event.
+fn Simulator.wait(edit self, minutes: Span) {
+  seen = @log.count
+  for _ in 0..minutes {
+    @pass_minute()
+    if @log.count > seen { return }
+  }
 }
 
 // However time passes, it does so here.
@@ -93,8 +107,13 @@ pub fn Simulator.run(edit self, command: Command, words: Str) -> List<Text> {
     }
     :cancel(id) => @schedule.cancel(id)
     :advance(minutes) => {
-      for _ in 0..minutes { @pass_minute() }
-      return ["clock minute={@plant.now}"]
+      @advance(minutes)
+      return [clock_line(@plant)]
+    }
+    :wait(minutes) => {
+      seen = @log.count
+      @wait(minutes)
+      return [clock_line(@plant)] + @log.since(seen).map(event => event.line(@plant))
     }
     :pause => @is_paused = true
     :resume => @is_paused = false
@@ -106,3 +125,5 @@ pub fn Simulator.run(edit self, command: Command, words: Str) -> List<Text> {
   @log.record(@plant.now, :operator(words, found.map(warning => warning.loop_name)))
   found.map(warning => warning.line())
 }
+
+fn clock_line(plant: Plant) -> Text { "clock minute={plant.now}" }

@@ -490,8 +490,10 @@ test "a reset leaves the clock paused or running, and takes its seed" with scena
 
 test "HELP lists every command" with scenarios {
   with_server(() => {
-    expect send("ann", "HELP").starts_with("OK 22\nSTATUS\nSHOW loop\n")
+    expect send("ann", "HELP").starts_with("OK 23\nSTATUS\nSHOW loop\n")
     expect send("ann", "HELP").contains("\nLEAK loop stretch liters_per_minute(1..400)\n")
+    verbs = send("ann", "HELP").lines().filter_map(line => line.words().first())
+    for verb in ["AT", "SCHEDULE", "CANCEL", "LOG", "WAIT"] { expect verbs.has(verb) }
   })
 }
 
@@ -906,5 +908,72 @@ test "the running clock carries out a minute's faults in order of id" with scena
       "3 3 fault result=ok command=trip town 4",
       "4 7 restarted loop=town",
     ])
+  })
+}
+
+fn waits_until(minute: Int, events: [Str]) -> Text {
+  "OK {events.size + 1}\nclock minute={minute}\n{event_lines(events)}"
+}
+
+test "WAIT runs its whole time, or ends with all the events of the first minute that has any"
+    with scenarios {
+  repair = ["3 880 mended loop=shore at=dock", "4 880 restarted loop=shore"]
+  at_minute_600(() => {
+    command(["AT 700 LEAK shore dock 30"])
+    expect send("ann", "WAIT 0") == "ERR usage WAIT minutes(1..10080)\n"
+    expect send("ann", "WAIT 50") == "OK 1\nclock minute=650\n"
+    expect send("ann", "WAIT {each(50, 1000)}")
+      == waits_until(700, ["1 700 fault result=ok command=leak shore dock 30"])
+    expect send("ann", "STOP shore 180") == "OK 0\n"
+    expect send("ann", "WAIT 1000") == waits_until(880, repair)
+    expect send("ann", "LOG 2") == logs(repair)
+  })
+}
+
+test "WAIT ends at each freeze that was warned of" with scenarios {
+  events = [
+    "1 600 operator warned=town,ridge,shore command=boiler off",
+    "2 1213 frozen loop=shore at=return",
+    "3 1271 frozen loop=ridge at=airstrip",
+    "4 1384 frozen loop=town at=return",
+  ]
+  at_minute_600(() => {
+    command(["BOILER OFF"])
+    for i, minute in [1213, 1271, 1384] {
+      expect send("ann", "WAIT 10080") == waits_until(minute, [events[i + 1]])
+    }
+
+    expect send("ann", "LOG") == logs(events)
+  })
+}
+
+test "WAIT ends at a fault that's refused, even when the log is full" with scenarios {
+  at_minute_600(() => {
+    _ = send("ann", "TRIP ridge 500\n".repeat(1_000))
+    command(["STOP town 60", "AT 610 TRIP town 5"])
+    expect send("ann", "WAIT 100")
+      == waits_until(610, ["1002 610 fault result=pump_stopped command=trip town 5"])
+  })
+}
+
+test "clients that wait at once are each given their own event" with scenarios {
+  with_server(() => {
+    command(["AT 2 TRIP town 1"])
+    replies = simulate(only: [], () => tasks.map_index(2, i => send("client-{i}", "WAIT 10")))
+    expect replies.sorted() == [
+      waits_until(2, ["1 2 fault result=ok command=trip town 1"]),
+      waits_until(3, ["2 3 restarted loop=town"]),
+    ]
+  })
+}
+
+test "a fault that's canceled as it falls due either comes or is canceled" with scenarios {
+  lines = ["CANCEL 1", "ADVANCE 1"]
+  with_server(() => {
+    command(["AT 1 TRIP town 5"])
+    replies = simulate(only: [], () => tasks.map_index(2, i => send("client-{i}", lines[i])))
+    outcome = replies[0] + send("ann", "LOG")
+    expect outcome == "OK 0\nOK 0\n"
+      or outcome == "ERR no_such_fault\n" + logs(["1 1 fault result=ok command=trip town 5"])
   })
 }

@@ -24,7 +24,7 @@ pub spec fn is_accepted(command: Command, plant: Plant) -> Bool {
     }
     :fault(fault) => is_fault_accepted(fault, plant)
     :at(_, _, _) | :cancel(_) => true
-    :boiler(_) | :advance(_) | :pause | :resume | :reset(_) => true
+    :boiler(_) | :advance(_) | :wait(_) | :pause | :resume | :reset(_) => true
   }
 }
 
@@ -55,6 +55,7 @@ pub spec fn is_done(command: Command, before: Plant, after: Plant) -> Bool {
         and after.now == before.now + minutes
         and identical(after.weather, before.weather)
     }
+    :wait(minutes) => before.now < after.now <= before.now + minutes
     :at(_, _, _) | :cancel(_) | :pause | :resume => identical(after, before)
     :reset(seed) => identical(after, Plant.new(Weather.made_up(seed)))
   }

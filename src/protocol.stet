@@ -25,6 +25,7 @@ pub type Command =
   | at(minute: Int, fault: Fault, words: Text)
   | cancel(id: Int)
   | advance(Span)
+  | wait(Span)
   | pause
   | resume
   | reset(seed: Int)
@@ -34,7 +35,7 @@ pub fn Command.is_operators(self) -> Bool {
   match self {
     :pump(_, _) | :stop(_, _) | :start(_) | :boiler(_) | :cables(_, _, _) => true
     :fault(_) | :at(_, _, _) | :cancel(_) => false
-    :advance(_) | :pause | :resume | :reset(_) => false
+    :advance(_) | :wait(_) | :pause | :resume | :reset(_) => false
   }
 }
 
@@ -58,6 +59,7 @@ pub table Verb | usage: Str {
   schedule     | "SCHEDULE"
   cancel       | "CANCEL id"
   advance      | "ADVANCE minutes(1..10080)"
+  wait         | "WAIT minutes(1..10080)"
   pause        | "PAUSE"
   resume       | "RESUME"
   reset        | "RESET seed"
@@ -100,6 +102,7 @@ fn parse_arguments(verb: Verb, arguments: [Str]) -> Request? {
     (:schedule, []) => :poll(:schedule)
     (:cancel, [id]) => :command(:cancel(try id.to_int()))
     (:advance, [minutes]) => :command(:advance(try parse_span(minutes)))
+    (:wait, [minutes]) => :command(:wait(try parse_span(minutes)))
     (:pause, []) => :command(:pause)
     (:resume, []) => :command(:resume)
     (:reset, [seed]) => :command(:reset(try seed.to_int()))

@@ -6,6 +6,7 @@ test "a number has to be in its range" {
   expect parse("ADVANCE 10080") == :command(:advance(10_080))
   minutes = each("0", "-1", "10081", "1.5", "soon", "99999999999999999999", "", "1 2")
   expect parse("ADVANCE {minutes}") fails :bad_arguments(:advance)
+  expect parse("WAIT {minutes}") fails :bad_arguments(:wait)
 }
 
 test "steady weather has to be in range" {
