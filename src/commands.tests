@@ -133,3 +133,105 @@ test "after any exercise, an operator is warned of just the ice that comes" (
   reply = simulator.run(:boiler(setpoint), "")
   expect reply == [0, 1, 2].filter_map(index => warning_by_waiting(simulator.plant, index))
 }
+
+// An instructor who sits by the clock, types each fault when its minute comes, and writes down what
+// can be seen. This uses the simulator only to type into, and has no schedule or log but its own.
+type ByHand {
+  typed_into: Simulator,
+  to_type: List<(Int, Fault, Text)> = [],
+  notes: List<Text> = [],
+}
+
+fn ByHand.note(edit self, what: Str) {
+  @notes.push("event n={@notes.size + 1} minute={@typed_into.plant.now} kind={what}")
+}
+
+fn icy_stretches(watched: WaterLoop) -> List<Text> {
+  watched.stretches.filter(stretch => stretch.coldest() < 0).map(stretch => stretch.pipe.name)
+}
+
+fn ByHand.sit_for_a_minute(edit self) {
+  earlier = copy @typed_into.plant.loops
+  @typed_into.plant.advance(1)
+  now = @typed_into.plant.now
+  for i, before in earlier {
+    for stretch in before.stretches {
+      if before.pump is :stopped(_) and stretch.leak?.repair_minutes_left == 1 {
+        @note("mended loop={before.name} at={stretch.pipe.name}")
+      }
+    }
+
+    if before.pump.restart() == now { @note("restarted loop={before.name}") }
+    match (icy_stretches(before), icy_stretches(@typed_into.plant.loops[i])) {
+      ([], [first, ..]) => @note("frozen loop={before.name} at={first}")
+      ([_, ..], []) => @note("thawed loop={before.name}")
+      else => {}
+    }
+  }
+
+  for (_, fault, words) in @to_type.filter(each => each.0 == now) {
+    var outcome = "ok"
+    _ = @typed_into.run(:fault(fault), words) catch refusal { outcome = refusal.name }
+    @note("fault result={outcome} command={words}")
+  }
+}
+
+// Faults fall on the half hour, so that they often tie with each other and with restarts.
+type HalfHours = Int where 1 <= it <= 16
+type Mishap = leak(LoopName, Place, LeakRate) | trip(LoopName, HalfHours) | weather(Air) | thaw
+type Passing = ticks | advance | wait
+
+fn fault_for(mishap: Mishap) -> Fault {
+  match mishap {
+    :leak(which, place, rate) => :leak(which.name, stretch_name(place), rate)
+    :trip(which, length) => :trip(which.name, length * 30)
+    :weather(air) => :steady_weather(air)
+    :thaw => :steady_weather(Air { temperature: 30_000_000, wind_kph: 100 })
+  }
+}
+
+// Lets that many minutes pass at most, and returns the reply's events, if it has any.
+fn Simulator.pass(edit self, how: Passing, minutes: Span) -> List<Text> {
+  match how {
+    :ticks => for _ in 0..minutes { @tick() }
+    :advance => _ = @run(:advance(minutes), "")
+    :wait => return copy @run(:wait(minutes), "")[1..]
+  }
+
+  []
+}
+
+test "a scheduled exercise goes just as one that's typed and written down by hand" (
+  mishaps: [(HalfHours, Mishap); 8],
+  stopped: LoopName,
+  stop_length: HalfHours,
+  passings: [Passing; 12],
+) {
+  set_time_limit(120s)
+  cold = Weather.steady(Air { temperature: -45_000_000, wind_kph: 40 })
+  var simulator = Simulator { plant: Plant.new(cold), is_paused: false }
+  simulator.plant.spring_leak(Int(stopped), 0, 5)
+  simulator.plant.stop_pump(Int(stopped), stop_length * 30) catch :would_freeze(_, _, _) {}
+  restart = simulator.plant.loops[Int(stopped)].pump.restart() else 0
+
+  var by_hand = ByHand { typed_into: simulator }
+  for i, (half_hours, mishap) in mishaps {
+    by_hand.to_type.push((half_hours * 30, fault_for(mishap), "mishap {i}"))
+    _ = simulator.run(:at(half_hours * 30, fault_for(mishap), "mishap {i}"), "")
+  }
+
+  for how in passings {
+    replied = simulator.pass(how, 100)
+    seen = by_hand.notes.size
+    for _ in 0..100 {
+      by_hand.sit_for_a_minute()
+      plant = by_hand.typed_into.plant
+      if plant.now <= restart { expect not plant.loops[Int(stopped)].is_frozen() }
+      if how is :wait and by_hand.notes.size > seen { break }
+    }
+
+    expect simulator.plant == by_hand.typed_into.plant
+    expect simulator.log.latest.map(event => event.line(simulator.plant)) == by_hand.notes
+    if how is :wait { expect replied == by_hand.notes[seen..] }
+  }
+}

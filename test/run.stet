@@ -50,6 +50,38 @@ fn check_longest_warnings(port: net.Port) {
   }
 }
 
+fn check_quick(port: net.Port, line: Str, line_count: Int) {
+  started = Clock.monotonic()
+  check(ask(port, [line]).count("\n") == line_count, "{line} gives {line_count} lines")
+  check(Clock.monotonic() - started < 2s, "{line} is quick with a full schedule and log")
+}
+
+// A change in the weather is the slowest fault, since it has to check every stop. Here a hundred
+// come in one minute, during three stops of a week.
+fn check_full_schedule_and_log(port: net.Port) {
+  _ = ask(port, ["RESET 1", "WEATHER STEADY 15 0"])
+  _ = ask(port, List.filled(1_000, "LEAK town feed {"1".pad_start(240, '0')}"[..]))
+  _ = ask(port, ["STOP town 10080", "STOP ridge 10080", "STOP shore 10080"])
+  _ = ask(port, List.filled(100, "AT 15000 WEATHER STEADY 15 0"[..]))
+  check_quick(port, "LOG", 1_000)
+  check_quick(port, "SCHEDULE", 100)
+  check_quick(port, "ADVANCE 10080", 1)
+
+  _ = ask(port, ["STOP town 10080", "STOP ridge 10080", "STOP shore 10080"])
+  check_quick(port, "WAIT 10080", 101)
+
+  // At this speed, 100 minutes take a second.
+  _ = ask(port, List.filled(100, "AT 15100 TRIP town 5"[..]))
+  _ = ask(port, ["RESUME"])
+  deadline = Clock.monotonic() + 5s
+  while ask(port, ["SCHEDULE"]) != "" {
+    check(Clock.monotonic() < deadline, "the clock keeps its pace with a full schedule and log")
+    _ = tasks.sleep(20ms)
+  }
+
+  _ = ask(port, ["PAUSE"])
+}
+
 // Between them, the clients run two years of made-up weather.
 fn check_many_clients(port: net.Port) {
   _ = ask(port, ["RESET 1"])
@@ -88,6 +120,7 @@ fn main() {
 
   check_heaviest_commands(port)
   check_longest_warnings(port)
+  check_full_schedule_and_log(port)
   check_many_clients(port)
   check_clock_runs(port)
 
