@@ -12,6 +12,9 @@ data Outline { has_leak: List<Bool>, is_running: Bool, is_frozen: Bool }
 
 // Runs the plant for a minute, and returns what changed, loop by loop.
 pub fn watch_minute(edit plant: Plant) -> List<Change> {
+  claim identical(plant, (old plant).after_minutes(1)) and plant.now == old plant.now + 1
+  claim plant.keeps_stops(old plant, none) and identical(plant.weather, old plant.weather)
+
   before = plant.loops.map(outline)
   plant.advance(1)
 

@@ -9,7 +9,7 @@ import ./plant { Plant }
 import ./promises
 import ./protocol { Command }
 import ./refusal { Refusal }
-import ./schedule { Schedule }
+import ./schedule { Schedule, Scheduled }
 import ./warnings
 import ./weather { Weather }
 
@@ -23,7 +23,9 @@ pub type Simulator {
   pub readonly log: EventLog = EventLog.new(),
   pub readonly is_paused: Bool,
 }
-  claim every method except [run] { @plant.keeps_stops(old @plant, none) }
+  // No fault is left behind by the clock.
+  claim @schedule.has_none_due_by(@plant.now)
+  claim every method except [run] { @plant.honors_stops(old @plant) }
 
 pub fn Simulator.new(seed: Int, is_paused: Bool) -> Simulator {
   Simulator { plant: Plant.new(Weather.made_up(seed)), is_paused }
@@ -32,22 +34,65 @@ pub fn Simulator.new(seed: Int, is_paused: Bool) -> Simulator {
 pub fn Simulator.tick(edit self) {
   claim @is_paused == old @is_paused
   claim if @is_paused {
-    identical(@plant, old @plant)
+    identical(self, old self)
   } else {
-    promises.is_done(:advance(1), old @plant, @plant)
+    identical(self, (old self).after_minutes(1))
+      and promises.is_done(:advance(1), old @plant, @plant, old @schedule)
   }
 
   if not @is_paused { @pass_minute() }
 }
 
-fn Simulator.advance(edit self, minutes: Span) {
-  for _ in 0..minutes { @pass_minute() }
+// The exercise once that many minutes have passed, and nothing has been typed.
+spec fn Simulator.after_minutes(self, minutes: Int) -> Simulator {
+  decreases minutes
+
+  if minutes <= 0 { return self }
+  @after_minutes(minutes - 1).after_a_minute()
 }
 
-// Ends early, at the first minute that brings an event.
+// Only `after_minutes` calls this, since a spec can't call a method that edits.
+fn Simulator.after_a_minute(self) -> Simulator {
+  var later = copy self
+  later.pass_minute()
+  later
+}
+
+// Nothing but time has passed since `before`. So all that `pass_minute` claims holds for each of
+// those minutes.
+spec fn Simulator.follows(self, before: Simulator) -> Bool {
+  identical(self, before.after_minutes(@plant.now - before.plant.now))
+    and promises.only_runs(before.plant, @plant, before.schedule)
+    and @plant.honors_stops(before.plant)
+    and if before.schedule.has_none_due_by(@plant.now) { identical(@schedule, before.schedule) }
+}
+
+fn Simulator.advance(edit self, minutes: Span) {
+  claim @follows(old self) and @plant.now == old @plant.now + minutes
+
+  for done in 0..minutes {
+    invariant @follows(old self) and @plant.now == old @plant.now + done
+
+    @pass_minute()
+  }
+}
+
+// It's the first minute since `before` to bring an event, or that many have passed without one.
+spec fn Simulator.has_waited(self, before: Simulator, minutes: Span) -> Bool {
+  passed = @plant.now - before.plant.now
+  1 <= passed <= minutes
+    and (passed == minutes or @log.count > before.log.count)
+    and every earlier in 0..passed { before.after_minutes(earlier).log.count == before.log.count }
+}
+
 fn Simulator.wait(edit self, minutes: Span) {
+  claim @follows(old self) and @has_waited(old self, minutes)
+
   seen = @log.count
-  for _ in 0..minutes {
+  for done in 0..minutes {
+    invariant @follows(old self) and @plant.now == old @plant.now + done
+    invariant every earlier in 0..=done { (old self).after_minutes(earlier).log.count == seen }
+
     @pass_minute()
     if @log.count > seen { return }
   }
@@ -55,10 +100,41 @@ fn Simulator.wait(edit self, minutes: Span) {
 
 // However time passes, it does so here.
 fn Simulator.pass_minute(edit self) {
+  claim @plant.now == old @plant.now + 1 and @log.count >= old @log.count
+
+  // The plant runs for a minute, and then is as if that minute's faults were typed in order of id.
+  claim identical(
+    @plant,
+    promises.after_typing(
+      (old @plant).after_minutes(1),
+      (old @schedule.waiting).filter(each => each.minute == @plant.now),
+    ),
+  )
+  claim identical(
+    @schedule.waiting,
+    (old @schedule.waiting).filter(each => each.minute != @plant.now),
+  )
+  claim if (old @schedule).has_none_due_by(@plant.now) {
+    identical(@plant, (old @plant).after_minutes(1))
+      and identical(@plant.weather, old @plant.weather)
+      and identical(@schedule, old @schedule)
+  }
+
   for change in changes.watch_minute(edit @plant) { @log.record(@plant.now, :change(change)) }
-  for due in @schedule.take_due(@plant.now) {
-    refusal = try_to_inflict(edit @plant, due.fault)
-    @log.record(@plant.now, :fault(due.words, refusal))
+  carry_out(@schedule.take_due(@plant.now), edit @plant, edit @log)
+}
+
+fn carry_out(due: [Scheduled], edit plant: Plant, edit log: EventLog) {
+  claim identical(plant, promises.after_typing(old plant, due))
+  claim plant.has_same_ice_and_stops(old plant)
+  claim log.count == old log.count + due.size
+
+  for done, each in due {
+    invariant identical(plant, promises.after_typing(old plant, due[..done]))
+    invariant plant.has_same_ice_and_stops(old plant)
+
+    refusal = try_to_inflict(edit plant, each.fault)
+    log.record(plant.now, :fault(each.words, refusal))
   }
 }
 
@@ -69,10 +145,16 @@ fn try_to_inflict(edit plant: Plant, fault: Fault) -> Refusal? {
 
 // Returns the lines of the reply. `words` are how the command appears in the log.
 pub fn Simulator.run(edit self, command: Command, words: Str) -> List<Text> {
-  claim succeeds == promises.is_accepted(command, old @plant)
-  claim if succeeds { promises.is_done(command, old @plant, @plant) }
+  claim succeeds == promises.is_accepted(command, old @plant, old @schedule)
+  claim if succeeds { promises.is_done(command, old @plant, @plant, old @schedule) }
+  claim if succeeds { promises.is_schedule_done(command, old @schedule, @schedule) }
   claim @is_paused == promises.is_paused_after(command, old @is_paused)
   claim if fails { identical(self, old self) }
+
+  // A fault does the same whether it's typed or scheduled, and however time passes.
+  claim if command is :fault(fault) { identical(@plant, faults.typed(old @plant, fault)) }
+  claim if command is :advance(_) | :wait(_) { @follows(old self) }
+  claim if command is :wait(minutes) { @has_waited(old self, minutes) }
 
   // An operator is warned about the plant as the command has left it.
   claim if succeeds and promises.is_warned(command) {
@@ -84,6 +166,7 @@ pub fn Simulator.run(edit self, command: Command, words: Str) -> List<Text> {
   claim match command {
     :reset(_) => true
     :start(name) | :stop(name, _) => @plant.keeps_stops(old @plant, (old @plant).loop_named(name))
+    :advance(_) | :wait(_) => @plant.honors_stops(old @plant)
     else => @plant.keeps_stops(old @plant, none)
   }
 

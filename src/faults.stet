@@ -14,6 +14,8 @@ pub type Fault =
 
 // Fails if the fault names a place that the plant doesn't have.
 pub fn check_names(plant: Plant, fault: Fault) fails Refusal {
+  claim succeeds == promises.has_places(fault, plant)
+
   match fault {
     :leak(name, stretch_name, _) =>
       _ = plant.loops[plant.find_loop(name)].find_stretch(stretch_name)
@@ -26,7 +28,7 @@ pub fn inflict(edit plant: Plant, fault: Fault) fails Refusal {
   claim succeeds == promises.is_fault_accepted(fault, old plant)
   claim if succeeds { promises.is_fault_done(fault, old plant, plant) }
   claim if fails { identical(plant, old plant) }
-  claim plant.keeps_stops(old plant, none)
+  claim plant.has_same_ice_and_stops(old plant)
 
   match fault {
     :leak(name, stretch_name, rate) => {
@@ -37,4 +39,12 @@ pub fn inflict(edit plant: Plant, fault: Fault) fails Refusal {
     :steady_weather(air) => plant.set_weather(Weather.steady(air))
     :made_up_weather(seed) => plant.set_weather(Weather.made_up(seed))
   }
+}
+
+// What typing the fault makes of the plant, whether or not it's refused. Only claims call this,
+// since a spec can't call a function that edits.
+pub fn typed(plant: Plant, fault: Fault) -> Plant {
+  var changed = copy plant
+  inflict(edit changed, fault) catch _ {}
+  changed
 }

@@ -45,6 +45,30 @@ pub spec fn Plant.keeps_stops(self, before: Plant, other_than: Size?) -> Bool {
   }
 }
 
+// The same, except that a pump may have tripped in the minute that it restarted.
+pub spec fn Plant.honors_stops(self, before: Plant) -> Bool {
+  @now >= before.now and @loops.size == before.loops.size and every i, each in @loops {
+    if before.loops[i].pump is :stopped(restart) and @now <= restart {
+      not each.is_frozen()
+        and if @now < restart {
+          each.pump == Pump.stopped(restart)
+        } else {
+          each.pump is not :stopped(_)
+        }
+    }
+  }
+}
+
+// No time has passed, the same loops have ice, and the same pumps are stopped until the same times.
+pub spec fn Plant.has_same_ice_and_stops(self, before: Plant) -> Bool {
+  @now == before.now and @loops.size == before.loops.size and every i, each in @loops {
+    each.is_frozen() == before.loops[i].is_frozen()
+      and if each.pump is :stopped(_) or before.loops[i].pump is :stopped(_) {
+        each.pump == before.loops[i].pump
+      }
+  }
+}
+
 pub fn Plant.new(take weather: Weather) -> Plant {
   Plant {
     weather,

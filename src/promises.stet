@@ -1,13 +1,15 @@
 // What each command promises: when it's accepted, and all that it then changes. `Simulator.run` is
-// proved against this, so it follows README.md and NOTES.md, and calls none of the commands' code.
+// proved against this, so it follows README.md and NOTES.md, and calls none of the commands' code,
+// except to say that a scheduled fault is like a typed one.
 import ./faults { Fault }
 import ./freezing
 import ./plant { Plant }
 import ./protocol { Command }
+import ./schedule { Schedule, Scheduled }
 import ./water_loop { WaterLoop }
 import ./weather { Weather }
 
-pub spec fn is_accepted(command: Command, plant: Plant) -> Bool {
+pub spec fn is_accepted(command: Command, plant: Plant, schedule: Schedule) -> Bool {
   match command {
     :pump(name, _) => find(plant, name) is not none
     :stop(name, minutes) => {
@@ -23,13 +25,15 @@ pub spec fn is_accepted(command: Command, plant: Plant) -> Bool {
       switched.is_stop_safe(plant.weather, plant.now)
     }
     :fault(fault) => is_fault_accepted(fault, plant)
-    :at(_, _, _) | :cancel(_) => true
+    :at(minute, fault, _) =>
+      has_places(fault, plant) and minute > plant.now and schedule.waiting.size < 100
+    :cancel(id) => any each in schedule.waiting { each.id == id }
     :boiler(_) | :advance(_) | :wait(_) | :pause | :resume | :reset(_) => true
   }
 }
 
-// `after` is what an accepted command makes of `before`.
-pub spec fn is_done(command: Command, before: Plant, after: Plant) -> Bool {
+// `after` is what an accepted command makes of `before`, when those faults are waiting.
+pub spec fn is_done(command: Command, before: Plant, after: Plant, schedule: Schedule) -> Bool {
   match command {
     :pump(name, flow) => changes_loop(before, after, name, find(before, name)?.with_flow(flow))
     :stop(name, minutes) => {
@@ -50,22 +54,65 @@ pub spec fn is_done(command: Command, before: Plant, after: Plant) -> Bool {
         )
     }
     :fault(fault) => is_fault_done(fault, before, after)
-    :advance(minutes) => {
-      identical(after, before.after_minutes(minutes))
-        and after.now == before.now + minutes
-        and identical(after.weather, before.weather)
-    }
-    :wait(minutes) => before.now < after.now <= before.now + minutes
+    :advance(minutes) => after.now == before.now + minutes and only_runs(before, after, schedule)
+    :wait(minutes) =>
+      before.now < after.now <= before.now + minutes and only_runs(before, after, schedule)
     :at(_, _, _) | :cancel(_) | :pause | :resume => identical(after, before)
     :reset(seed) => identical(after, Plant.new(Weather.made_up(seed)))
   }
 }
 
-pub spec fn is_fault_accepted(fault: Fault, plant: Plant) -> Bool {
+// Until a fault falls due, the plant does nothing but run its minutes. `Simulator.pass_minute` says
+// what happens when one does.
+pub spec fn only_runs(before: Plant, after: Plant, schedule: Schedule) -> Bool {
+  if schedule.has_none_due_by(after.now) {
+    identical(after, before.after_minutes(after.now - before.now))
+      and identical(after.weather, before.weather)
+  } else {
+    true
+  }
+}
+
+// `after` is what an accepted command makes of the schedule.
+pub spec fn is_schedule_done(command: Command, before: Schedule, after: Schedule) -> Bool {
+  match command {
+    :at(minute, fault, words) => {
+      after.waiting.last() is some(added)
+        and added.id == after.last_id == before.last_id + 1
+        and added.minute == minute
+        and identical(added.fault, fault)
+        and added.words == words
+        and identical(after.waiting, before.waiting + [added])
+    }
+    :cancel(id) => {
+      after.last_id == before.last_id
+        and identical(after.waiting, before.waiting.filter(each => each.id != id))
+    }
+    :reset(_) => after.last_id == 0 and after.waiting.is_empty()
+    :advance(_) | :wait(_) => after.last_id == before.last_id
+    else => identical(after, before)
+  }
+}
+
+// The plant once those faults have been typed, one after another.
+pub spec fn after_typing(plant: Plant, due: [Scheduled]) -> Plant {
+  last = due.last() else return plant
+  faults.typed(after_typing(plant, due[..due.size - 1]), last.fault)
+}
+
+pub spec fn has_places(fault: Fault, plant: Plant) -> Bool {
   match fault {
     :leak(name, stretch_name, _) => {
       find(plant, name) is some(found) and found.stretch_named(stretch_name) is not none
     }
+    :trip(name, _) => find(plant, name) is not none
+    :steady_weather(_) | :made_up_weather(_) => true
+  }
+}
+
+pub spec fn is_fault_accepted(fault: Fault, plant: Plant) -> Bool {
+  match fault {
+    :leak(_, _, _) => has_places(fault, plant)
     :trip(name, _) => find(plant, name) is some(found) and found.pump is not :stopped(_)
     :steady_weather(air) => are_stops_safe(plant, Weather.steady(air))
     :made_up_weather(seed) => are_stops_safe(plant, Weather.made_up(seed))

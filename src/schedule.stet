@@ -15,6 +15,16 @@ pub type Schedule {
   pub readonly last_id: Size = 0,
   pub readonly waiting: List<Scheduled> = [],  // in order of id
 }
+  claim @waiting.size <= 100
+  // No id is used twice.
+  claim every each in @waiting { 1 <= each.id <= @last_id }
+  claim every i in 0..@waiting.size {
+    every j in 0..i { @waiting[j].id < @waiting[i].id }
+  }
+
+pub spec fn Schedule.has_none_due_by(self, minute: Int) -> Bool {
+  every each in @waiting { each.minute > minute }
+}
 
 pub fn Schedule.new() -> Schedule { Schedule {} }
 
