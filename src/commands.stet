@@ -25,6 +25,10 @@ pub type Simulator {
 }
   // No fault is left behind by the clock.
   claim @schedule.has_none_due_by(@plant.now)
+  // The log never says that a loop has ice when it hasn't, or that it's clear when it isn't.
+  claim every i, each in @plant.loops {
+    @log.freezes(i) == @log.thaws(i) + if each.is_frozen() { 1 } else { 0 }
+  }
   claim every method except [run] { @plant.honors_stops(old @plant) }
 
 pub fn Simulator.new(seed: Int, is_paused: Bool) -> Simulator {
@@ -120,14 +124,25 @@ fn Simulator.pass_minute(edit self) {
       and identical(@schedule, old @schedule)
   }
 
-  for change in changes.watch_minute(edit @plant) { @log.record(@plant.now, :change(change)) }
+  // Each freeze and thaw is logged once, in its own minute, and no other is.
+  claim @log.continues(old @log, @plant.now)
+  claim every i, each in @plant.loops {
+    @log.freezes(i) == (old @log).freezes(i) + changes.freezes_between((old @plant).loops[i], each)
+      and @log.thaws(i) == (old @log).thaws(i) + changes.thaws_between((old @plant).loops[i], each)
+  }
+
+  found = changes.watch_minute(edit @plant)
+  @log.record_changes(@plant.now, found)
   carry_out(@schedule.take_due(@plant.now), edit @plant, edit @log)
 }
 
 fn carry_out(due: [Scheduled], edit plant: Plant, edit log: EventLog) {
   claim identical(plant, promises.after_typing(old plant, due))
   claim plant.has_same_ice_and_stops(old plant)
-  claim log.count == old log.count + due.size
+  claim log.continues(old log, plant.now) and log.count == old log.count + due.size
+  claim every i: Int {
+    log.freezes(i) == (old log).freezes(i) and log.thaws(i) == (old log).thaws(i)
+  }
 
   for done, each in due {
     invariant identical(plant, promises.after_typing(old plant, due[..done]))
@@ -150,6 +165,9 @@ pub fn Simulator.run(edit self, command: Command, words: Str) -> List<Text> {
   claim if succeeds { promises.is_schedule_done(command, old @schedule, @schedule) }
   claim @is_paused == promises.is_paused_after(command, old @is_paused)
   claim if fails { identical(self, old self) }
+
+  // Unless time passes, the log gains one event for an operator's command or a fault, and no other.
+  claim if succeeds { promises.is_logged(command, words, @plant, old @log, @log) }
 
   // A fault does the same whether it's typed or scheduled, and however time passes.
   claim if command is :fault(fault) { identical(@plant, faults.typed(old @plant, fault)) }

@@ -1,5 +1,6 @@
 // Random exercises, with every rule in NOTES.md checked after each command.
 import ./calendar { Span }
+import ./events { Event }
 import ./freezing
 import ./tank { Setpoint }
 import ./water_loop { Flow, LeakRate, WaterLoop }
@@ -83,12 +84,26 @@ fn expect_estimate_to_come_true(plant: Plant, index: Size) {
   expect trial.loops[index].stretches[ice.stretch].is_frozen()
 }
 
+// A Simulator has no `==`, since its log has a history that only proofs can see.
+fn state_of(simulator: Simulator) -> (Plant, Schedule, Int, List<Event>, Bool) {
+  (
+    simulator.plant,
+    simulator.schedule,
+    simulator.log.count,
+    simulator.log.latest,
+    simulator.is_paused,
+  )
+}
+
 test "no exercise breaks a rule" (air: Air, steps: [Step; 8], watched: LoopName) {
   set_time_limit(120s)
   var simulator = Simulator { plant: Plant.new(Weather.steady(air)), is_paused: true }
   for step in steps {
     before = copy simulator
-    _ = simulator.run(command_for(step), "") catch _ { expect simulator == before }
+    _ = simulator.run(command_for(step), "") catch _ {
+      expect state_of(simulator) == state_of(before)
+    }
+
     expect_loops_to_behave(edit simulator.plant, 30)
     expect_books_to_balance(simulator.plant)
   }

@@ -1,6 +1,7 @@
 // What each command promises: when it's accepted, and all that it then changes. `Simulator.run` is
 // proved against this, so it follows README.md and NOTES.md, and calls none of the commands' code,
 // except to say that a scheduled fault is like a typed one.
+import ./events { EventLog }
 import ./faults { Fault }
 import ./freezing
 import ./plant { Plant }
@@ -92,6 +93,27 @@ pub spec fn is_schedule_done(command: Command, before: Schedule, after: Schedule
     :advance(_) | :wait(_) => after.last_id == before.last_id
     else => identical(after, before)
   }
+}
+
+// `after` is what an accepted command makes of the log, when it leaves the plant as `plant`.
+pub spec fn is_logged(
+  command: Command,
+  words: Str,
+  plant: Plant,
+  before: EventLog,
+  after: EventLog,
+) -> Bool {
+  if command is :reset(_) { return after.count == 0 }
+  if command is :advance(_) | :wait(_) { return true }  // See `Simulator.pass_minute`.
+  if command is not :fault(_) and not is_warned(command) { return identical(after, before) }
+
+  after.continues(before, plant.now)
+    and after.count == before.count + 1
+    and match after.history[before.count].happening {
+      :operator(logged, _) => is_warned(command) and logged == words
+      :fault(logged, refusal) => command is :fault(_) and logged == words and refusal is none
+      :change(_) => false
+    }
 }
 
 // The plant once those faults have been typed, one after another.
