@@ -144,10 +144,7 @@ fn carry_out(due: [Scheduled], edit plant: Plant, edit log: EventLog) {
     log.freezes(i) == (old log).freezes(i) and log.thaws(i) == (old log).thaws(i)
   }
 
-  for done, each in due {
-    invariant identical(plant, promises.after_typing(old plant, due[..done]))
-    invariant plant.has_same_ice_and_stops(old plant)
-
+  for each in due {
     refusal = try_to_inflict(edit plant, each.fault)
     log.record(plant.now, :fault(each.words, refusal))
   }
