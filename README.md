@@ -44,6 +44,7 @@ A request is one line, in either case. The reply is `OK n` followed by n lines, 
 | `SHOW loop` | A loop's meters, and each stretch's coldest water and time left |
 | `SLUGS loop stretch` | The slugs in a stretch, from its inlet to its outlet |
 | `FORECAST` | The next 24 hours of weather |
+| `LOG [n]` | The events so far, or only those numbered above n |
 | `HELP` | The commands |
 
 | Operator's command | What it does |
@@ -71,9 +72,13 @@ That's when and where the loop's first ice forms if no more commands come, count
 | `TRIP loop minutes` | Makes the pump fail for that long, even if the loop freezes |
 | `WEATHER STEADY celsius wind_kph` | Holds the air at -60 to 30, and the wind at 0 to 100 |
 | `WEATHER SEED number` | Goes back to a made-up year of seasons and storms |
+| `AT minute fault` | Schedules a `LEAK`, `TRIP` or `WEATHER` command for that minute of the clock. Up to 100 can be waiting |
+| `SCHEDULE` | Lists the waiting faults, by minute and then id |
+| `CANCEL id` | Removes a waiting fault |
 | `ADVANCE minutes` | Skips ahead |
+| `WAIT minutes` | Skips ahead, but no further than the first minute that brings an event, and lists that minute's events |
 | `PAUSE`, `RESUME` | Holds and releases the clock |
-| `RESET seed` | Starts again on January 1 |
+| `RESET seed` | Starts again on January 1, with an empty schedule and log |
 
 `minutes` is from 1 to 10080, which is a week.
 
@@ -83,10 +88,44 @@ That's when and where the loop's first ice forms if no more commands come, count
 | `ridge` | `feed`, `creek`, `houses`, `airstrip`, `return` |
 | `shore` | `feed`, `boardwalk`, `dock`, `return` |
 
-The errors are `usage`, `no_such_loop`, `no_such_stretch`, `would_freeze`, `pump_tripped` and `pump_stopped`, and three that close the connection: `unknown_command`, `line_too_long` and `server_full`.
+The errors are `usage`, `no_such_loop`, `no_such_stretch`, `would_freeze`, `pump_tripped`, `pump_stopped`, `too_late`, `schedule_full` and `no_such_fault`, and three that close the connection: `unknown_command`, `line_too_long` and `server_full`.
+
+## Scheduling an exercise, and going over it
+After `RESET 1` and `ADVANCE 600`:
+
+    > AT 700 LEAK shore dock 30
+    OK 1
+    fault id=1 minute=700 command=leak shore dock 30
+    > WAIT 1000
+    OK 2
+    clock minute=700
+    event n=1 minute=700 kind=fault result=ok command=leak shore dock 30
+    > STOP shore 180
+    OK 0
+    > ADVANCE 300
+    OK 1
+    clock minute=1000
+    > LOG 1
+    OK 3
+    event n=2 minute=700 kind=operator warned=none command=stop shore 180
+    event n=3 minute=880 kind=mended loop=shore at=dock
+    event n=4 minute=880 kind=restarted loop=shore
+
+When the clock reaches a fault's minute, it's carried out as if typed just then, or if that's refused, logged and dropped. Until then it's a surprise: estimates, warnings, `FORECAST` and refusals know nothing of it. Anyone who asks for `SCHEDULE` can see it, though.
+
+The log keeps the latest 1,000 events.
+
+| `kind` | What happened |
+|-|-|
+| `operator` | A `PUMP`, `STOP`, `START`, `BOILER` or `CABLE` was accepted. `warned` names the loops that its reply warned of, or is `none` |
+| `fault` | A typed fault was accepted, or a scheduled one fell due. `result` is `ok`, or the name of the error |
+| `mended` | The leak in that stretch was mended |
+| `restarted` | A stop or a trip ran out, even in a frozen loop |
+| `frozen` | A loop went from no ice to some. `at` is its first icy stretch in the order of flow |
+| `thawed` | A loop's last ice melted |
 
 ## What's proved
-These hold for the plant's own model of cooling, in every call that returns. The proofs begin at a command that has been parsed, and end at the plant's state and the warnings that are found in it.
+These hold for the plant's own model of cooling, in every call that returns. The proofs begin at a command that has been parsed, and end at the state of the plant, the schedule and the log, and the warnings that are found. Where they speak of only time passing, or of no other command, a scheduled fault that falls due counts as a command.
 
 **Water**
 - On each loop's meters, the liters entering equal those drawn, leaked and returned. Every stretch stays exactly full, and gives out as much as it takes in.
@@ -97,18 +136,26 @@ These hold for the plant's own model of cooling, in every call that returns. The
 **Stops, trips and the estimate**
 - A stop is refused exactly when there's no such loop, the pump has tripped, or some slug in the loop would have ice by the restart.
 - An accepted stop lasts until its restart. Only `START` or another `STOP` for that loop, or `RESET`, can end or move it.
-- A loop has no ice while its stop lasts, or in the minute that it restarts by itself, whatever else is commanded meanwhile. That promises nothing once `START` has ended the stop.
+- A loop has no ice while its stop lasts, or in the minute that it restarts by itself, whatever else is commanded or scheduled. That promises nothing once `START` has ended the stop.
 - Each minute of a stop is a minute's work on every leak in that loop, and no other minute is. A tripped pump restarts on time.
 - The estimate gives the first minute in the coming week at which standing water would have ice, and a stretch that would have it. If the pump is off and time advances with no other command, there's no ice before that minute, and then there is in that stretch.
 
 **Warnings**
 - An accepted `PUMP`, `STOP`, `START`, `BOILER` or `CABLE` replies with the warnings for the plant as that command has left it. Looking ahead changes nothing in the plant.
-- A warning comes true. If only time passes, by ticks or by `ADVANCE`, the loop has no ice before that minute, and then has ice in that stretch and in none before it in the order of flow.
+- A warning comes true. If only time passes, by ticks, `ADVANCE` or `WAIT`, the loop has no ice before that minute, and then has ice in that stretch and in none before it in the order of flow.
 - Silence can be trusted. A loop that has no ice and gets no warning has none for the next 1,440 minutes, or if its pump is off, until 1,440 minutes after its restart, so long as only time passes. No warning is about a later minute, or about a loop that has ice already.
 
+**The schedule and the log**
+- Each minute, the plant runs, and then is left just as if that minute's faults had been typed in order of id. Those faults leave the schedule, the others stay, and none is left behind by the clock.
+- A tick, `ADVANCE` and `WAIT` all do nothing but pass such minutes, so the same minutes give the same plant, schedule and log by any of them.
+- `WAIT` ends at the first minute that adds to the log, or else runs its whole time.
+- `AT` is refused exactly when it names no such loop or stretch, its minute isn't after now, or 100 faults are waiting. Otherwise it adds just that fault, with the next id. `CANCEL` removes just its fault, and is refused exactly when that isn't waiting. Neither changes the plant or the log.
+- In each minute, a loop is logged as frozen once if it went from no ice to some, as thawed once if it went from some to none, and otherwise as neither. No command logs either by itself, so a loop has ice exactly when it has been logged as frozen once more than as thawed, counting events that have been dropped.
+- An accepted operator's command or typed fault adds one event, at that minute. Events are numbered from 1 without gaps, and the latest 1,000 are kept.
+
 **Commands**
-- Apart from `STOP`, a command is refused exactly when it names no such loop or stretch, starts a tripped pump, trips a stopped one, or would bring ice during a stop. A refused command changes nothing.
-- An accepted one sets what it names, and changes nothing else. `ADVANCE` runs its minutes one by one and does nothing else, and `RESET` makes a new plant with its seed.
+- Apart from `STOP`, `AT` and `CANCEL`, a command is refused exactly when it names no such loop or stretch, starts a tripped pump, trips a stopped one, or would bring ice during a stop. A refused command changes nothing.
+- An accepted one sets what it names, and changes nothing else in the plant. Until a fault falls due, `ADVANCE` and `WAIT` only run the plant's minutes one by one. `RESET` makes a new plant with its seed, and empties the schedule and the log.
 - Only `PAUSE` and `RESUME` hold or release the clock. A tick runs one minute, or changes nothing if it's paused.
 
 **Limits of the physics**
@@ -121,6 +168,8 @@ These hold for the plant's own model of cooling, in every call that returns. The
 - The state in which a new plant starts.
 - The weather.
 - How a warning's loop, minute and stretch are written in its line, that the lines come once each and in order, that the instructor's commands give none, and that a reply is quick even during a stop or a trip of a week.
+- The `mended` and `restarted` events, the event of a fault that falls due, the stretch that a `frozen` event names, the loops in `warned`, and the order of a minute's events. Random exercises are compared with an instructor who types each fault and writes the log by hand.
+- The lines that `AT`, `SCHEDULE`, `LOG` and `WAIT` reply with, that polls show nothing of a waiting fault, and that replies and the clock are quick when the schedule and the log are full.
 - Parsing, which error a refusal gives and its figures, and all that polls print.
 - The options, the pace of the running clock, even when its ticks are late, the limits on a line, on silence and on clients, and clients that act at the same time.
 
