@@ -12,18 +12,20 @@
 9. Looking ahead changes nothing in the plant: not its clock, its water, its meters or its fuel.
 10. A scheduled fault leaves the plant just as typing it at its minute would, however time passes: by the running clock, `ADVANCE` or `WAIT`.
 11. The log misses no freeze or thaw, and invents none.
+12. A timed cable gives just the heat, and uses just the electricity, of one that's switched off by hand after that many minutes, however time passes.
 
-In rules 5, 7 and 8, a scheduled fault that falls due counts as a command. Estimates, warnings, `FORECAST` and refusals know nothing of those that are waiting.
+In rules 5, 7 and 8, a scheduled fault that falls due counts as a command. Estimates, warnings, `FORECAST` and refusals know nothing of those that are waiting. A cable's timer running out isn't a command: it's part of time passing, so estimates, warnings and refusals all count on it.
 
 ## Other rules
 - Ice in the very minute of the restart refuses a stop, since it would block the restart. So a frozen loop can't be stopped.
 - During a stop, a `CABLE` or `WEATHER` command that would bring ice by the restart is refused, and so is `TRIP`. Another `STOP` replaces the restart, and is checked like the first.
+- A stop can rely on a timed cable only for the minutes that it has left. During a stop, `CABLE ... ON minutes` is refused if the cable would go off so soon that ice forms by the restart, and any earlier timer then stays. A timer may run out during a stop that's safe without it, and is never held on for one.
 - An accepted `PUMP`, `STOP`, `START`, `BOILER` or `CABLE` warns of each loop that has no ice now, and would have some within its span if no more commands came. It does so whichever loop it names, and whether or not it's the cause. No other reply warns.
 - A loop that has ice now gets no warning, even if it would thaw and freeze again.
 - A warning names the stretch with the loop's first ice, or of several in that minute, the first in the order of flow.
 - A warning never refuses a command. So a stop that freezes only after its restart is accepted, with the warning.
 - `START` isn't refused for the sake of ice. It ends the stop and its protection.
-- The estimate and the warnings know the coming weather. The warnings also take in the shared tank, restarts, mended leaks, and other loops that freeze or thaw.
+- The estimate and the warnings know the coming weather and the cables' timers. The warnings also take in the shared tank, restarts, mended leaks, and other loops that freeze or thaw.
 - All connections share one plant, and anyone may give any command.
 - A tripped pump can't be started or stopped until its time is up. Another `TRIP` replaces that time.
 - Any ice at all freezes a stretch, and it has thawed when all of it has melted. Water stays at 0 °C while it freezes, and melting takes back all the heat that freezing gave up. Ice doesn't burst pipes.
@@ -34,6 +36,8 @@ In rules 5, 7 and 8, a scheduled fault that falls due counts as a command. Estim
 - What's drawn or leaked is replaced in the 8,000-liter tank by lake water at 1 °C. The boiler gives up to 150 kW, and its fuel never runs out.
 - The tank never has ice, even with the boiler off.
 - A cable gives up to 20 W a meter, and heats no water above 10 °C. That may not be enough in the worst weather.
+- Each stretch's cable has its own timer, which the latest accepted `CABLE` for that stretch replaces or removes. It counts the clock's minutes from that command, whether or not water is moving. One that's set for 120 at minute 600 is on at 719, and off at 720. Its running out isn't logged, so it doesn't end a `WAIT`.
+- If `CABLE`'s last word is `ON` or `OFF`, a word between that and the loop is a stretch's name. So `CABLE shore ON OFF` is `no_such_stretch`, and not `usage`.
 - Wind chills bridges twice as much as raised pipe. Buried pipe feels no wind, and a quarter of the air's swings. Its ground is at -2 °C when the air is at 0 °C, so it can freeze in any air below 8 °C.
 - The weather changes on the hour, and a made-up year repeats after 365 days.
 - The plant starts at midnight on January 1, with all its water at 8 °C, the boiler set to 8 °C, the pumps at 120 liters a minute and the cables off. Nothing is saved when the server ends.
