@@ -190,10 +190,10 @@ pub fn Simulator.run(edit self, command: Command, words: Str) -> List<Text> {
     :stop(name, minutes) => @plant.stop_pump(@plant.find_loop(name), minutes)
     :start(name) => @plant.start_pump(@plant.find_loop(name))
     :boiler(setpoint) => @plant.set_boiler(setpoint)
-    :cables(name, stretch_name, is_on) => {
+    :cables(name, stretch_name, cable) => {
       index = @plant.find_loop(name)
       only = stretch_name.map(each => @plant.loops[index].find_stretch(each))
-      @plant.set_cables(index, only, is_on)
+      @plant.set_cables(index, only, cable)
     }
     :fault(fault) => {
       faults.inflict(edit @plant, fault)

@@ -1,4 +1,5 @@
 // Random exercises, with every rule in NOTES.md checked after each command.
+import ./cable { Cable }
 import ./calendar { Span }
 import ./events { Event }
 import ./freezing
@@ -15,7 +16,7 @@ type Step =
   | stop(LoopName, Span)
   | start(LoopName)
   | boiler(Setpoint?)
-  | cables(LoopName, Place?, Bool)
+  | cables(LoopName, Place?, Cable)
   | leak(LoopName, Place, LeakRate)
   | trip(LoopName, Span)
   | advance(u8)
@@ -33,8 +34,8 @@ fn command_for(step: Step) -> Command {
     :stop(which, minutes) => :stop(which.name, minutes)
     :start(which) => :start(which.name)
     :boiler(setpoint) => :boiler(setpoint)
-    :cables(which, none, is_on) => :cables(which.name, none, is_on)
-    :cables(which, some(place), is_on) => :cables(which.name, stretch_name(place), is_on)
+    :cables(which, none, cable) => :cables(which.name, none, cable)
+    :cables(which, some(place), cable) => :cables(which.name, stretch_name(place), cable)
     :leak(which, place, rate) => :fault(:leak(which.name, stretch_name(place), rate))
     :trip(which, minutes) => :fault(:trip(which.name, minutes))
     :advance(minutes) => :advance(Int(minutes) + 1)

@@ -1,4 +1,5 @@
 // Predicts where and when ice would form in water that stands still.
+import ./cable { Cable }
 import ./calendar { Minute }
 import ./stretch { Stretch }
 import ./pipe { Pipe }
@@ -16,7 +17,7 @@ pub data Ice { stretch: Size, minutes: Int }
 pub spec fn stays_liquid(
   heat: Heat,
   pipe: Pipe,
-  is_cable_on: Bool,
+  cable: Cable,
   weather: Weather,
   now: Minute,
   until: Minute,
@@ -25,14 +26,14 @@ pub spec fn stays_liquid(
 
   if heat < 0 { return false }
   if now >= until { return true }
-  next = water.after_a_minute(heat, pipe.exposure(weather.at(now), is_cable_on))
-  stays_liquid(next, pipe, is_cable_on, weather, now + 1, until)
+  next = water.after_a_minute(heat, pipe.exposure(weather.at(now), cable.is_on()))
+  stays_liquid(next, pipe, cable, weather, now + 1, until)
 }
 
 // The same, for every slug in a stretch.
 pub spec fn can_stand(stretch: Stretch, weather: Weather, now: Minute, until: Minute) -> Bool {
   every slug in stretch.slugs {
-    stays_liquid(slug.heat, stretch.pipe, stretch.is_cable_on, weather, now, until)
+    stays_liquid(slug.heat, stretch.pipe, stretch.cable, weather, now, until)
   }
 }
 
@@ -54,23 +55,23 @@ proof fn warmer_lasts_as_long(
   colder: Heat,
   warmer: Heat,
   pipe: Pipe,
-  is_cable_on: Bool,
+  cable: Cable,
   weather: Weather,
   now: Minute,
   until: Minute,
 ) {
-  require colder <= warmer, stays_liquid(colder, pipe, is_cable_on, weather, now, until)
-  claim stays_liquid(warmer, pipe, is_cable_on, weather, now, until)
+  require colder <= warmer, stays_liquid(colder, pipe, cable, weather, now, until)
+  claim stays_liquid(warmer, pipe, cable, weather, now, until)
   decreases until - now
 
   if now < until {
-    exposure = pipe.exposure(weather.at(now), is_cable_on)
+    exposure = pipe.exposure(weather.at(now), cable.is_on())
     water.keeps_order(colder, warmer, exposure)  // This is why the coldest slug is enough.
     warmer_lasts_as_long(
       water.after_a_minute(colder, exposure),
       water.after_a_minute(warmer, exposure),
       pipe,
-      is_cable_on,
+      cable,
       weather,
       now + 1,
       until,
@@ -88,15 +89,13 @@ proof fn coldest_decides(
   require every slug in stretch.slugs { coldest <= slug.heat }
   require any slug in stretch.slugs { coldest == slug.heat }
   claim can_stand(stretch, weather, now, until)
-    == stays_liquid(coldest, stretch.pipe, stretch.is_cable_on, weather, now, until)
+    == stays_liquid(coldest, stretch.pipe, stretch.cable, weather, now, until)
 
-  if stays_liquid(coldest, stretch.pipe, stretch.is_cable_on, weather, now, until) {
+  if stays_liquid(coldest, stretch.pipe, stretch.cable, weather, now, until) {
     prove every slug in stretch.slugs {
-      stays_liquid(slug.heat, stretch.pipe, stretch.is_cable_on, weather, now, until)
+      stays_liquid(slug.heat, stretch.pipe, stretch.cable, weather, now, until)
     } by {
-      warmer_lasts_as_long(
-        coldest, slug.heat, stretch.pipe, stretch.is_cable_on, weather, now, until,
-      )
+      warmer_lasts_as_long(coldest, slug.heat, stretch.pipe, stretch.cable, weather, now, until)
     }
   }
 }
@@ -145,7 +144,7 @@ pub fn minutes_to_ice(stretch: Stretch, weather: Weather, now: Minute) -> Int? {
   var heat = stretch.coldest(), minutes = 0
   prove every until: Minute {
     can_stand(stretch, weather, now, until)
-      == stays_liquid(heat, stretch.pipe, stretch.is_cable_on, weather, now, until)
+      == stays_liquid(heat, stretch.pipe, stretch.cable, weather, now, until)
   } by {
     coldest_decides(stretch, heat, weather, now, until)
   }
@@ -155,12 +154,12 @@ pub fn minutes_to_ice(stretch: Stretch, weather: Weather, now: Minute) -> Int? {
       if now <= until {
         can_stand(stretch, weather, now, until)
           == (until < now + minutes
-            or stays_liquid(heat, stretch.pipe, stretch.is_cable_on, weather, now + minutes, until))
+            or stays_liquid(heat, stretch.pipe, stretch.cable, weather, now + minutes, until))
       }
     }
 
     if minutes == horizon { return none }
-    exposure = stretch.pipe.exposure(weather.at(now + minutes), stretch.is_cable_on)
+    exposure = stretch.pipe.exposure(weather.at(now + minutes), stretch.cable.is_on())
     heat = water.after_a_minute(heat, exposure)
     minutes += 1
   }

@@ -15,7 +15,7 @@ expect first_ice([], Weather.steady(bitter), 0) is none
 test "no ice is predicted in a thaw, or under a cable" {
   var stretch = Stretch.new(sample, 0)
   expect minutes_to_ice(stretch, Weather.steady(Air { temperature: 0, wind_kph: 100 }), 0) is none
-  stretch.set_cable(true)
+  stretch.set_cable(:on)
   expect minutes_to_ice(stretch, Weather.steady(bitter), 0) is none
 }
 

@@ -1,4 +1,5 @@
 // The whole plant, and the rules that involve more than one of its parts.
+import ./cable { Cable }
 import ./calendar { Minute, Span }
 import ./freezing
 import ./refusal { Refusal }
@@ -244,12 +245,12 @@ pub fn Plant.trip_pump(edit self, index: Size, minutes: Span) fails Refusal {
 }
 
 // A stop may rely on a cable, which then has to stay on.
-pub fn Plant.set_cables(edit self, index: Size, only: Size?, is_on: Bool) fails Refusal {
-  claim succeeds == (old @loops)[index].with_cables(only, is_on).is_stop_safe(@weather, @now)
+pub fn Plant.set_cables(edit self, index: Size, only: Size?, cable: Cable) fails Refusal {
+  claim succeeds == (old @loops)[index].with_cables(only, cable).is_stop_safe(@weather, @now)
   claim if fails { identical(self, old self) }
 
   var changed = copy @loops[index]
-  changed.set_cables(only, is_on)
+  changed.set_cables(only, cable)
   changed.check_stop(@weather, @now)
   @loops[index] = changed
 }

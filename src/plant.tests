@@ -87,17 +87,17 @@ test "a frozen loop can't be stopped" {
 test "nothing that a stop relies on can be taken away before its restart" {
   var plant = warmed_up(steady(-40 * degree))
   expect plant.stop_pump(shore, minutes_per_week) fails :would_freeze(_, _, _)
-  plant.set_cables(shore, none, true)
+  plant.set_cables(shore, none, :on)
   plant.stop_pump(shore, minutes_per_week)
 
   before = copy plant
   storm = Weather.steady(Air { temperature: -60 * degree, wind_kph: 100 })
-  expect plant.set_cables(shore, 2, false) fails :would_freeze("shore", "dock", _)
+  expect plant.set_cables(shore, 2, :off) fails :would_freeze("shore", "dock", _)
   expect plant.set_weather(storm) fails :would_freeze("shore", _, _)
   expect plant == before
 
   plant.start_pump(shore)
-  plant.set_cables(shore, none, false)
+  plant.set_cables(shore, none, :off)
   plant.set_weather(storm)
 }
 

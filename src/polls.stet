@@ -116,7 +116,7 @@ fn stretch_line(plant: Plant, stretch: Stretch) -> Text {
     "name={stretch.pipe.name}",
     "laid={stretch.pipe.laying.name}",
     "length_m={stretch.pipe.meters}",
-    "cable={if stretch.is_cable_on { "on" } else { "off" }}",
+    "cable={if stretch.cable.is_on() { "on" } else { "off" }}",
     "leak_lpm={stretch.leak_ml_per_minute() / units.liter}",
     "repair_min={or_none(stretch.leak?.repair_minutes_left)}",
     "coldest_c={celsius(water.temperature(stretch.coldest()))}",

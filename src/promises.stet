@@ -1,6 +1,7 @@
 // What each command promises: when it's accepted, and all that it then changes. `Simulator.run` is
 // proved against this, so it follows README.md and NOTES.md, and calls none of the commands' code,
 // except to say that a scheduled fault is like a typed one.
+import ./cable { Cable }
 import ./events { EventLog }
 import ./faults { Fault }
 import ./freezing
@@ -20,9 +21,9 @@ pub spec fn is_accepted(command: Command, plant: Plant, schedule: Schedule) -> B
       }
     }
     :start(name) => find(plant, name) is some(found) and found.pump is not :tripped(_)
-    :cables(name, stretch_name, is_on) => {
+    :cables(name, stretch_name, cable) => {
       found = find(plant, name) else return false
-      switched = with_cables(found, stretch_name, is_on) else return false
+      switched = with_cables(found, stretch_name, cable) else return false
       switched.is_stop_safe(plant.weather, plant.now)
     }
     :fault(fault) => is_fault_accepted(fault, plant)
@@ -43,9 +44,9 @@ pub spec fn is_done(command: Command, before: Plant, after: Plant, schedule: Sch
         and changes_loop(before, after, name, find(before, name)?.with_pump(:stopped(restart)))
     }
     :start(name) => changes_loop(before, after, name, find(before, name)?.with_pump(:running))
-    :cables(name, stretch_name, is_on) => {
+    :cables(name, stretch_name, cable) => {
       found = find(before, name) else return false
-      changes_loop(before, after, name, with_cables(found, stretch_name, is_on))
+      changes_loop(before, after, name, with_cables(found, stretch_name, cable))
     }
     :boiler(setpoint) => {
       identical(after.tank, before.tank.with_setpoint(setpoint))
@@ -169,9 +170,9 @@ pub spec fn is_paused_after(command: Command, was_paused: Bool) -> Bool {
 spec fn find(plant: Plant, name: Str) -> WaterLoop? { plant.loops[try plant.loop_named(name)] }
 
 // This is none if there's no such stretch.
-spec fn with_cables(found: WaterLoop, stretch_name: Text?, is_on: Bool) -> WaterLoop? {
-  name = stretch_name else return found.with_cables(none, is_on)
-  found.with_cables(try found.stretch_named(name), is_on)
+spec fn with_cables(found: WaterLoop, stretch_name: Text?, cable: Cable) -> WaterLoop? {
+  name = stretch_name else return found.with_cables(none, cable)
+  found.with_cables(try found.stretch_named(name), cable)
 }
 
 spec fn are_stops_safe(plant: Plant, weather: Weather) -> Bool {

@@ -1,4 +1,5 @@
 // Parses a line into a request. Every number's range is checked here.
+import ./cable { Cable }
 import ./calendar { Span }
 import ./faults { Fault }
 import ./tank { Setpoint }
@@ -20,7 +21,7 @@ pub type Command =
   | stop(loop_name: Text, minutes: Span)
   | start(loop_name: Text)
   | boiler(Setpoint?)
-  | cables(loop_name: Text, stretch_name: Text?, is_on: Bool)
+  | cables(loop_name: Text, stretch_name: Text?, cable: Cable)
   | fault(Fault)
   | at(minute: Int, fault: Fault, words: Text)
   | cancel(id: Int)
@@ -124,9 +125,9 @@ fn parse_fault(verb: Verb, arguments: [Str]) -> Fault? {
 
 fn parse_span(minutes: Str) -> Span? { Span.of(try minutes.to_int()) }
 
-table parse_switch(word: Str) -> Bool? {
-  "on"  => true
-  "off" => false
+table parse_switch(word: Str) -> Cable? {
+  "on"  => :on
+  "off" => :off
   else  => none
 }
 

@@ -31,10 +31,10 @@ test "each command's words reach the right fields" {
     ("BOILER 1", :boiler(1_000_000)),
     ("BOILER 30", :boiler(30_000_000)),
     ("BOILER OFF", :boiler(none)),
-    ("CABLE ridge ON", :cables("ridge", none, true)),
-    ("CABLE ridge OFF", :cables("ridge", none, false)),
-    ("CABLE ridge creek ON", :cables("ridge", "creek", true)),
-    ("CABLE ridge creek OFF", :cables("ridge", "creek", false)),
+    ("CABLE ridge ON", :cables("ridge", none, :on)),
+    ("CABLE ridge OFF", :cables("ridge", none, :off)),
+    ("CABLE ridge creek ON", :cables("ridge", "creek", :on)),
+    ("CABLE ridge creek OFF", :cables("ridge", "creek", :off)),
     ("LEAK ridge creek 1", :fault(:leak("ridge", "creek", 1))),
     ("LEAK ridge creek 400", :fault(:leak("ridge", "creek", 400))),
     ("TRIP ridge 10080", :fault(:trip("ridge", 10_080))),

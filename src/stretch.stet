@@ -1,4 +1,5 @@
 // One stretch of a loop: a pipe that's always full, and the slugs of water inside it.
+import ./cable { Cable }
 import ./pipe { Pipe }
 import ./water { Heat, Slug }
 import ./weather { Air }
@@ -15,7 +16,7 @@ pub data Leak { ml_per_minute: Size, repair_minutes_left: Int = repair_minutes }
 pub type Stretch {
   pub readonly pipe: Pipe,
   pub readonly slugs: List<Slug>,  // from the outlet back to the inlet
-  pub readonly is_cable_on: Bool = false,
+  pub readonly cable: Cable = :off,
   pub readonly cable_joules: Int = 0,
   pub readonly leak: Leak? = none,
 }
@@ -41,11 +42,9 @@ pub fn Stretch.is_frozen(self) -> Bool {
   @slugs.any(slug => water.has_ice(slug.heat))
 }
 
-pub spec fn Stretch.with_cable(self, is_on: Bool) -> Stretch {
-  Stretch { ..self, is_cable_on: is_on }
-}
+pub spec fn Stretch.with_cable(self, cable: Cable) -> Stretch { Stretch { ..self, cable } }
 
-pub fn Stretch.set_cable(edit self, is_on: Bool) { @is_cable_on = is_on }
+pub fn Stretch.set_cable(edit self, cable: Cable) { @cable = cable }
 
 // Any earlier leak is replaced, and the crew has all of its three hours still to do.
 pub spec fn Stretch.with_leak(self, ml_per_minute: Size) -> Stretch {
@@ -103,11 +102,11 @@ pub fn Stretch.pass(edit self, incoming: Slug) -> Slug {
 // The same slugs are in the same places, and each has been exposed to `air` for a minute.
 pub spec fn Stretch.has_stood(self, before: Stretch, air: Air) -> Bool {
   identical(@pipe, before.pipe)
-    and @is_cable_on == before.is_cable_on
+    and @cable == before.cable
     and @slugs.size == before.slugs.size
     and every i, slug in before.slugs {
       @slugs[i].ml == slug.ml
-        and @slugs[i].heat == water.after_a_minute(slug.heat, @pipe.exposure(air, @is_cable_on))
+        and @slugs[i].heat == water.after_a_minute(slug.heat, @pipe.exposure(air, @cable.is_on()))
     }
 }
 
@@ -115,7 +114,7 @@ pub spec fn Stretch.has_stood(self, before: Stretch, air: Air) -> Bool {
 pub fn Stretch.expose(edit self, air: Air) {
   claim @has_stood(old self, air)
 
-  exposure = @pipe.exposure(air, @is_cable_on)
-  if @is_cable_on { @cable_joules += water.cable_joules(@slugs, exposure) }
+  exposure = @pipe.exposure(air, @cable.is_on())
+  if @cable.is_on() { @cable_joules += water.cable_joules(@slugs, exposure) }
   for edit slug in @slugs { slug.heat = water.after_a_minute(slug.heat, exposure) }
 }

@@ -61,7 +61,7 @@ test "moving and mixing lose no water, and no heat beyond rounding" (pushes: Lis
 
 test "a cable thaws a stretch, draws its full power meanwhile, and never overheats it" {
   var stretch = Stretch.new(sample, -degree)
-  stretch.set_cable(true)
+  stretch.set_cable(:on)
   for _ in 0..60 { stretch.expose(bitter) }
   expect not stretch.is_frozen()
   expect 7_199_000 < stretch.cable_joules <= 7_200_000  // 2 kW for an hour

@@ -65,7 +65,7 @@ test "a loop that has ice isn't watched, even if it would thaw and freeze again"
   var plant = steady(-40 * degree, 40)
   plant.trip_pump(ridge, minutes_per_day)
   plant.advance(minutes_until_frozen(copy plant, ridge))
-  plant.set_cables(ridge, creek, true)
+  plant.set_cables(ridge, creek, :on)
   expect coming_ice(plant)[ridge] is none
 
   plant.advance(10)

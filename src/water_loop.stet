@@ -1,4 +1,5 @@
 // One loop: a pump, the stretches that it pushes water through, and the meters on them.
+import ./cable { Cable }
 import ./calendar { Minute }
 import ./freezing
 import ./refusal { Refusal }
@@ -102,19 +103,19 @@ pub fn WaterLoop.check_stop(self, weather: Weather, now: Minute) fails Refusal {
   }
 }
 
-pub spec fn WaterLoop.with_cables(self, only: Size?, is_on: Bool) -> WaterLoop {
+pub spec fn WaterLoop.with_cables(self, only: Size?, cable: Cable) -> WaterLoop {
   index = only
-    else return WaterLoop { ..self, stretches: @stretches.map(each => each.with_cable(is_on)) }
+    else return WaterLoop { ..self, stretches: @stretches.map(each => each.with_cable(cable)) }
   stretch = @stretches.get(index) else return self
-  WaterLoop { ..self, stretches: @stretches.with_item_at(index, stretch.with_cable(is_on)) }
+  WaterLoop { ..self, stretches: @stretches.with_item_at(index, stretch.with_cable(cable)) }
 }
 
 // Switches one stretch's cable, or with no stretch, all of them.
-pub fn WaterLoop.set_cables(edit self, only: Size?, is_on: Bool) {
-  claim identical(self, (old self).with_cables(only, is_on))
+pub fn WaterLoop.set_cables(edit self, only: Size?, cable: Cable) {
+  claim identical(self, (old self).with_cables(only, cable))
 
   for index in 0..@stretches.size {
-    if only is none or only == index { @stretches[index].set_cable(is_on) }
+    if only is none or only == index { @stretches[index].set_cable(cable) }
   }
 }
 
@@ -179,7 +180,7 @@ pub spec fn WaterLoop.has_kept_settings(self, before: WaterLoop, now: Minute) ->
     and @stretches.size == before.stretches.size
     and every i, earlier in before.stretches {
       identical(@stretches[i].pipe, earlier.pipe)
-        and @stretches[i].is_cable_on == earlier.is_cable_on
+        and @stretches[i].cable == earlier.cable
         and @stretches[i].leak
           == if before.pump is :stopped(_) { earlier.leak_after_repair() } else { earlier.leak }
     }
