@@ -14,6 +14,7 @@ pub const horizon = calendar.minutes_per_week
 pub data Ice { stretch: Size, minutes: Int }
 
 // Water that stands in this pipe has no ice at any minute from `now` to `until`, inclusive.
+// `cable` is as it is at `now`, and may run out on the way.
 pub spec fn stays_liquid(
   heat: Heat,
   pipe: Pipe,
@@ -27,7 +28,7 @@ pub spec fn stays_liquid(
   if heat < 0 { return false }
   if now >= until { return true }
   next = water.after_a_minute(heat, pipe.exposure(weather.at(now), cable.is_on()))
-  stays_liquid(next, pipe, cable, weather, now + 1, until)
+  stays_liquid(next, pipe, cable.after_a_minute(), weather, now + 1, until)
 }
 
 // The same, for every slug in a stretch.
@@ -71,7 +72,7 @@ proof fn warmer_lasts_as_long(
       water.after_a_minute(colder, exposure),
       water.after_a_minute(warmer, exposure),
       pipe,
-      cable,
+      cable.after_a_minute(),
       weather,
       now + 1,
       until,
@@ -141,7 +142,7 @@ pub fn minutes_to_ice(stretch: Stretch, weather: Weather, now: Minute) -> Int? {
     }
   }
 
-  var heat = stretch.coldest(), minutes = 0
+  var heat = stretch.coldest(), cable = stretch.cable, minutes = 0
   prove every until: Minute {
     can_stand(stretch, weather, now, until)
       == stays_liquid(heat, stretch.pipe, stretch.cable, weather, now, until)
@@ -154,13 +155,14 @@ pub fn minutes_to_ice(stretch: Stretch, weather: Weather, now: Minute) -> Int? {
       if now <= until {
         can_stand(stretch, weather, now, until)
           == (until < now + minutes
-            or stays_liquid(heat, stretch.pipe, stretch.cable, weather, now + minutes, until))
+            or stays_liquid(heat, stretch.pipe, cable, weather, now + minutes, until))
       }
     }
 
     if minutes == horizon { return none }
-    exposure = stretch.pipe.exposure(weather.at(now + minutes), stretch.cable.is_on())
+    exposure = stretch.pipe.exposure(weather.at(now + minutes), cable.is_on())
     heat = water.after_a_minute(heat, exposure)
+    cable = cable.after_a_minute()
     minutes += 1
   }
 

@@ -1,3 +1,4 @@
+import ./calendar { Span }
 import ./pipe { Pipe }
 import ./units { degree }
 import ./water { Slug }
@@ -19,6 +20,14 @@ test "no ice is predicted in a thaw, or under a cable" {
   expect minutes_to_ice(stretch, Weather.steady(bitter), 0) is none
 }
 
+// At 10 °C when its cable goes off, the water lasts for ln(50 / 40) / 0.000456 = 489.3 minutes.
+test "the prediction knows when a cable will go off" {
+  (minutes, expected) = each<(Span, Int?)>((1, 491), (9_590, 10_080), (9_591, none), (10_080, none))
+  var stretch = Stretch.new(sample, 10 * degree)
+  stretch.set_cable(:timed(minutes))
+  expect minutes_to_ice(stretch, Weather.steady(bitter), 0) == expected
+}
+
 test "the first ice is in the first of the stretches that freeze soonest" {
   stretches = [9, 8, 8].map(celsius => Stretch.new(sample, celsius * degree))
   expect first_ice(stretches, Weather.steady(bitter), 0) == Ice { stretch: 1, minutes: 400 }
@@ -32,6 +41,7 @@ test "ice forms when predicted, in changing weather and uneven water" {
     _ = stretch.pass(Slug { ml: 100_000, heat: celsius * degree })
   }
 
+  stretch.set_cable(each<Cable>(:off, :timed(1), :timed(700)))
   predicted = minutes_to_ice(stretch, weather, start)
 
   var minutes = 0

@@ -244,7 +244,7 @@ pub fn Plant.trip_pump(edit self, index: Size, minutes: Span) fails Refusal {
   @loops[index].set_pump(:tripped(@now + minutes))
 }
 
-// A stop may rely on a cable, which then has to stay on.
+// A stop may rely on a cable, which then has to stay on for as long as it's needed.
 pub fn Plant.set_cables(edit self, index: Size, only: Size?, cable: Cable) fails Refusal {
   claim succeeds == (old @loops)[index].with_cables(only, cable).is_stop_safe(@weather, @now)
   claim if fails { identical(self, old self) }

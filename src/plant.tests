@@ -101,6 +101,25 @@ test "nothing that a stop relies on can be taken away before its restart" {
   plant.set_weather(storm)
 }
 
+test "a stop can rely on a timed cable only until it goes off" {
+  var plant = warmed_up(steady(-40 * degree))
+  unheated = plant.minutes_left(shore)
+  plant.set_cables(shore, none, :timed(100))
+  left = plant.minutes_left(shore)
+  expect left > unheated + 100
+  expect plant.stop_pump(shore, left) fails :would_freeze("shore", _, _)
+  plant.stop_pump(shore, left - 1)
+
+  before = copy plant
+  expect plant.set_cables(shore, none, :timed(99)) fails :would_freeze("shore", _, _)
+  expect plant.set_weather(steady(-41 * degree)) fails :would_freeze("shore", _, _)
+  expect plant == before
+
+  plant.advance(left - 1)
+  expect plant.loops[shore].stretches.all(stretch => stretch.cable is :off)
+  expect plant.loops[shore].frozen_minutes == 0 and not plant.loops[shore].is_frozen()
+}
+
 // This works each loop out in floats, from the textbook's formula for a pipe in steady flow.
 test "the boiler's output matches the heat that the village loses" {
   var plant = Plant.new(Weather.steady(Air { temperature: -40 * degree, wind_kph: 0 }))

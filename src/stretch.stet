@@ -102,19 +102,21 @@ pub fn Stretch.pass(edit self, incoming: Slug) -> Slug {
 // The same slugs are in the same places, and each has been exposed to `air` for a minute.
 pub spec fn Stretch.has_stood(self, before: Stretch, air: Air) -> Bool {
   identical(@pipe, before.pipe)
-    and @cable == before.cable
+    and @cable == before.cable.after_a_minute()
     and @slugs.size == before.slugs.size
     and every i, slug in before.slugs {
       @slugs[i].ml == slug.ml
-        and @slugs[i].heat == water.after_a_minute(slug.heat, @pipe.exposure(air, @cable.is_on()))
+        and @slugs[i].heat
+          == water.after_a_minute(slug.heat, @pipe.exposure(air, before.cable.is_on()))
     }
 }
 
-// Exposes every slug to the weather and the cable for a minute.
+// Exposes every slug to the weather and the cable for a minute, which the cable's timer counts.
 pub fn Stretch.expose(edit self, air: Air) {
   claim @has_stood(old self, air)
 
   exposure = @pipe.exposure(air, @cable.is_on())
   if @cable.is_on() { @cable_joules += water.cable_joules(@slugs, exposure) }
   for edit slug in @slugs { slug.heat = water.after_a_minute(slug.heat, exposure) }
+  @cable = @cable.after_a_minute()
 }

@@ -69,3 +69,18 @@ test "a cable thaws a stretch, draws its full power meanwhile, and never overhea
   for _ in 0..2_000 { stretch.expose(bitter) }
   expect stretch.coldest() == 10 * degree
 }
+
+test "a timed cable heats for just its minutes, and then is off" {
+  minutes = each(1, 2, 60)
+  var timed = Stretch.new(sample, 2 * degree), by_hand = copy timed
+  timed.set_cable(:timed(minutes))
+  by_hand.set_cable(:on)
+  for passed in 0..minutes {
+    expect timed.cable.off_in_minutes() == minutes - passed
+    timed.expose(bitter)
+    by_hand.expose(bitter)
+  }
+
+  by_hand.set_cable(:off)
+  expect timed == by_hand
+}

@@ -171,7 +171,8 @@ pub spec fn WaterLoop.has_moved_if_able(
 }
 
 // A stop or a trip lasts until its restart, and never begins by itself. Nothing else that a command
-// sets changes with time, except that the crew works on every leak during a stop, and only then.
+// sets changes with time, except that cables' timers run, and that the crew works on every leak
+// during a stop, and only then.
 pub spec fn WaterLoop.has_kept_settings(self, before: WaterLoop, now: Minute) -> Bool {
   is_held = before.pump is :stopped(restart) | :tripped(restart) and now + 1 < restart
   @pump == (if is_held { before.pump } else { Pump.running })
@@ -180,7 +181,7 @@ pub spec fn WaterLoop.has_kept_settings(self, before: WaterLoop, now: Minute) ->
     and @stretches.size == before.stretches.size
     and every i, earlier in before.stretches {
       identical(@stretches[i].pipe, earlier.pipe)
-        and @stretches[i].cable == earlier.cable
+        and @stretches[i].cable == earlier.cable.after_a_minute()
         and @stretches[i].leak
           == if before.pump is :stopped(_) { earlier.leak_after_repair() } else { earlier.leak }
     }
