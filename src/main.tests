@@ -201,10 +201,10 @@ test "each poll prints every reading under its own name" with scenarios {
       OK 6
       {shore_line}
       meters entered_l=12000.000 drawn_l=97.200 leaked_l=840.000 returned_l=11062.800 frozen_min=0
-      stretch name=feed laid=raised length_m=200 cable=off leak_lpm=0 repair_min=none coldest_c=12.09 ice_pct=0 ice_in_min=304
-      stretch name=boardwalk laid=raised length_m=450 cable=off leak_lpm=0 repair_min=none coldest_c=10.97 ice_pct=0 ice_in_min=223
-      stretch name=dock laid=bridge length_m=60 cable=on leak_lpm=7 repair_min=180 coldest_c=10.80 ice_pct=0 ice_in_min=none
-      stretch name=return laid=raised length_m=350 cable=off leak_lpm=0 repair_min=none coldest_c=10.07 ice_pct=0 ice_in_min=259\n
+      stretch name=feed laid=raised length_m=200 cable=off leak_lpm=0 repair_min=none coldest_c=12.09 ice_pct=0 ice_in_min=304 cable_off_in_min=none
+      stretch name=boardwalk laid=raised length_m=450 cable=off leak_lpm=0 repair_min=none coldest_c=10.97 ice_pct=0 ice_in_min=223 cable_off_in_min=none
+      stretch name=dock laid=bridge length_m=60 cable=on leak_lpm=7 repair_min=180 coldest_c=10.80 ice_pct=0 ice_in_min=none cable_off_in_min=none
+      stretch name=return laid=raised length_m=350 cable=off leak_lpm=0 repair_min=none coldest_c=10.07 ice_pct=0 ice_in_min=259 cable_off_in_min=none\n
       """
     expect send("ann", "SLUGS shore dock") == """
       OK 3
@@ -224,8 +224,8 @@ test "polls show ice, and how long a loop has had it" with scenarios {
       "pump=tripped restart_in_min=500 pump_lpm=100 water=frozen return_c=none ice_in_min=0 "
     )
     expect shown.contains(" frozen_min={2_500 - 223}\n")
-    expect shown.contains(" coldest_c=0.00 ice_pct=96 ice_in_min=0\n")
-    expect shown.contains(" coldest_c=-24.94 ice_pct=100 ice_in_min=0\n")
+    expect shown.contains(" coldest_c=0.00 ice_pct=96 ice_in_min=0 cable_off_in_min=none\n")
+    expect shown.contains(" coldest_c=-24.94 ice_pct=100 ice_in_min=0 cable_off_in_min=none\n")
     expect send("ann", "SLUGS shore feed").count(" temperature_c=0.00 ice_pct=96\n") == 9
   })
 }
@@ -492,6 +492,7 @@ test "HELP lists every command" with scenarios {
   with_server(() => {
     expect send("ann", "HELP").starts_with("OK 23\nSTATUS\nSHOW loop\n")
     expect send("ann", "HELP").contains("\nLEAK loop stretch liters_per_minute(1..400)\n")
+    expect send("ann", "HELP").contains(" or CABLE loop [stretch] ON minutes(1..10080)\n")
     verbs = send("ann", "HELP").lines().filter_map(line => line.words().first())
     for verb in ["AT", "SCHEDULE", "CANCEL", "LOG", "WAIT"] { expect verbs.has(verb) }
   })
@@ -975,5 +976,103 @@ test "a fault that's canceled as it falls due either comes or is canceled" with 
     outcome = replies[0] + send("ann", "LOG")
     expect outcome == "OK 0\nOK 0\n"
       or outcome == "ERR no_such_fault\n" + logs(["1 1 fault result=ok command=trip town 5"])
+  })
+}
+
+// For each of the loop's stretches, its `cable` and then its `cable_off_in_min`, which ends its
+// line.
+fn cables_of(name: Str) -> List<Text> {
+  send("ann", "SHOW {name}").lines().filter_map(line => {
+    switch = try line.words().filter_map(word => word.strip_prefix("cable=")).first()
+    "{switch} {try line.cut_text(" cable_off_in_min=").1}"
+  })
+}
+
+fn four(cable: Text) -> List<Text> { List.filled(4, cable) }
+
+test "a timed cable is on for its minutes, and then uses no more electricity" with scenarios {
+  at_minute_600(() => {
+    expect send("ann", "CABLE shore ON 120") == "OK 0\n"
+    expect cables_of("shore") == four("on 120")
+    command(["ADVANCE 119"])
+    expect cables_of("shore") == four("on 1")
+    for (minutes, return_c) in [(1, "9.17"), (600, "6.67")] {
+      command(["ADVANCE {minutes}"])
+      expect cables_of("shore") == four("off none")
+      expect reading("SHOW shore", "loop", "return_c") == return_c
+      expect reading("SHOW shore", "loop", "cables_kwh") == "42.399"
+    }
+  })
+}
+
+test "setting a timer is logged, but its running out isn't, and doesn't end a WAIT" with scenarios {
+  at_minute_600(() => {
+    expect send("ann", "cable Ridge creek on 30") == "OK 0\n"
+    expect cables_of("ridge") == ["off none", "on 30", "off none", "off none", "off none"]
+    expect send("ann", "WAIT 100") == waits_until(700, [])
+    expect cables_of("ridge")[1] == "off none"
+    expect reading("SHOW ridge", "loop", "cables_kwh") == "0.799"
+    expect send("ann", "LOG")
+      == logs(["1 600 operator warned=none command=cable ridge creek on 30"])
+  })
+}
+
+test "the latest CABLE for a stretch replaces its timer, and no other's" with scenarios {
+  at_minute_600(() => {
+    command(["CABLE shore ON 60", "ADVANCE 20", "CABLE shore feed ON"])
+    command(["CABLE shore boardwalk ON 10", "CABLE shore dock OFF"])
+    expect cables_of("shore") == ["on none", "on 10", "off none", "on 40"]
+    command(["ADVANCE 40"])
+    expect cables_of("shore") == ["on none", "off none", "off none", "off none"]
+    expect reading("SHOW shore", "loop", "cables_kwh") == "15.899"
+    command(["CABLE shore feed ON 1", "ADVANCE 1"])
+    expect cables_of("shore") == four("off none")
+    expect reading("SHOW shore", "loop", "cables_kwh") == "15.966"
+  })
+}
+
+test "two hours of cable thaw a loop" with scenarios {
+  at_minute_600(() => {
+    command(["AT 700 TRIP shore 240", "ADVANCE 400", "CABLE shore ON 120", "ADVANCE 600"])
+    expect reading("SHOW shore", "loop", "water") == "moving"
+    expect reading("SHOW shore", "meters", "frozen_min") == "156"
+    expect reading("SHOW shore", "loop", "cables_kwh") == "42.399"
+    expect send("ann", "LOG 3") == logs([
+      "4 1000 operator warned=none command=cable shore on 120",
+      "5 1070 thawed loop=shore",
+    ])
+  })
+}
+
+test "a timer runs out even if its loop is still frozen" with scenarios {
+  at_minute_600(() => {
+    command(["AT 700 TRIP shore 240", "ADVANCE 400", "CABLE shore ON 30", "ADVANCE 600"])
+    expect reading("SHOW shore", "loop", "water") == "frozen"
+    expect reading("SHOW shore", "meters", "frozen_min") == "686"
+    expect reading("SHOW shore", "loop", "cables_kwh") == "10.599"
+    expect send("ann", "LOG 4") == "OK 0\n"
+  })
+}
+
+test "a bad timer is refused, and changes nothing" with scenarios {
+  at_minute_600(() => {
+    for rest in ["ON 0", "ON 10081", "dock ON 1.5", "OFF 60", "dock OFF 60", "60"] {
+      expect send("ann", "CABLE shore {rest}").starts_with("ERR usage CABLE ")
+    }
+
+    expect send("ann", "CABLE moon ON 5") == "ERR no_such_loop\n"
+    expect send("ann", "CABLE town dock ON 5") == "ERR no_such_stretch\n"
+    expect cables_of("town") + cables_of("ridge") + cables_of("shore")
+      == List.filled(13, "off none")
+    expect send("ann", "LOG") == "OK 0\n"
+  })
+}
+
+test "a reset leaves no timers" with scenarios {
+  at_minute_600(() => {
+    command(["CABLE town ON 10080"])
+    expect cables_of("town") == four("on 10080")
+    command(["RESET 1"])
+    expect cables_of("town") == four("off none")
   })
 }

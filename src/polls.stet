@@ -122,6 +122,7 @@ fn stretch_line(plant: Plant, stretch: Stretch) -> Text {
     "coldest_c={celsius(water.temperature(stretch.coldest()))}",
     "ice_pct={water.ice_percent(stretch.coldest())}",
     "ice_in_min={or_none(freezing.minutes_to_ice(stretch, plant.weather, plant.now))}",
+    "cable_off_in_min={or_none(stretch.cable.off_in_minutes())}",
   ])
 }
 

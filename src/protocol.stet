@@ -52,7 +52,7 @@ pub table Verb | usage: Str {
   stop         | "STOP loop minutes_until_restart(1..10080)"
   start        | "START loop"
   boiler       | "BOILER celsius(1..30), or BOILER OFF"
-  cable        | "CABLE loop [stretch] ON|OFF"
+  cable        | "CABLE loop [stretch] ON|OFF, or CABLE loop [stretch] ON minutes(1..10080)"
   leak         | "LEAK loop stretch liters_per_minute(1..400)"
   trip         | "TRIP loop minutes(1..10080)"
   weather      | "WEATHER STEADY celsius(-60..30) wind_kph(0..100), or WEATHER SEED number"
@@ -94,7 +94,12 @@ fn parse_arguments(verb: Verb, arguments: [Str]) -> Request? {
     (:boiler, ["off"]) => :command(:boiler(none))
     (:boiler, [celsius]) => :command(:boiler(try Setpoint.of(try units.parse_celsius(celsius))))
     (:cable, [name, switch]) => :command(:cables(name, none, try parse_switch(switch)))
-    (:cable, [name, stretch, switch]) => :command(:cables(name, stretch, try parse_switch(switch)))
+    (:cable, [name, stretch, switch]) if parse_switch(switch) is some(cable) =>
+      :command(:cables(name, stretch, cable))
+    (:cable, [name, "on", minutes]) =>
+      :command(:cables(name, none, :timed(try parse_span(minutes))))
+    (:cable, [name, stretch, "on", minutes]) =>
+      :command(:cables(name, stretch, :timed(try parse_span(minutes))))
     (:leak | :trip | :weather, _) => :command(:fault(try parse_fault(verb, arguments)))
     (:at, [minute, word, ..]) => {
       fault = try parse_fault(try Verb.from_name(word), arguments[2..])

@@ -35,6 +35,8 @@ test "each command's words reach the right fields" {
     ("CABLE ridge OFF", :cables("ridge", none, :off)),
     ("CABLE ridge creek ON", :cables("ridge", "creek", :on)),
     ("CABLE ridge creek OFF", :cables("ridge", "creek", :off)),
+    ("CABLE ridge ON 1", :cables("ridge", none, :timed(1))),
+    ("CABLE ridge creek ON 10080", :cables("ridge", "creek", :timed(10_080))),
     ("LEAK ridge creek 1", :fault(:leak("ridge", "creek", 1))),
     ("LEAK ridge creek 400", :fault(:leak("ridge", "creek", 400))),
     ("TRIP ridge 10080", :fault(:trip("ridge", 10_080))),
@@ -56,6 +58,14 @@ test "a cable needs ON or OFF, and a leak, a stop and a trip have to be in range
   expect parse("STOP ridge {minutes}") fails :bad_arguments(:stop)
   expect parse("TRIP ridge {minutes}") fails :bad_arguments(:trip)
 }
+
+test "a cable's minutes have to be in range, and to follow ON" {
+  place = each("ridge", "ridge creek")
+  rest = each("ON 0", "ON -1", "ON 10081", "ON 1.5", "ON soon", "ON 5 5", "OFF 5", "5")
+  expect parse("CABLE {place} {rest}") fails :bad_arguments(:cable)
+}
+
+expect parse("CABLE ridge ON OFF") == :command(:cables("ridge", "on", :off))
 
 test "LOG takes a number from 0 up, or none" {
   expect parse(each("LOG", "LOG 0")) == :poll(:log(0))
