@@ -251,3 +251,66 @@ test "a scheduled exercise goes just as one that's typed and written down by han
     if how is :wait { expect replied == by_hand.notes[seen..] }
   }
 }
+
+// Timers are short, so that they often run out, or are replaced just before they would.
+type Delay = Int where 1 <= it <= 90
+
+// An operator who has no timers, but notes when to switch each cable off, and does so by hand.
+type Timekeeper { typed_into: Simulator, off_at: Map<(Text, Text), Int> = Map() }
+
+fn Timekeeper.type_in(edit self, command: Command) {
+  :cables(name, only, cable) = command else {
+    _ = @typed_into.run(command, "")
+    return
+  }
+
+  _ = @typed_into.run(:cables(name, only, if cable is :off { :off } else { :on }), "")
+  plant = @typed_into.plant
+  for stretch in plant.loops[plant.find_loop(name)].stretches {
+    if only is some(named) and named != stretch.pipe.name { continue }
+    place = (name, stretch.pipe.name)
+    _ = @off_at.swap_remove(place)
+    if cable is :timed(minutes) { @off_at[place] = plant.now + minutes }
+  }
+}
+
+fn Timekeeper.sit_for_a_minute(edit self) {
+  edit plant = @typed_into.plant
+  plant.advance(1)
+  for (name, stretch_name), minute in @off_at {
+    if minute != plant.now { continue }
+    index = plant.find_loop(name)
+    plant.set_cables(index, plant.loops[index].find_stretch(stretch_name), :off)
+  }
+}
+
+fn expect_same_but_for_timers(timed: Plant, by_hand: Plant) {
+  expect timed.tank == by_hand.tank
+  for i, each in timed.loops {
+    expect each.meters == by_hand.loops[i].meters
+    for at, stretch in each.stretches {
+      other = by_hand.loops[i].stretches[at]
+      expect stretch.cable.is_on() == other.cable.is_on()
+      expect stretch.slugs == other.slugs and stretch.cable_joules == other.cable_joules
+    }
+  }
+}
+
+test "timed cables heat and cost just as those that are switched off by hand" (
+  air: Air,
+  rounds: [(LoopName, Place?, Delay, Step, Passing, Delay); 5],
+) {
+  set_time_limit(120s)
+  var simulator = Simulator { plant: Plant.new(Weather.steady(air)), is_paused: false }
+  var by_hand = Timekeeper { typed_into: simulator }
+  for (which, place, delay, step, how, minutes) in rounds {
+    for command in [command_for(:cables(which, place, :timed(delay))), command_for(step)] {
+      _ = simulator.run(command, "") catch _ { continue }
+      if command is not :advance(_) { by_hand.type_in(command) }
+    }
+
+    _ = simulator.pass(how, minutes)
+    while by_hand.typed_into.plant.now < simulator.plant.now { by_hand.sit_for_a_minute() }
+    expect_same_but_for_timers(simulator.plant, by_hand.typed_into.plant)
+  }
+}

@@ -1076,3 +1076,61 @@ test "a reset leaves no timers" with scenarios {
     expect cables_of("town") == four("off none")
   })
 }
+
+test "the running clock counts a timer down, and a paused one doesn't" with scenarios {
+  with_server(() => {
+    command(["CABLE town ON 5"])
+    wait(10s)
+    expect cables_of("town") == four("on 5")
+    command(["RESUME"])
+    wait(10s)
+    expect cables_of("town") == four("off none")
+  })
+}
+
+test "the estimate counts on a timer's running out, and comes true" with scenarios {
+  at_minute_600(() => {
+    command(["CABLE shore ON 60"])
+    expect send("ann", "SHOW shore").contains(" ice_in_min=313 ice_at=boardwalk ")
+    command(["TRIP shore 400"])
+    expect send("ann", "WAIT 1000") == waits_until(913, ["3 913 frozen loop=shore at=boardwalk"])
+  })
+}
+
+test "a stop can't outlast the timer that it relies on, whichever comes first" with scenarios {
+  refusal = "ERR would_freeze loop=shore ice_in_min=313 ice_at=boardwalk\n"
+  at_minute_600(() => {
+    command(["CABLE shore ON 60"])
+    expect send("ann", "STOP shore 313") == refusal
+    command(["CABLE shore ON", "STOP shore 313"])
+    expect send("ann", "CABLE shore ON 60") == refusal
+    expect cables_of("shore") == four("on none")
+
+    command(["STOP shore 312", "CABLE shore ON 60"])
+    expect send("ann", "CABLE shore dock ON 10")
+      == "ERR would_freeze loop=shore ice_in_min=233 ice_at=dock\n"
+    expect cables_of("shore") == four("on 60")
+    expect send("ann", "WAIT 1000") == waits_until(912, ["6 912 restarted loop=shore"])
+    expect cables_of("shore") == four("off none")
+  })
+}
+
+test "a timer that leaves a loop to freeze brings a warning, which comes true" with scenarios {
+  at_minute_600(() => {
+    command(["CABLE shore ON"])
+    expect send("ann", "PUMP shore 20") == "OK 0\n"
+    expect send("ann", "CABLE shore ON 120") == warns([("shore", 476, "return")])
+    expect send("ann", "WAIT 2000") == waits_until(1076, ["4 1076 frozen loop=shore at=return"])
+  })
+}
+
+test "of a stop and a timer that's too short for it, only the first is accepted" with scenarios {
+  lines = ["STOP shore 600", "CABLE shore ON 60"]
+  with_server(() => {
+    command(["CABLE shore ON"])
+    replies = simulate(only: [], () => tasks.map_index(2, i => send("client-{i}", lines[i])))
+    expect replies.count(reply => reply.starts_with("ERR would_freeze ")) == 1
+    is_stopped = reading("SHOW shore", "loop", "pump") == "stopped"
+    expect cables_of("shore") == four(if is_stopped { "on none" } else { "on 60" })
+  })
+}

@@ -50,6 +50,17 @@ fn check_longest_warnings(port: net.Port) {
   }
 }
 
+// Every stretch has the longest timer, which runs out as the shore's stop does.
+fn check_longest_timers(port: net.Port) {
+  started = Clock.monotonic()
+  for name in ["town", "ridge", "shore"] { _ = ask(port, ["CABLE {name} ON 10080"]) }
+  shown = ask(port, ["SHOW town", "SHOW ridge", "SHOW shore"])
+  check(shown.count(" cable_off_in_min=10080\n") == 13, "every stretch has its timer")
+  later = ask(port, ["ADVANCE 10080", "SHOW town", "SHOW ridge", "SHOW shore"])
+  check(later.count(" cable=off ") == 13, "every timer has run out")
+  check(Clock.monotonic() - started < 5s, "the longest timers are quick")
+}
+
 fn check_quick(port: net.Port, line: Str, line_count: Int) {
   started = Clock.monotonic()
   check(ask(port, [line]).count("\n") == line_count, "{line} gives {line_count} lines")
@@ -120,6 +131,7 @@ fn main() {
 
   check_heaviest_commands(port)
   check_longest_warnings(port)
+  check_longest_timers(port)
   check_full_schedule_and_log(port)
   check_many_clients(port)
   check_clock_runs(port)
