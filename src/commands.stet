@@ -30,6 +30,7 @@ pub type Simulator {
     @log.freezes(i) == @log.thaws(i) + if each.is_frozen() { 1 } else { 0 }
   }
   claim every method except [run] { @plant.honors_stops(old @plant) }
+  claim every method except [run] { @plant.keeps_timers(old @plant) }
 
 pub fn Simulator.new(seed: Int, is_paused: Bool) -> Simulator {
   Simulator { plant: Plant.new(Weather.made_up(seed)), is_paused }
@@ -68,6 +69,7 @@ spec fn Simulator.follows(self, before: Simulator) -> Bool {
   identical(self, before.after_minutes(@plant.now - before.plant.now))
     and promises.only_runs(before.plant, @plant, before.schedule)
     and @plant.honors_stops(before.plant)
+    and @plant.keeps_timers(before.plant)
     and if before.schedule.has_none_due_by(@plant.now) { identical(@schedule, before.schedule) }
 }
 
@@ -138,7 +140,7 @@ fn Simulator.pass_minute(edit self) {
 
 fn carry_out(due: [Scheduled], edit plant: Plant, edit log: EventLog) {
   claim identical(plant, promises.after_typing(old plant, due))
-  claim plant.has_same_ice_and_stops(old plant)
+  claim plant.has_same_ice_and_stops(old plant) and plant.keeps_timers(old plant)
   claim log.continues(old log, plant.now) and log.count == old log.count + due.size
   claim every i: Int {
     log.freezes(i) == (old log).freezes(i) and log.thaws(i) == (old log).thaws(i)
@@ -184,6 +186,9 @@ pub fn Simulator.run(edit self, command: Command, words: Str) -> List<Text> {
     :advance(_) | :wait(_) => @plant.honors_stops(old @plant)
     else => @plant.keeps_stops(old @plant, none)
   }
+
+  // A timer counts the clock's minutes, and no other command or fault disturbs it.
+  claim if command is not :cables(_, _, _) | :reset(_) { @plant.keeps_timers(old @plant) }
 
   match command {
     :pump(name, flow) => @plant.set_flow(@plant.find_loop(name), flow)

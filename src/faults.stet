@@ -28,7 +28,7 @@ pub fn inflict(edit plant: Plant, fault: Fault) fails Refusal {
   claim succeeds == promises.is_fault_accepted(fault, old plant)
   claim if succeeds { promises.is_fault_done(fault, old plant, plant) }
   claim if fails { identical(plant, old plant) }
-  claim plant.has_same_ice_and_stops(old plant)
+  claim plant.has_same_ice_and_stops(old plant) and plant.keeps_timers(old plant)
 
   match fault {
     :leak(name, stretch_name, rate) => {

@@ -34,6 +34,17 @@ pub type Plant {
   claim @tank.refilled_ml == @loops.sum(each => each.meters.drawn + each.meters.leaked)
   // Only a start or another stop can end a stop before its restart.
   claim every method except [start_pump, stop_pump] { @keeps_stops(old self, none) }
+  // Only switching a cable can set, move or remove its timer.
+  claim every method except [set_cables] { @keeps_timers(old self) }
+
+// Every cable is as it was in `before`, except that its timer has counted the clock's minutes.
+pub spec fn Plant.keeps_timers(self, before: Plant) -> Bool {
+  @now >= before.now and @loops.size == before.loops.size and every i, each in @loops {
+    each.stretches.size == before.loops[i].stretches.size and every at, stretch in each.stretches {
+      stretch.cable.has_counted(before.loops[i].stretches[at].cable, @now - before.now)
+    }
+  }
+}
 
 // Each stop in `before` still holds if its restart is to come, and has left no ice if that's now.
 // The loop at `other_than` is left out.

@@ -115,6 +115,12 @@ pub spec fn Stretch.has_stood(self, before: Stretch, air: Air) -> Bool {
 pub fn Stretch.expose(edit self, air: Air) {
   claim @has_stood(old self, air)
 
+  // A cable that's off gives no heat and uses nothing. One with a timer is just like one without.
+  spec plain = (old @pipe).exposure(air, old @cable is not :off)
+  claim every i, slug in old @slugs { @slugs[i].heat == water.after_a_minute(slug.heat, plain) }
+  claim @cable_joules - old @cable_joules
+    == if old @cable is :off { 0 } else { water.cable_joules(old @slugs, plain) }
+
   exposure = @pipe.exposure(air, @cable.is_on())
   if @cable.is_on() { @cable_joules += water.cable_joules(@slugs, exposure) }
   for edit slug in @slugs { slug.heat = water.after_a_minute(slug.heat, exposure) }
