@@ -31,7 +31,7 @@ Connect with any line client, such as `nc 127.0.0.1 9000`. Here `>` marks what y
     > CABLE shore OFF
     ERR would_freeze loop=shore ice_in_min=208 ice_at=boardwalk
 
-`ice_in_min` and `ice_at` say when and where ice would first form if the water stood still from now on. They're `none` if that's over a week away.
+`ice_in_min` and `ice_at` say when and where ice would first form if the water stood still from now on. They're `none` if that's over a week away. A cable that has a timer counts only until it goes off.
 
 A good first exercise is `WEATHER STEADY -45 40` and `LEAK shore dock 30`: get the leak mended without freezing the loop, on as little fuel and electricity as you can.
 
@@ -41,7 +41,7 @@ A request is one line, in either case. The reply is `OK n` followed by n lines, 
 | Poll | What it shows |
 |-|-|
 | `STATUS` | The clock, the weather, the boiler and its fuel, and each loop |
-| `SHOW loop` | A loop's meters, and each stretch's coldest water and time left |
+| `SHOW loop` | A loop's meters, and each stretch's coldest water, time left and cable |
 | `SLUGS loop stretch` | The slugs in a stretch, from its inlet to its outlet |
 | `FORECAST` | The next 24 hours of weather |
 | `LOG [n]` | The events so far, or only those numbered above n |
@@ -54,7 +54,10 @@ A request is one line, in either case. The reply is `OK n` followed by n lines, 
 | `START loop` | Ends a stop early |
 | `BOILER celsius`, `BOILER OFF` | Sets the tank's temperature, from 1 to 30 |
 | `CABLE loop [stretch] ON`, or `OFF` | Switches one stretch's cable, or all of the loop's |
+| `CABLE loop [stretch] ON minutes` | Switches it on for that long, after which it goes off by itself |
 | `QUIT` | Closes the connection |
+
+Each stretch has its own timer, which the latest `CABLE` for that stretch replaces. In `SHOW`, `cable_off_in_min` is the minutes left, or `none` if the cable is off or has no timer. A stop is refused if a timer would run out too soon for it, and so is such a timer during a stop. A timer's running out isn't logged.
 
 When `PUMP`, `STOP`, `START`, `BOILER` or `CABLE` is accepted, its reply has a warning for each loop that's heading for ice, whichever loop it names and whatever the cause. After `RESET 1` and `ADVANCE 600`:
 
@@ -125,7 +128,7 @@ The log keeps the latest 1,000 events.
 | `thawed` | A loop's last ice melted |
 
 ## What's proved
-These hold for the plant's own model of cooling, in every call that returns. The proofs begin at a command that has been parsed, and end at the state of the plant, the schedule and the log, and the warnings that are found. Where they speak of only time passing, or of no other command, a scheduled fault that falls due counts as a command.
+These hold for the plant's own model of cooling, in every call that returns. The proofs begin at a command that has been parsed, and end at the state of the plant, the schedule and the log, and the warnings that are found. Where they speak of only time passing, or of no other command, a scheduled fault that falls due counts as a command, and a timer that runs out doesn't.
 
 **Water**
 - On each loop's meters, the liters entering equal those drawn, leaked and returned. Every stretch stays exactly full, and gives out as much as it takes in.
@@ -139,6 +142,11 @@ These hold for the plant's own model of cooling, in every call that returns. The
 - A loop has no ice while its stop lasts, or in the minute that it restarts by itself, whatever else is commanded or scheduled. That promises nothing once `START` has ended the stop.
 - Each minute of a stop is a minute's work on every leak in that loop, and no other minute is. A tripped pump restarts on time.
 - The estimate gives the first minute in the coming week at which standing water would have ice, and a stretch that would have it. If the pump is off and time advances with no other command, there's no ice before that minute, and then there is in that stretch.
+
+**Cables' timers**
+- A cable that's set for so many minutes is on until the clock has moved that far, and off from then on, by ticks, `ADVANCE` or `WAIT`, and whether or not water is moving. No other cable switches by itself.
+- Only `RESET`, or an accepted `CABLE` for that stretch or its whole loop, can replace or remove a timer.
+- The step that warms a stretch for a minute gives the same heat, and counts the same electricity, whether or not a cable that's on has a timer. It counts none for one that's off.
 
 **Warnings**
 - An accepted `PUMP`, `STOP`, `START`, `BOILER` or `CABLE` replies with the warnings for the plant as that command has left it. Looking ahead changes nothing in the plant.
@@ -165,7 +173,8 @@ These hold for the plant's own model of cooling, in every call that returns. The
 ## What's only tested
 - That the model is sound physics. Cooling, freezing, mixing, the cables and the boiler's fuel are compared with textbook formulas. The proofs about ice use the same formula for cooling as the plant does, so they can't show that it's right.
 - That slugs move along a stretch in order, and the temperature of moving water, from the tank and back to it. Of moving water, only the liters are proved.
-- The state in which a new plant starts.
+- That a whole exercise with timers gives the same heat and uses the same electricity as one whose cables are switched off by hand. Random exercises are compared with an operator who does that. That a timer's running out isn't logged is only tested too.
+- The state in which a new plant starts, such as that it has no timers.
 - The weather.
 - How a warning's loop, minute and stretch are written in its line, that the lines come once each and in order, that the instructor's commands give none, and that a reply is quick even during a stop or a trip of a week.
 - The `mended` and `restarted` events, the event of a fault that falls due, the stretch that a `frozen` event names, the loops in `warned`, and the order of a minute's events. Random exercises are compared with an instructor who types each fault and writes the log by hand.
