@@ -264,11 +264,12 @@ fn Timekeeper.type_in(edit self, command: Command) {
     return
   }
 
-  _ = @typed_into.run(:cables(name, only, if cable is :off { :off } else { :on }), "")
-  plant = @typed_into.plant
-  for stretch in plant.loops[plant.find_loop(name)].stretches {
-    if only is some(named) and named != stretch.pipe.name { continue }
-    place = (name, stretch.pipe.name)
+  edit plant = @typed_into.plant
+  index = plant.find_loop(name)
+  for at, stretch_name in plant.loops[index].stretches.map(stretch => stretch.pipe.name) {
+    if only is some(named) and named != stretch_name { continue }
+    plant.set_cables(index, at, if cable is :off { :off } else { :on })
+    place = (name, stretch_name)
     _ = @off_at.swap_remove(place)
     if cable is :timed(minutes) { @off_at[place] = plant.now + minutes }
   }
