@@ -128,7 +128,9 @@ The log keeps the latest 1,000 events.
 | `thawed` | A loop's last ice melted |
 
 ## What's proved
-These hold for the plant's own model of cooling, in every call that returns. The proofs begin at a command that has been parsed, and end at the state of the plant, the schedule and the log, and the warnings that are found. Where they speak of only time passing, or of no other command, a scheduled fault that falls due counts as a command, and a timer that runs out doesn't.
+These rules are proved for the plant's own model of cooling. They cover what a command does to the plant, the schedule and the log, and which warnings it finds. Reading a request and writing its reply are only tested, and it isn't proved that a command always finishes.
+
+A tick is one minute of the running clock. "Only time passes" means that no command is typed and no scheduled fault falls due. Timers may still run out.
 
 **Water**
 - On each loop's meters, the liters entering equal those drawn, leaked and returned. Every stretch stays exactly full, and gives out as much as it takes in.
@@ -139,14 +141,14 @@ These hold for the plant's own model of cooling, in every call that returns. The
 **Stops, trips and the estimate**
 - A stop is refused exactly when there's no such loop, the pump has tripped, or some slug in the loop would have ice by the restart.
 - An accepted stop lasts until its restart. Only `START` or another `STOP` for that loop, or `RESET`, can end or move it.
-- A loop has no ice while its stop lasts, or in the minute that it restarts by itself, whatever else is commanded or scheduled. That promises nothing once `START` has ended the stop.
+- A loop has no ice while its stop lasts, or in the minute that it restarts by itself, whatever else is commanded or scheduled. It may still freeze in the very next minute, or once `START` has ended the stop.
 - Each minute of a stop is a minute's work on every leak in that loop, and no other minute is. A tripped pump restarts on time.
-- The estimate gives the first minute in the coming week at which standing water would have ice, and a stretch that would have it. If the pump is off and time advances with no other command, there's no ice before that minute, and then there is in that stretch.
+- The estimate gives the first minute in the coming week at which standing water would have ice, and a stretch that would have it. If the pump stays off until that minute and only time passes, there's no ice before it, and then there is in that stretch. The estimate promises nothing once the pump has restarted.
 
 **Cables' timers**
 - A cable that's set for so many minutes is on until the clock has moved that far, and off from then on, by ticks, `ADVANCE` or `WAIT`, and whether or not water is moving. No other cable switches by itself.
 - Only `RESET`, or an accepted `CABLE` for that stretch or its whole loop, can replace or remove a timer.
-- The step that warms a stretch for a minute gives the same heat, and counts the same electricity, whether or not a cable that's on has a timer. It counts none for one that's off.
+- A minute's warming by a cable gives the same heat, and uses the same electricity, with or without a timer. A cable that's off uses none. The totals over a whole exercise are only tested.
 
 **Warnings**
 - An accepted `PUMP`, `STOP`, `START`, `BOILER` or `CABLE` replies with the warnings for the plant as that command has left it. Looking ahead changes nothing in the plant.
@@ -168,7 +170,7 @@ These hold for the plant's own model of cooling, in every call that returns. The
 
 **Limits of the physics**
 - In a loop that stands still, water never cools below its surroundings, and a cable warms it only while it's on, and never beyond 10 °C.
-- In each minute, the boiler brings a colder tank up to its setting, or else gives its full 150 kW. It never overshoots or gives more, and all of its heat is counted.
+- In each minute, the boiler brings a colder tank up to its setting, or else gives its full 150 kW. It never overshoots or gives more, and all of its heat is counted. Turning that heat into liters of fuel is only tested.
 
 ## What's only tested
 - That the model is sound physics. Cooling, freezing, mixing, the cables and the boiler's fuel are compared with textbook formulas. The proofs about ice use the same formula for cooling as the plant does, so they can't show that it's right.
