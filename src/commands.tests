@@ -155,6 +155,7 @@ test "after any exercise, an operator is warned of just the ice that comes" (
 type ByHand {
   typed_into: Simulator,
   to_type: List<(Int, Fault, Text)> = [],
+  to_retype: (Int, Fault, Text)? = none,  // weather that was refused in its own minute
   notes: List<Text> = [],
 }
 
@@ -185,11 +186,31 @@ fn ByHand.sit_for_a_minute(edit self) {
     }
   }
 
-  for (_, fault, words) in @to_type.filter(each => each.0 == now) {
-    var outcome = "ok"
-    _ = @typed_into.run(:fault(fault), words) catch refusal { outcome = refusal.name }
-    @note("fault result={outcome} command={words}")
+  stops = @typed_into.plant.loops.count(each => each.pump is :stopped(_))
+  if stops == 0 and @to_retype.take() is some((_, fault, words)) {
+    expect @type_in(fault, words) == "ok"
+    @note("fault result=ok command={words}")
   }
+
+  for (minute, fault, words) in @to_type.filter(each => each.0 == now) {
+    outcome = @type_in(fault, words)
+    @note("fault result={outcome} command={words}")
+    if outcome == "would_freeze" { @to_retype = (minute, fault, words) }
+  }
+}
+
+// Returns "ok", or the name of the error.
+fn ByHand.type_in(edit self, fault: Fault, words: Str) -> Text {
+  _ = @typed_into.run(:fault(fault), words) catch refusal { return refusal.name }
+  if fault is :steady_weather(_) | :made_up_weather(_) { @to_retype = none }
+  "ok"
+}
+
+// The minute and the words of each fault that's still to be typed, in that order.
+fn ByHand.still_to_type(self) -> List<(Int, Text)> {
+  var left = @to_type.filter(each => each.0 > @typed_into.plant.now)
+  if @to_retype is some(refused) { left.push(refused) }
+  left.sorted_by(each => each.0).map(each => (each.0, each.2))
 }
 
 // Faults fall on the half hour, so that they often tie with each other and with restarts.
@@ -249,6 +270,98 @@ test "a scheduled exercise goes just as one that's typed and written down by han
     expect simulator.plant == by_hand.typed_into.plant
     expect simulator.log.latest.map(event => event.line(simulator.plant)) == by_hand.notes
     if how is :wait { expect replied == by_hand.notes[seen..] }
+  }
+}
+
+type Sky = storm | gale | winter | lull
+type Beat = Int where 1 <= it <= 8  // Each is half an hour, as for the faults above.
+
+table weather_for(sky: Sky) -> Fault {
+  :storm  => :steady_weather(Air { temperature: -60_000_000, wind_kph: 100 })
+  :gale   => :steady_weather(Air { temperature: -55_000_000, wind_kph: 60 })
+  :winter => :made_up_weather(1)
+  :lull   => :steady_weather(Air { temperature: -10_000_000, wind_kph: 0 })
+}
+
+type PumpWork = stop(LoopName, Beat) | start(LoopName) | trip(LoopName, Beat)
+
+// This goes straight to the plant, since an operator's warnings are slow to find.
+fn work_pump(edit plant: Plant, work: PumpWork) {
+  match work {
+    :stop(which, length) => plant.stop_pump(Int(which), length * 30)
+    :start(which) => plant.start_pump(Int(which))
+    :trip(which, length) => plant.trip_pump(Int(which), length * 30)
+  } catch _ {}
+}
+
+// The shore's pump is stopped for four hours, which is too long for a storm or a gale.
+fn stopped_in_a_lull() -> Simulator {
+  var plant = Plant.new(Weather.steady(Air { temperature: -10_000_000, wind_kph: 0 }))
+  plant.stop_pump(Int(LoopName.shore), 240) catch _ { panic("it's mild enough") }
+  Simulator { plant, is_paused: false }
+}
+
+test "whatever a trainee does with the pumps, the latest scheduled weather comes in the end" (
+  skies: [(Beat, Sky); 3],
+  rounds: [(PumpWork, Passing); 6],
+) {
+  set_time_limit(120s)
+  var worked = stopped_in_a_lull(), left_alone = copy worked
+  left_alone.plant.start_pump(Int(LoopName.shore))
+  for (beat, sky) in skies {
+    _ = worked.run(:at(beat * 30, weather_for(sky), sky.name), "")
+    _ = left_alone.run(:at(beat * 30, weather_for(sky), sky.name), "")
+  }
+
+  for (work, how) in rounds {
+    work_pump(edit worked.plant, work)
+    _ = worked.pass(how, 30)
+  }
+
+  _ = worked.pass(:advance, 240)
+  _ = left_alone.pass(:advance, 240)
+  expect worked.plant.weather == left_alone.plant.weather
+}
+
+type Meddling = pump(PumpWork) | weather(Sky) | cancel_first
+
+test "storms that meet stops come just as if they were typed again by hand" (
+  skies: [(Beat, Sky); 4],
+  rounds: [(Passing, Meddling?); 12],
+) {
+  set_time_limit(120s)
+  var simulator = stopped_in_a_lull()
+  var by_hand = ByHand { typed_into: simulator }
+  for i, (beat, sky) in skies {
+    by_hand.to_type.push((beat * 30, weather_for(sky), "sky {i}"))
+    _ = simulator.run(:at(beat * 30, weather_for(sky), "sky {i}"), "")
+  }
+
+  for (how, meddling) in rounds {
+    _ = simulator.pass(how, 30)
+    while by_hand.typed_into.plant.now < simulator.plant.now { by_hand.sit_for_a_minute() }
+    match meddling {
+      some(:pump(work)) => {
+        work_pump(edit simulator.plant, work)
+        work_pump(edit by_hand.typed_into.plant, work)
+      }
+      some(:weather(sky)) => {
+        _ = simulator.run(:fault(weather_for(sky)), "typed") catch _ {}
+        outcome = by_hand.type_in(weather_for(sky), "typed")
+        if outcome == "ok" { by_hand.note("fault result=ok command=typed") }
+      }
+      some(:cancel_first) => if simulator.schedule.in_order_due().first() is some(first) {
+        _ = simulator.run(:cancel(first.id), "")
+        by_hand.to_type.retain(each => each.2 != first.words)
+        if by_hand.to_retype?.2 == first.words { by_hand.to_retype = none }
+      }
+      none => {}
+    }
+
+    expect simulator.plant == by_hand.typed_into.plant
+    expect simulator.log.latest.map(event => event.line(simulator.plant)) == by_hand.notes
+    expect simulator.schedule.in_order_due().map(each => (Int(each.minute), each.words))
+      == by_hand.still_to_type()
   }
 }
 
