@@ -10,11 +10,11 @@
 7. A warning comes true. If only time passes, that loop has no ice before the minute given, and then has ice in the stretch given.
 8. Silence can be trusted. If my accepted `PUMP`, `STOP`, `START`, `BOILER` or `CABLE` gives no warning for a loop that has no ice, and only time passes, that loop has none for its whole span. That's the next 1,440 minutes, including the last, or if its pump is stopped or tripped, until 1,440 minutes after its restart.
 9. Looking ahead changes nothing in the plant: not its clock, its water, its meters or its fuel.
-10. A scheduled fault leaves the plant just as typing it at its minute would, however time passes: by the running clock, `ADVANCE` or `WAIT`.
+10. A scheduled fault leaves the plant just as typing it at its minute would, however time passes: by the running clock, `ADVANCE` or `WAIT`. A scheduled `WEATHER` is never lost to a stop. If it's refused, it's held, and is carried out once, just as if typed in the first later minute with no pump stopped. Only `CANCEL`, `RESET` or another `WEATHER` that's accepted or held removes it.
 11. The log misses no freeze or thaw, and invents none.
 12. A timed cable gives just the heat, and uses just the electricity, of one that's switched off by hand after that many minutes, however time passes.
 
-In rules 5, 7 and 8, a scheduled fault that falls due counts as a command. Estimates, warnings, `FORECAST` and refusals know nothing of those that are waiting. A cable's timer running out isn't a command: it's part of time passing, so estimates, warnings and refusals all count on it.
+In rules 5, 7 and 8, a scheduled fault that falls due counts as a command, and so does held weather when it comes. Estimates, warnings, `FORECAST` and refusals know nothing of those that are waiting or held. A cable's timer running out isn't a command: it's part of time passing, so estimates, warnings and refusals all count on it.
 
 ## Other rules
 - Ice in the very minute of the restart refuses a stop, since it would block the restart. So a frozen loop can't be stopped.
@@ -41,11 +41,13 @@ In rules 5, 7 and 8, a scheduled fault that falls due counts as a command. Estim
 - Wind chills bridges twice as much as raised pipe. Buried pipe feels no wind, and a quarter of the air's swings. Its ground is at -2 °C when the air is at 0 °C, so it can freeze in any air below 8 °C.
 - The weather changes on the hour, and a made-up year repeats after 365 days.
 - The plant starts at midnight on January 1, with all its water at 8 °C, the boiler set to 8 °C, the pumps at 120 liters a minute and the cables off. Nothing is saved when the server ends.
-- Faults that fall due in a minute are carried out in order of id, after the plant has reached that minute. So a trip that's due in the very minute of a stop's restart is accepted. One that would be refused is logged and dropped.
+- Faults that fall due in a minute are carried out in order of id, after the plant has reached that minute. So a trip that's due in the very minute of a stop's restart is accepted. A `TRIP` that would be refused is logged and dropped.
+- Held weather waits for every stop to end, even one that it wouldn't freeze or that began later. It isn't tried or logged again meanwhile. After a `START`, it comes in the next minute, unless a pump has been stopped again by then.
+- Held weather may freeze a loop just after its restart, with no warning.
 - `AT` checks a fault's names, but not whether the plant would accept it. Any whole number is a minute, so a negative one is `too_late`. Likewise `CANCEL 0` is `no_such_fault`.
 - A fault's id isn't reused, and a refused `AT` takes none.
-- The log has accepted operator's commands, accepted typed faults, scheduled faults that fall due, mended leaks, restarts, freezes and thaws, and nothing else. It keeps the latest 1,000.
-- An event's minute is the first at which a poll could show it. Within a minute, town's events come first, then ridge's, then shore's, each as mended (in the order of flow), restarted, and frozen or thawed. Then come the faults that fall due, and then typed commands.
+- The log has accepted operator's commands, accepted typed faults, scheduled faults that fall due, held weather when it comes, mended leaks, restarts, freezes and thaws, and nothing else. It keeps the latest 1,000.
+- An event's minute is the first at which a poll could show it. Within a minute, town's events come first, then ridge's, then shore's, each as mended (in the order of flow), restarted, and frozen or thawed. Then come held weather, the faults that fall due, and then typed commands.
 - A stop that `START` ends isn't logged as restarted, nor is a stop or a trip that another replaces. A leak that another replaces isn't logged as mended.
 - A command is listed and logged in the words that were sent, in lower case and singly spaced. So its numbers keep their spelling, as in `trip town 05`.
 - `WAIT` ends at the first minute that brings a new event, even if that's only a scheduled fault being refused. It runs all at once, as `ADVANCE` does, whether or not the clock is paused.

@@ -114,14 +114,16 @@ After `RESET 1` and `ADVANCE 600`:
     event n=3 minute=880 kind=mended loop=shore at=dock
     event n=4 minute=880 kind=restarted loop=shore
 
-When the clock reaches a fault's minute, it's carried out as if typed just then, or if that's refused, logged and dropped. Until then it's a surprise: estimates, warnings, `FORECAST` and refusals know nothing of it. Anyone who asks for `SCHEDULE` can see it, though.
+When the clock reaches a fault's minute, it's carried out as if typed just then. Until then it's a surprise: estimates, warnings, `FORECAST` and refusals know nothing of it. Anyone who asks for `SCHEDULE` can see it, though.
+
+A scheduled `TRIP` of a stopped pump is logged and dropped. A scheduled `WEATHER` that would freeze a stopped loop is logged as `would_freeze`, and then held. It comes, and is logged as `ok`, in the first later minute with no pump stopped, before that minute's own faults. A tripped pump doesn't hold it. Meanwhile it's a waiting fault, with its old minute and id. The latest weather wins, so another `WEATHER` that's accepted or held removes it, unlogged. A typed `WEATHER` that's refused isn't held.
 
 The log keeps the latest 1,000 events.
 
 | `kind` | What happened |
 |-|-|
 | `operator` | A `PUMP`, `STOP`, `START`, `BOILER` or `CABLE` was accepted. `warned` names the loops that its reply warned of, or is `none` |
-| `fault` | A typed fault was accepted, or a scheduled one fell due. `result` is `ok`, or the name of the error |
+| `fault` | A typed fault was accepted, a scheduled one fell due, or held weather came. `result` is `ok`, or the name of the error |
 | `mended` | The leak in that stretch was mended |
 | `restarted` | A stop or a trip ran out, even in a frozen loop |
 | `frozen` | A loop went from no ice to some. `at` is its first icy stretch in the order of flow |
@@ -130,7 +132,7 @@ The log keeps the latest 1,000 events.
 ## What's proved
 These rules are proved for the plant's own model of cooling. They cover what a command does to the plant, the schedule and the log, and which warnings it finds. Reading a request and writing its reply are only tested, and it isn't proved that a command always finishes.
 
-A tick is one minute of the running clock. "Only time passes" means that no command is typed and no scheduled fault falls due. Timers may still run out.
+A tick is one minute of the running clock. "Only time passes" means that no command is typed, no scheduled fault falls due and no held weather comes. Timers may still run out.
 
 **Water**
 - On each loop's meters, the liters entering equal those drawn, leaked and returned. Every stretch stays exactly full, and gives out as much as it takes in.
@@ -156,16 +158,17 @@ A tick is one minute of the running clock. "Only time passes" means that no comm
 - Silence can be trusted. A loop that has no ice and gets no warning has none for the next 1,440 minutes, or if its pump is off, until 1,440 minutes after its restart, so long as only time passes. No warning is about a later minute, or about a loop that has ice already.
 
 **The schedule and the log**
-- Each minute, the plant runs, and then is left just as if that minute's faults had been typed in order of id. Those faults leave the schedule, the others stay, and none is left behind by the clock.
+- Each minute, the plant runs, and then is left just as if these had been typed: any held weather, if no pump is stopped, and then that minute's faults in order of id. Faults for later minutes stay in the schedule, and none but held weather is left behind by the clock.
+- Scheduled weather is never lost to a stop. Of the weather that's tried in a minute, the latest is then in force and nothing is held, or else it would freeze a stopped loop and is held. It stays held until it's tried again, unless `CANCEL`, `RESET` or a later `WEATHER` that's accepted or held removes it.
 - A tick, `ADVANCE` and `WAIT` all do nothing but pass such minutes, so the same minutes give the same plant, schedule and log by any of them.
 - `WAIT` ends at the first minute that adds to the log, or else runs its whole time.
-- `AT` is refused exactly when it names no such loop or stretch, its minute isn't after now, or 100 faults are waiting. Otherwise it adds just that fault, with the next id. `CANCEL` removes just its fault, and is refused exactly when that isn't waiting. Neither changes the plant or the log.
+- `AT` is refused exactly when it names no such loop or stretch, its minute isn't after now, or 100 faults are waiting, counting held weather. Otherwise it adds just that fault, with the next id. `CANCEL` removes just its fault, and is refused exactly when that isn't waiting. Neither changes the plant or the log.
 - In each minute, a loop is logged as frozen once if it went from no ice to some, as thawed once if it went from some to none, and otherwise as neither. No command logs either by itself, so a loop has ice exactly when it has been logged as frozen once more than as thawed, counting events that have been dropped.
 - An accepted operator's command or typed fault adds one event, at that minute. Events are numbered from 1 without gaps, and the latest 1,000 are kept.
 
 **Commands**
 - Apart from `STOP`, `AT` and `CANCEL`, a command is refused exactly when it names no such loop or stretch, starts a tripped pump, trips a stopped one, or would bring ice during a stop. A refused command changes nothing.
-- An accepted one sets what it names, and changes nothing else in the plant. Until a fault falls due, `ADVANCE` and `WAIT` only run the plant's minutes one by one. `RESET` makes a new plant with its seed, and empties the schedule and the log.
+- An accepted one sets what it names, and changes nothing else in the plant. Until a fault falls due or held weather comes, `ADVANCE` and `WAIT` only run the plant's minutes one by one. `RESET` makes a new plant with its seed, and empties the schedule and the log.
 - Only `PAUSE` and `RESUME` hold or release the clock. A tick runs one minute, or changes nothing if it's paused.
 
 **Limits of the physics**
@@ -179,8 +182,8 @@ A tick is one minute of the running clock. "Only time passes" means that no comm
 - The state in which a new plant starts, such as that it has no timers.
 - The weather.
 - How a warning's loop, minute and stretch are written in its line, that the lines come once each and in order, that the instructor's commands give none, and that a reply is quick even during a stop or a trip of a week.
-- The `mended` and `restarted` events, the event of a fault that falls due, the stretch that a `frozen` event names, the loops in `warned`, and the order of a minute's events. Random exercises are compared with an instructor who types each fault and writes the log by hand.
-- The lines that `AT`, `SCHEDULE`, `LOG` and `WAIT` reply with, that polls show nothing of a waiting fault, and that replies and the clock are quick when the schedule and the log are full.
+- The `mended` and `restarted` events, the event of a fault that falls due or of held weather that comes, the stretch that a `frozen` event names, the loops in `warned`, and the order of a minute's events. Random exercises are compared with an instructor who types each fault and writes the log by hand.
+- The lines that `AT`, `SCHEDULE`, `LOG` and `WAIT` reply with, that polls show nothing of a waiting or held fault, and that replies and the clock are quick when the schedule and the log are full.
 - Parsing, which error a refusal gives and its figures, and all that polls print.
 - The options, the pace of the running clock, even when its ticks are late, the limits on a line, on silence and on clients, and clients that act at the same time.
 

@@ -23,7 +23,7 @@ pub type Simulator {
   pub readonly log: EventLog = EventLog.new(),
   pub readonly is_paused: Bool,
 }
-  // No fault is left behind by the clock.
+  // No fault is left behind by the clock, unless it's held.
   claim @schedule.has_none_due_by(@plant.now)
   // The log never says that a loop has ice when it hasn't, or that it's clear when it isn't.
   claim every i, each in @plant.loops {
@@ -70,7 +70,9 @@ spec fn Simulator.follows(self, before: Simulator) -> Bool {
     and promises.only_runs(before.plant, @plant, before.schedule)
     and @plant.honors_stops(before.plant)
     and @plant.keeps_timers(before.plant)
-    and if before.schedule.has_none_due_by(@plant.now) { identical(@schedule, before.schedule) }
+    and if promises.is_quiet_until(@plant.now, before.plant, before.schedule) {
+      identical(@schedule, before.schedule)
+    }
 }
 
 fn Simulator.advance(edit self, minutes: Span) {
@@ -108,19 +110,25 @@ fn Simulator.wait(edit self, minutes: Span) {
 fn Simulator.pass_minute(edit self) {
   claim @plant.now == old @plant.now + 1 and @log.count >= old @log.count
 
-  // The plant runs for a minute, and then is as if that minute's faults were typed in order of id.
-  claim identical(
-    @plant,
-    promises.after_typing(
-      (old @plant).after_minutes(1),
-      (old @schedule.waiting).filter(each => each.minute == @plant.now),
-    ),
-  )
+  // The plant runs for a minute, and then is as if that minute's faults were typed in order.
+  spec ran = (old @plant).after_minutes(1)
+  spec due = promises.faults_due(ran, old @schedule)
+  claim identical(@plant, promises.after_typing(ran, due))
   claim identical(
     @schedule.waiting,
     (old @schedule.waiting).filter(each => each.minute != @plant.now),
   )
-  claim if (old @schedule).has_none_due_by(@plant.now) {
+
+  // No weather is lost to a stop, unless later weather takes its place.
+  claim if promises.latest_weather(due) is some(latest) {
+    if promises.weather_of(latest.fault) returns some(weather) {
+      promises.has_come_or_is_held(latest, weather, @plant, @schedule.held)
+    }
+  } else {
+    identical(@schedule.held, old @schedule.held)
+  }
+
+  claim if promises.is_quiet_until(@plant.now, old @plant, old @schedule) {
     identical(@plant, (old @plant).after_minutes(1))
       and identical(@plant.weather, old @plant.weather)
       and identical(@schedule, old @schedule)
@@ -135,25 +143,66 @@ fn Simulator.pass_minute(edit self) {
 
   found = changes.watch_minute(edit @plant)
   @log.record_changes(@plant.now, found)
-  carry_out(@schedule.take_due(@plant.now), edit @plant, edit @log)
+  taken = @schedule.take_due(@plant.now, @plant.has_stopped_pump())
+  carry_out(taken, edit @plant, edit @schedule, edit @log)
 }
 
-fn carry_out(due: [Scheduled], edit plant: Plant, edit log: EventLog) {
+fn carry_out(due: [Scheduled], edit plant: Plant, edit schedule: Schedule, edit log: EventLog) {
+  proved require schedule.waiting.size + due.size <= 100
   claim identical(plant, promises.after_typing(old plant, due))
+  claim if promises.latest_weather(due) is some(latest) {
+    if promises.weather_of(latest.fault) returns some(weather) {
+      promises.has_come_or_is_held(latest, weather, plant, schedule.held)
+    }
+  } else {
+    identical(schedule.held, old schedule.held)
+  }
+
+  claim identical(schedule.waiting, old schedule.waiting)
+    and schedule.last_id == old schedule.last_id
   claim plant.has_same_ice_and_stops(old plant) and plant.keeps_timers(old plant)
   claim log.continues(old log, plant.now) and log.count == old log.count + due.size
   claim every i: Int {
     log.freezes(i) == (old log).freezes(i) and log.thaws(i) == (old log).thaws(i)
   }
 
-  for each in due {
-    refusal = try_to_inflict(edit plant, each.fault)
+  for at, each in due {
+    invariant if promises.latest_weather(due[..at]) is some(latest) {
+      if promises.weather_of(latest.fault) returns some(weather) {
+        promises.has_come_or_is_held(latest, weather, plant, schedule.held)
+      }
+    } else {
+      identical(schedule.held, old schedule.held)
+    }
+
+    refusal = inflict_or_hold(each, edit plant, edit schedule)
     log.record(plant.now, :fault(each.words, refusal))
   }
 }
 
-fn try_to_inflict(edit plant: Plant, fault: Fault) -> Refusal? {
-  faults.inflict(edit plant, fault) catch refusal { return refusal }
+fn inflict_or_hold(due: Scheduled, edit plant: Plant, edit schedule: Schedule) -> Refusal? {
+  proved require schedule.waiting.size < 100
+  claim identical(plant, faults.typed(old plant, due.fault))
+  claim plant.has_same_ice_and_stops(old plant) and plant.keeps_timers(old plant)
+  claim identical(schedule.waiting, old schedule.waiting)
+    and schedule.last_id == old schedule.last_id
+  claim if promises.weather_of(due.fault) is some(weather) {
+    promises.has_come_or_is_held(due, weather, plant, schedule.held)
+  }
+
+  claim if not due.fault.is_weather() {
+    identical((plant.weather, schedule.held), (old plant.weather, old schedule.held))
+      and every weather: Weather {
+        promises.are_stops_safe(plant, weather) == promises.are_stops_safe(old plant, weather)
+      }
+  }
+
+  faults.inflict(edit plant, due.fault) catch refusal {
+    if due.fault.is_weather() { schedule.hold(due) }
+    return refusal
+  }
+
+  if due.fault.is_weather() { schedule.drop_held() }
   none
 }
 
@@ -202,6 +251,7 @@ pub fn Simulator.run(edit self, command: Command, words: Str) -> List<Text> {
     }
     :fault(fault) => {
       faults.inflict(edit @plant, fault)
+      if fault.is_weather() { @schedule.drop_held() }
       @log.record(@plant.now, :fault(words, none))
     }
     :at(minute, fault, fault_words) => {

@@ -12,6 +12,8 @@ pub type Fault =
   | steady_weather(Air)
   | made_up_weather(seed: Int)
 
+pub fn Fault.is_weather(self) -> Bool { self is :steady_weather(_) | :made_up_weather(_) }
+
 // Fails if the fault names a place that the plant doesn't have.
 pub fn check_names(plant: Plant, fault: Fault) fails Refusal {
   claim succeeds == promises.has_places(fault, plant)

@@ -103,6 +103,9 @@ pub fn Plant.find_loop(self, name: Str) -> Size fails Refusal {
   @loops.find_where(each => each.name == name) else fail Refusal.no_such_loop
 }
 
+// A tripped pump doesn't count.
+pub fn Plant.has_stopped_pump(self) -> Bool { @loops.any(each => each.pump is :stopped(_)) }
+
 // The plant once that many minutes have run, and nothing else has happened.
 pub spec fn Plant.after_minutes(self, minutes: Int) -> Plant {
   decreases minutes

@@ -27,9 +27,10 @@ pub spec fn is_accepted(command: Command, plant: Plant, schedule: Schedule) -> B
       switched.is_stop_safe(plant.weather, plant.now)
     }
     :fault(fault) => is_fault_accepted(fault, plant)
-    :at(minute, fault, _) =>
-      has_places(fault, plant) and minute > plant.now and schedule.waiting.size < 100
-    :cancel(id) => any each in schedule.waiting { each.id == id }
+    :at(minute, fault, _) => has_places(fault, plant)
+      and minute > plant.now
+      and schedule.waiting.size < if schedule.held is none { 100 } else { 99 }
+    :cancel(id) => schedule.held?.id == id or any each in schedule.waiting { each.id == id }
     :boiler(_) | :advance(_) | :wait(_) | :pause | :resume | :reset(_) => true
   }
 }
@@ -64,10 +65,18 @@ pub spec fn is_done(command: Command, before: Plant, after: Plant, schedule: Sch
   }
 }
 
+// If nothing is typed, no fault falls due up to and including that minute. Held weather falls due
+// again when the last stop ends.
+pub spec fn is_quiet_until(minute: Int, plant: Plant, schedule: Schedule) -> Bool {
+  schedule.has_none_due_by(minute)
+    and (schedule.held is none
+      or any each in plant.loops { each.pump is :stopped(restart) and minute < restart })
+}
+
 // Until a fault falls due, the plant does nothing but run its minutes. `Simulator.pass_minute` says
 // what happens when one does.
 pub spec fn only_runs(before: Plant, after: Plant, schedule: Schedule) -> Bool {
-  if schedule.has_none_due_by(after.now) {
+  if is_quiet_until(after.now, before, schedule) {
     identical(after, before.after_minutes(after.now - before.now))
       and identical(after.weather, before.weather)
   } else {
@@ -85,12 +94,23 @@ pub spec fn is_schedule_done(command: Command, before: Schedule, after: Schedule
         and identical(added.fault, fault)
         and added.words == words
         and identical(after.waiting, before.waiting + [added])
+        and identical(after.held, before.held)
     }
     :cancel(id) => {
       after.last_id == before.last_id
         and identical(after.waiting, before.waiting.filter(each => each.id != id))
+        and if before.held?.id == id {
+          after.held is none
+        } else {
+          identical(after.held, before.held)
+        }
     }
-    :reset(_) => after.last_id == 0 and after.waiting.is_empty()
+    :fault(:steady_weather(_) | :made_up_weather(_)) => {
+      after.last_id == before.last_id
+        and identical(after.waiting, before.waiting)
+        and after.held is none
+    }
+    :reset(_) => after.last_id == 0 and after.waiting.is_empty() and after.held is none
     :advance(_) | :wait(_) => after.last_id == before.last_id
     else => identical(after, before)
   }
@@ -115,6 +135,46 @@ pub spec fn is_logged(
       :fault(logged, refusal) => command is :fault(_) and logged == words and refusal is none
       :change(_) => false
     }
+}
+
+// The faults to carry out once the plant has reached a minute: the held weather if no pump is
+// stopped, and then that minute's own, in order of id.
+pub spec fn faults_due(plant: Plant, schedule: Schedule) -> [Scheduled] {
+  own = schedule.waiting.filter(each => each.minute == plant.now)
+  if schedule.held is some(storm) and not is_any_stopped(plant) { [storm] + own } else { own }
+}
+
+// The weather that `latest` sets is in force, and nothing is held. Or else it would freeze a
+// stopped loop, and `latest` is what's held.
+pub spec fn has_come_or_is_held(
+  latest: Scheduled,
+  weather: Weather,
+  plant: Plant,
+  held: Scheduled?,
+) -> Bool {
+  storm = held else return identical(plant.weather, weather)
+  identical(storm, latest) and not are_stops_safe(plant, weather)
+}
+
+pub spec fn latest_weather(due: [Scheduled]) -> Scheduled? {
+  claim if result is some(latest) {
+    latest.fault.is_weather()
+  } else {
+    every each in due { not each.fault.is_weather() }
+  }
+
+  last = try due.last()
+  if last.fault is :leak(_, _, _) | :trip(_, _) { return latest_weather(due[..due.size - 1]) }
+  last
+}
+
+// Only claims call this. It isn't a spec, since a claim has to suppose that making a year returns.
+pub fn weather_of(fault: Fault) -> Weather? {
+  match fault {
+    :steady_weather(air) => Weather.steady(air)
+    :made_up_weather(seed) => Weather.made_up(seed)
+    :leak(_, _, _) | :trip(_, _) => none
+  }
 }
 
 // The plant once those faults have been typed, one after another.
@@ -175,7 +235,11 @@ spec fn with_cables(found: WaterLoop, stretch_name: Text?, cable: Cable) -> Wate
   found.with_cables(try found.stretch_named(name), cable)
 }
 
-spec fn are_stops_safe(plant: Plant, weather: Weather) -> Bool {
+spec fn is_any_stopped(plant: Plant) -> Bool {
+  any each in plant.loops { each.pump is :stopped(_) }
+}
+
+pub spec fn are_stops_safe(plant: Plant, weather: Weather) -> Bool {
   every each in plant.loops { each.is_stop_safe(weather, plant.now) }
 }
 
