@@ -1247,6 +1247,21 @@ test "a timer that leaves a loop to freeze brings a warning, which comes true" w
   })
 }
 
+test "a loop that has ice is warned if it would thaw and freeze again" with scenarios {
+  at_minute_600(() => {
+    command(["TRIP shore 2000", "ADVANCE 220"])
+    expect send("ann", "CABLE shore ON 5") == "OK 0\n"  // It would stay frozen.
+    expect send("ann", "CABLE shore ON") == "OK 0\n"    // It would stay thawed.
+    expect send("ann", "CABLE shore ON 120") == warns([("shore", 241, "boardwalk")])
+    command(["ADVANCE 600"])
+    expect send("ann", "LOG 4") == logs([
+      "5 820 operator warned=shore command=cable shore on 120",
+      "6 831 thawed loop=shore",
+      "7 1061 frozen loop=shore at=boardwalk",
+    ])
+  })
+}
+
 test "of a stop and a timer that's too short for it, only the first is accepted" with scenarios {
   lines = ["STOP shore 600", "CABLE shore ON 60"]
   with_server(() => {

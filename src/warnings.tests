@@ -60,14 +60,17 @@ test "ice is seen after the restart of a week's stop" {
   expect coming_ice(plant).map(ice => ice?.minutes) == [minutes_per_week + 353, none, none]
 }
 
-test "a loop that has ice isn't watched, even if it would thaw and freeze again" {
+test "a loop that's thawing is warned of the same freeze before its thaw as after" {
   (creek, houses) = (1, 2)
   var plant = steady(-40 * degree, 40)
   plant.trip_pump(ridge, minutes_per_day)
   plant.advance(minutes_until_frozen(copy plant, ridge))
   plant.set_cables(ridge, creek, :on)
-  expect coming_ice(plant)[ridge] is none
+  while_frozen = coming_ice(plant)[ridge]
 
   plant.advance(10)
-  expect coming_ice(plant)[ridge]?.stretch == houses  // The airstrip ties with it, and comes later.
+  expect not plant.loops[ridge].is_frozen()
+  once_thawed = coming_ice(plant)[ridge] else panic("the other stretches have no heat")
+  expect once_thawed.stretch == houses  // The airstrip ties with it, and comes later.
+  expect while_frozen == Ice { stretch: houses, minutes: once_thawed.minutes + 10 }
 }
