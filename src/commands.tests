@@ -115,7 +115,6 @@ test "no exercise breaks a rule" (air: Air, steps: [Step; 8], watched: LoopName)
 // The warning that a loop is due, found the slow way: by letting the clock tick, and watching it.
 fn warning_by_waiting(plant: Plant, index: Size) -> Text? {
   watched = plant.loops[index]
-  if watched.is_frozen() { return none }
   last_minute = match watched.pump {
     :running => plant.now + 1_440
     :stopped(restart) | :tripped(restart) => restart + 1_440
@@ -123,7 +122,9 @@ fn warning_by_waiting(plant: Plant, index: Size) -> Text? {
 
   var waiting = Simulator { plant, is_paused: false }
   while waiting.plant.now < last_minute {
+    had_ice = not icy_stretches(waiting.plant.loops[index]).is_empty()
     waiting.tick()
+    if had_ice { continue }
     for stretch in waiting.plant.loops[index].stretches {
       if stretch.coldest() >= 0 { continue }
       minutes = waiting.plant.now - plant.now
@@ -147,6 +148,27 @@ test "after any exercise, an operator is warned of just the ice that comes" (
   }
 
   reply = simulator.run(:boiler(setpoint), "")
+  expect reply == [0, 1, 2].filter_map(index => warning_by_waiting(simulator.plant, index))
+}
+
+type FiveHoursAtMost = Int where 1 <= it <= 300
+
+// The exercises above seldom thaw a loop. Here the shore has just frozen, and gets some heat.
+test "a loop that has ice is warned of just its next freeze" (
+  flow: Flow,
+  trip: FiveHoursAtMost,
+  timer: FiveHoursAtMost,
+) {
+  set_time_limit(120s)
+  shore = Int(LoopName.shore)
+  var plant = Plant.new(Weather.steady(Air { temperature: -45_000_000, wind_kph: 20 }))
+  plant.trip_pump(shore, 2_000)
+  while not plant.loops[shore].is_frozen() { plant.advance(1) }
+  plant.trip_pump(shore, trip)
+  plant.set_flow(shore, flow)
+
+  var simulator = Simulator { plant, is_paused: true }
+  reply = simulator.run(:cables("shore", none, :timed(timer)), "")
   expect reply == [0, 1, 2].filter_map(index => warning_by_waiting(simulator.plant, index))
 }
 

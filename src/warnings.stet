@@ -4,11 +4,26 @@ import ./freezing { Ice }
 import ./plant { Plant }
 import ./water_loop { WaterLoop }
 
-// The loop at `index` has no ice now, or in any of that many coming minutes, if only time passes.
-spec fn stays_free_of_ice(plant: Plant, index: Size, minutes: Int) -> Bool {
-  every passed in 0..=minutes {
-    plant.after_minutes(passed).loops.get(index)?.is_frozen() == false
+// Whether the loop at `index` has ice after that many minutes, if only time passes.
+spec fn has_ice_after(plant: Plant, index: Size, minutes: Int) -> Bool? {
+  plant.after_minutes(minutes).loops.get(index)?.is_frozen()
+}
+
+// The loop doesn't go from no ice to some in any of that many coming minutes.
+spec fn has_no_freeze(plant: Plant, index: Size, minutes: Int) -> Bool {
+  every passed in 1..=minutes {
+    has_ice_after(plant, index, passed) == false or has_ice_after(plant, index, passed - 1) == true
   }
+}
+
+// So a loop that has no ice now has none at all before its warning's minute, or with no warning,
+// for its whole span.
+pub proof fn stays_free_of_ice(plant: Plant, index: Size, minutes: Int) {
+  require has_ice_after(plant, index, 0) == false, has_no_freeze(plant, index, minutes)
+  claim every passed in 0..=minutes { has_ice_after(plant, index, passed) == false }
+  decreases minutes
+
+  if minutes > 0 { stays_free_of_ice(plant, index, minutes - 1) }
 }
 
 // A day, or if the pump is off, until a day after its restart.
@@ -19,10 +34,11 @@ spec fn span(plant: Plant, index: Size) -> Int {
   }
 }
 
-// The loop has no ice before that minute. Then it has some in that stretch, and in no earlier one.
+// The loop's next freeze is in that minute. Then it has ice in that stretch, and in no earlier one.
 spec fn comes_true(plant: Plant, index: Size, ice: Ice) -> Bool {
   stretches = plant.after_minutes(ice.minutes).loops.get(index)?.stretches else return false
-  stays_free_of_ice(plant, index, ice.minutes - 1)
+  has_no_freeze(plant, index, ice.minutes - 1)
+    and has_ice_after(plant, index, ice.minutes - 1) == false
     and ice.stretch < stretches.size
     and stretches[ice.stretch].is_frozen()
     and every earlier in 0..ice.stretch { not stretches[earlier].is_frozen() }
@@ -65,18 +81,16 @@ fn warning_of(warned: WaterLoop, ice: Ice) -> Warning {
 fn coming_ice(plant: Plant) -> List<Ice?> {
   claim result.size == plant.loops.size
 
-  // A warning comes true, within the span of a loop that has no ice now.
+  // A warning comes true, within its loop's span.
   claim every i, first in result {
     if first is some(ice) {
       1 <= ice.minutes <= span(plant, i) and comes_true(plant, i, ice)
     }
   }
 
-  // Silence can be trusted.
+  // Silence can be trusted, whether or not the loop has ice now.
   claim every i, first in result {
-    if first is none and not plant.loops[i].is_frozen() {
-      stays_free_of_ice(plant, i, span(plant, i))
-    }
+    if first is none { has_no_freeze(plant, i, span(plant, i)) }
   }
 
   spans = plant.loops.map(each => minutes_to_watch(each, plant.now))
@@ -89,7 +103,7 @@ fn coming_ice(plant: Plant) -> List<Ice?> {
       if first is some(ice) {
         1 <= ice.minutes <= spans[i] and comes_true(plant, i, ice)
       } else {
-        plant.loops[i].is_frozen() or stays_free_of_ice(plant, i, min(passed, spans[i]))
+        has_no_freeze(plant, i, min(passed, spans[i]))
       }
     }
 
