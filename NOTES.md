@@ -7,8 +7,8 @@
 4. A frozen stretch blocks its whole loop until it thaws.
 5. The time left that a poll shows is when ice really forms if circulation stops, and it forms where the poll said.
 6. A refused command changes nothing.
-7. A warning comes true. If only time passes, that loop has no ice before the minute given, and then has ice in the stretch given.
-8. Silence can be trusted. If my accepted `PUMP`, `STOP`, `START`, `BOILER` or `CABLE` gives no warning for a loop that has no ice, and only time passes, that loop has none for its whole span. That's the next 1,440 minutes, including the last, or if its pump is stopped or tripped, until 1,440 minutes after its restart.
+7. A warning comes true. If only time passes, that loop's next freeze is in the minute given, and in the stretch given. A freeze is a change from no ice to some.
+8. Silence can be trusted. If my accepted `PUMP`, `STOP`, `START`, `BOILER` or `CABLE` gives no warning for a loop, and only time passes, that loop has no freeze in its whole span, whether or not it has ice now. That's the next 1,440 minutes, including the last, or if its pump is stopped or tripped, until 1,440 minutes after its restart.
 9. Looking ahead changes nothing in the plant: not its clock, its water, its meters or its fuel.
 10. A scheduled fault leaves the plant just as typing it at its minute would, however time passes: by the running clock, `ADVANCE` or `WAIT`. A scheduled `WEATHER` is never lost to a stop. If it's refused, it's held, and is carried out once, just as if typed in the first later minute with no pump stopped. Only `CANCEL`, `RESET` or another `WEATHER` that's accepted or held removes it.
 11. The log misses no freeze or thaw, and invents none.
@@ -20,9 +20,8 @@ In rules 5, 7 and 8, a scheduled fault that falls due counts as a command, and s
 - Ice in the very minute of the restart refuses a stop, since it would block the restart. So a frozen loop can't be stopped.
 - During a stop, a `CABLE` or `WEATHER` command that would bring ice by the restart is refused, and so is `TRIP`. Another `STOP` replaces the restart, and is checked like the first.
 - A stop can rely on a timed cable only for the minutes that it has left. During a stop, `CABLE ... ON minutes` is refused if the cable would go off so soon that ice forms by the restart, and any earlier timer then stays. A timer may run out during a stop that's safe without it, and is never held on for one.
-- An accepted `PUMP`, `STOP`, `START`, `BOILER` or `CABLE` warns of each loop that has no ice now, and would have some within its span if no more commands came. It does so whichever loop it names, and whether or not it's the cause. No other reply warns.
-- A loop that has ice now gets no warning, even if it would thaw and freeze again.
-- A warning names the stretch with the loop's first ice, or of several in that minute, the first in the order of flow.
+- An accepted `PUMP`, `STOP`, `START`, `BOILER` or `CABLE` warns of each loop that would freeze within its span if no more commands came. It does so whichever loop it names, and whether or not it's the cause. No other reply warns.
+- A warning names the stretch in which that freeze begins, or of several in that minute, the first in the order of flow.
 - A warning never refuses a command. So a stop that freezes only after its restart is accepted, with the warning.
 - `START` isn't refused for the sake of ice. It ends the stop and its protection.
 - The estimate and the warnings know the coming weather and the cables' timers. The warnings also take in the shared tank, restarts, mended leaks, and other loops that freeze or thaw.

@@ -67,7 +67,7 @@ When `PUMP`, `STOP`, `START`, `BOILER` or `CABLE` is accepted, its reply has a w
     OK 1
     warning loop=shore freezes_in_min=214 freezes_at=return
 
-That's when and where the loop's first ice forms if no more commands come, counted from now. A warning looks 1,440 minutes ahead, or if that loop's pump is stopped or tripped, until 1,440 minutes after its restart. A loop that has ice already gets none, and a warning never refuses a command.
+That's when and where the loop next freezes if no more commands come, counted from now. A warning looks 1,440 minutes ahead, or if that loop's pump is stopped or tripped, until 1,440 minutes after its restart. A loop that has ice already is warned if it would thaw and freeze again in that time, and not if it would stay frozen or stay thawed. A warning never refuses a command.
 
 | Instructor's command | What it does |
 |-|-|
@@ -154,8 +154,8 @@ A tick is one minute of the running clock. "Only time passes" means that no comm
 
 **Warnings**
 - An accepted `PUMP`, `STOP`, `START`, `BOILER` or `CABLE` replies with the warnings for the plant as that command has left it. Looking ahead changes nothing in the plant.
-- A warning comes true. If only time passes, by ticks, `ADVANCE` or `WAIT`, the loop has no ice before that minute, and then has ice in that stretch and in none before it in the order of flow.
-- Silence can be trusted. A loop that has no ice and gets no warning has none for the next 1,440 minutes, or if its pump is off, until 1,440 minutes after its restart, so long as only time passes. No warning is about a later minute, or about a loop that has ice already.
+- A warning comes true. If only time passes, by ticks, `ADVANCE` or `WAIT`, the loop goes from no ice to some in that minute, and in no earlier one. It then has ice in that stretch, and in none before it in the order of flow.
+- Silence can be trusted. A loop that gets no warning doesn't go from no ice to some in the next 1,440 minutes, or if its pump is off, until 1,440 minutes after its restart, so long as only time passes. So if it has no ice now, it has none in that time. No warning is about a later minute.
 
 **The schedule and the log**
 - Each minute, the plant runs, and then is left just as if these had been typed: any held weather, if no pump is stopped, and then that minute's faults in order of id. Faults for later minutes stay in the schedule, and none but held weather is left behind by the clock.

@@ -76,8 +76,8 @@ fn warning_of(warned: WaterLoop, ice: Ice) -> Warning {
   Warning { loop_name: warned.name, stretch_name, minutes: ice.minutes }
 }
 
-// For each loop, its first ice if no more commands come. That's none if it has ice already, or has
-// none within its span. The loops share a tank, so one rehearsal serves them all.
+// For each loop, its next freeze within its span if no more commands come. A loop that has ice
+// already has to thaw first. The loops share a tank, so one rehearsal serves them all.
 fn coming_ice(plant: Plant) -> List<Ice?> {
   claim result.size == plant.loops.size
 
@@ -107,9 +107,12 @@ fn coming_ice(plant: Plant) -> List<Ice?> {
       }
     }
 
+    had_ice = rehearsal.loops.map(each => each.is_frozen())
     rehearsal.advance(1)
     for i, edit first in found {
-      if first is none and passed < spans[i] { first = ice_in(rehearsal.loops[i], passed + 1) }
+      if first is none and passed < spans[i] and not had_ice[i] {
+        first = ice_in(rehearsal.loops[i], passed + 1)
+      }
     }
   }
 
@@ -123,6 +126,5 @@ fn ice_in(watched: WaterLoop, minutes: Int) -> Ice? {
 // Water that's almost frozen at a restart goes on cooling until it's flushed out, so the day is
 // counted from then.
 fn minutes_to_watch(watched: WaterLoop, now: Minute) -> Int {
-  if watched.is_frozen() { return 0 }
   (watched.pump.restart() else now) - now + calendar.minutes_per_day
 }
