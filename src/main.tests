@@ -51,7 +51,7 @@ test "bad arguments get the command's usage, and the connection stays open" with
   })
 }
 
-test "QUIT, a long line or an unknown command closes the connection" with scenarios {
+test "QUIT, a long line or an unknown command closes a new connection" with scenarios {
   (line, expected) = each(
     ("QUIT", "OK 0\n"),
     ("HELO village", "ERR unknown_command\n"),
@@ -62,6 +62,25 @@ test "QUIT, a long line or an unknown command closes the connection" with scenar
     expect reply.bytes() == expected.bytes
     expect reply.is_closed()
     expect send("bo", "STATUS").contains("clock minute=0 ")
+  })
+}
+
+test "a typo or a comment after a good command is refused, and the script goes on" with scenarios {
+  first = "fault id=1 minute=700 command=trip town 5\n"
+  second = "fault id=2 minute=800 command=leak shore dock 30\n"
+  at_minute_600(() => {
+    expect send("bo", "AT 700 TRIP town 5\n# now the leak\nstauts\nAT 800 LEAK shore dock 30")
+      == "OK 1\n{first}ERR unknown_command\nERR unknown_command\nOK 1\n{second}"
+    expect send("bo", "SCHEDULE") == "OK 2\n{first}{second}"
+  })
+}
+
+test "an unknown command closes a connection that has had only refusals" with scenarios {
+  at_minute_600(() => {
+    reply = write_bytes("bo", "SHOW moon\nPOST / HTTP/1.1\nRESET 2\n", 1s)
+    expect reply.bytes() == "ERR no_such_loop\nERR unknown_command\n".bytes
+    expect reply.is_closed()
+    expect reading("STATUS", "clock", "minute") == "600"
   })
 }
 
