@@ -84,6 +84,45 @@ test "an unknown command closes a connection that has had only refusals" with sc
   })
 }
 
+// The reply is given by how it starts.
+table Line | sent: Str     | reply: Str {
+  advance  | "ADVANCE 1"   | "OK 1"
+  poll     | "SCHEDULE"    | "OK 0"
+  help     | "HELP"        | "OK 23"
+  blank    | " "           | ""
+  misused  | "ADVANCE 0"   | "ERR usage"
+  bad_poll | "SHOW moon"   | "ERR no_such_loop"
+  refused  | "CANCEL 1"    | "ERR no_such_fault"
+  typo     | "advnace 1"   | "ERR unknown_command"
+  comment  | "# ADVANCE 1" | "ERR unknown_command"
+  arrow    | "\u{1b}[A"    | "ERR unknown_command"
+  too_long | "ADVANCE 1"   | "ERR line_too_long"
+}
+
+test "a script runs to its end, unless it has a long line, or an unknown one before any OK" (
+  lines: [Line; 5],
+) with scenarios {
+  var script = "", expected = List<Str>(), is_open = true
+  for line in lines {
+    script.add("{line.sent.pad_end(if line is :too_long { 257 } else { 0 })}\n")
+    if not is_open or line is :blank { continue }
+    expected.push(line.reply)
+    is_stranger = expected.all(reply => reply.starts_with("ERR"))
+    is_open = line is not :too_long and not (is_stranger and line.reply == "ERR unknown_command")
+  }
+
+  with_server(() => {
+    command(["PAUSE"])  // Another connection's OK doesn't count.
+    answer = write_bytes("bo", script, 1s)
+    text = answer.bytes().utf8_lossy()
+    replies = text.lines().filter(line => line.starts_with("OK ") or line.starts_with("ERR "))
+    expect replies.size == expected.size
+    for i, reply in replies { expect reply.starts_with(expected[i]) }
+    expect answer.is_closed() == not is_open
+    expect reading("STATUS", "clock", "minute") == "{expected.count(reply => reply == "OK 1")}"
+  })
+}
+
 test "a line may have 256 bytes, not counting its ending" with scenarios {
   ending = each("", "\r")
   with_server(() => {
