@@ -91,7 +91,7 @@ That's when and where the loop next freezes if no more commands come, counted fr
 | `ridge` | `feed`, `creek`, `houses`, `airstrip`, `return` |
 | `shore` | `feed`, `boardwalk`, `dock`, `return` |
 
-The errors are `usage`, `no_such_loop`, `no_such_stretch`, `would_freeze`, `pump_tripped`, `pump_stopped`, `too_late`, `schedule_full` and `no_such_fault`, and three that close the connection: `unknown_command`, `line_too_long` and `server_full`.
+The errors are `usage`, `no_such_loop`, `no_such_stretch`, `would_freeze`, `pump_tripped`, `pump_stopped`, `too_late`, `schedule_full`, `no_such_fault` and `unknown_command`, and two that always close the connection: `line_too_long` and `server_full`. `unknown_command` closes it too if it hasn't yet had a reply that begins with `OK`, so that nothing runs from a client that speaks another protocol. So begin a script with a command, and not with a comment.
 
 ## Scheduling an exercise, and going over it
 After `RESET 1` and `ADVANCE 600`:
@@ -185,7 +185,7 @@ A tick is one minute of the running clock. "Only time passes" means that no comm
 - The `mended` and `restarted` events, the event of a fault that falls due or of held weather that comes, the stretch that a `frozen` event names, the loops in `warned`, and the order of a minute's events. Random exercises are compared with an instructor who types each fault and writes the log by hand.
 - The lines that `AT`, `SCHEDULE`, `LOG` and `WAIT` reply with, that polls show nothing of a waiting or held fault, and that replies and the clock are quick when the schedule and the log are full.
 - Parsing, which error a refusal gives and its figures, and all that polls print.
-- The options, the pace of the running clock, even when its ticks are late, the limits on a line, on silence and on clients, and clients that act at the same time.
+- The options, the pace of the running clock, even when its ticks are late, when an unknown command closes a connection, the limits on a line, on silence and on clients, and clients that act at the same time.
 
 ## What's checked as it runs
 Each number's range is checked as it's read, and arithmetic and indexes that aren't proved safe are checked as they run. A command runs on a draft, so if one of those fails, the plant is left as it was.

@@ -15,6 +15,7 @@ pub const options: listener.Options = listener.Options {
 }
 
 pub fn handle_connection(edit connection: listener.Connection) {
+  var has_had_ok = false
   loop {
     connection.mark_idle()  // A shutdown doesn't wait for a connection that is between requests.
     line = connection.read_line(max_line_size)
@@ -22,20 +23,28 @@ pub fn handle_connection(edit connection: listener.Connection) {
 
     request = protocol.parse(line) catch e {
       match e {
-        // The client may be speaking another protocol, so its later lines mustn't run as commands.
-        :unknown_verb => return connection.send("ERR unknown_command\n")
+        :unknown_verb => {
+          connection.send("ERR unknown_command\n")
+
+          // The client may be speaking another protocol, so its later lines mustn't run as
+          // commands.
+          if not has_had_ok { return }
+        }
         :bad_arguments(verb) => connection.send("ERR usage {verb.usage}\n")
       }
 
       continue
     }
 
-    match request {
-      :poll(poll) => connection.send(answer_poll(poll))
-      :command(command) => connection.send(run_command(command, protocol.plain_words(line)))
-      :help => connection.send(ok(protocol.Verb.all.map(verb => "{verb.usage}")))
+    reply = match request {
+      :poll(poll) => answer_poll(poll)
+      :command(command) => run_command(command, protocol.plain_words(line))
+      :help => ok(protocol.Verb.all.map(verb => "{verb.usage}"))
       :quit => return connection.send(ok([]))
     }
+
+    if reply.starts_with("OK") { has_had_ok = true }
+    connection.send(reply)
   }
 }
 
