@@ -1330,3 +1330,43 @@ test "of a stop and a timer that's too short for it, only the first is accepted"
     expect cables_of("shore") == four(if is_stopped { "on none" } else { "on 60" })
   })
 }
+
+// The loop's `water`, on which STATUS and SHOW have to agree.
+fn water_of(name: Str) -> Text {
+  shown = reading("SHOW {name}", "loop", "water")
+  expect reading("STATUS", "loop name={name}", "water") == shown
+  shown
+}
+
+test "a loop is partly still while a leak leaves some stretch no water" with scenarios {
+  at_minute_600(() => {
+    command(["LEAK shore feed 120"])
+    expect water_of("shore") == "partly_still"
+    command(["PUMP shore 124"])
+    expect water_of("shore") == "moving"
+    command(["PUMP shore 123"])
+    expect water_of("shore") == "partly_still"
+
+    command(["LEAK ridge return 400"])  // Nothing returns, but water enters every stretch.
+    expect water_of("ridge") == "moving"
+  })
+}
+
+test "a loop is partly still from the minute in which its homes draw all of the flow"
+    with scenarios {
+  at_minute_600(() => {
+    command(["BOILER 30", "CABLE town ON", "PUMP town 10", "ADVANCE 419"])
+    expect water_of("town") == "moving"
+    command(["ADVANCE 1"])
+    expect water_of("town") == "partly_still"
+  })
+}
+
+test "a leaking loop that's stopped, tripped or frozen isn't shown as partly still" with scenarios {
+  (line, water) =
+    each(("STOP shore 5", "still"), ("TRIP shore 5", "still"), ("ADVANCE 208", "frozen"))
+  at_minute_600(() => {
+    command(["LEAK shore feed 120", line])
+    expect water_of("shore") == water
+  })
+}
