@@ -89,7 +89,7 @@ fn loop_line(plant: Plant, shown: WaterLoop) -> Text {
     "pump={shown.pump.name}",
     "restart_in_min={or_none(restart_in)}",
     "pump_lpm={shown.flow}",
-    "water={water_state(shown)}",
+    "water={water_state(shown, plant.now)}",
     "return_c={or_none(return_c)}",
     "ice_in_min={or_none(ice?.minutes)}",
     "ice_at={or_none(ice.map(first => shown.stretches[first.stretch].pipe.name))}",
@@ -97,7 +97,11 @@ fn loop_line(plant: Plant, shown: WaterLoop) -> Text {
   ])
 }
 
-fn water_state(shown: WaterLoop) -> Str {
+fn water_state(shown: WaterLoop, now: Minute) -> Str {
+  spec is_pumped = shown.pump is :running and not shown.is_frozen()
+  claim (result == "moving") == (is_pumped and shown.feeds_every_stretch(now))
+  claim (result == "partly_still") == (is_pumped and not shown.feeds_every_stretch(now))
+
   if shown.is_frozen() { "frozen" } else if shown.moving_ml() > 0 { "moving" } else { "still" }
 }
 

@@ -149,6 +149,11 @@ pub spec fn shares(stretches: [Stretch], ml: Size, now: Minute) -> Shares {
   }
 }
 
+// If the pump sends its flow in the minute that starts at `now`, some of it enters each stretch.
+pub spec fn WaterLoop.feeds_every_stretch(self, now: Minute) -> Bool {
+  every at in 0..@stretches.size { shares(@stretches[..at], @flow * liter, now).left > 0 }
+}
+
 // A frozen stretch blocks its whole loop, and so does a pump that isn't running. Otherwise, the
 // pump's whole flow enters, and the leaks and the homes take their shares.
 pub spec fn WaterLoop.has_moved_if_able(
