@@ -13,6 +13,7 @@
 10. A scheduled fault leaves the plant just as typing it at its minute would, however time passes: by the running clock, `ADVANCE` or `WAIT`. A scheduled `WEATHER` is never lost to a stop. If it's refused, it's held, and is carried out once, just as if typed in the first later minute with no pump stopped. Only `CANCEL`, `RESET` or another `WEATHER` that's accepted or held removes it.
 11. The log misses no freeze or thaw, and invents none.
 12. A timed cable gives just the heat, and uses just the electricity, of one that's switched off by hand after that many minutes, however time passes.
+13. A loop that's shown as `moving` has water entering every stretch in the coming minute.
 
 In rules 5, 7 and 8, a scheduled fault that falls due counts as a command, and so does held weather when it comes. Estimates, warnings, `FORECAST` and refusals know nothing of those that are waiting or held. A cable's timer running out isn't a command: it's part of time passing, so estimates, warnings and refusals all count on it.
 

@@ -31,6 +31,8 @@ Connect with any line client, such as `nc 127.0.0.1 9000`. Here `>` marks what y
     > CABLE shore OFF
     ERR would_freeze loop=shore ice_in_min=208 ice_at=boardwalk
 
+`water` is `frozen` if the loop has any ice, or else `still` if its pump is off. Otherwise it's `moving` if some water, however little, enters every stretch in the coming minute, and `partly_still` if leaks and homes take it all before that.
+
 `ice_in_min` and `ice_at` say when and where ice would first form if the water stood still from now on. They're `none` if that's over a week away. A cable that has a timer counts only until it goes off.
 
 A good first exercise is `WEATHER STEADY -45 40` and `LEAK shore dock 30`: get the leak mended without freezing the loop, on as little fuel and electricity as you can.
@@ -139,6 +141,7 @@ A tick is one minute of the running clock. "Only time passes" means that no comm
 - The tank sends exactly what enters the loops, gets all that they return, and is refilled with exactly what's drawn and leaked. It never has ice.
 - In each minute, each leak takes its share of what arrives, and then the homes take theirs for that hour.
 - While any slug in a loop has ice, no water moves in that loop and its meters stand still. With no ice and a running pump, the whole flow enters.
+- A poll chooses `moving` exactly when the pump runs, there's no ice, and the shares above leave some water to enter every stretch in the coming minute. If they don't, it chooses `partly_still`. That a stretch's slugs then move is only tested, as is the line that shows the word.
 
 **Stops, trips and the estimate**
 - A stop is refused exactly when there's no such loop, the pump has tripped, or some slug in the loop would have ice by the restart.

@@ -102,7 +102,9 @@ fn water_state(shown: WaterLoop, now: Minute) -> Str {
   claim (result == "moving") == (is_pumped and shown.feeds_every_stretch(now))
   claim (result == "partly_still") == (is_pumped and not shown.feeds_every_stretch(now))
 
-  if shown.is_frozen() { "frozen" } else if shown.moving_ml() > 0 { "moving" } else { "still" }
+  if shown.is_frozen() { return "frozen" }
+  if shown.moving_ml() == 0 { return "still" }
+  if shown.is_flow_used_up_early(now) { "partly_still" } else { "moving" }
 }
 
 fn meters_line(shown: WaterLoop) -> Text {

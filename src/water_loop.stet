@@ -154,6 +154,21 @@ pub spec fn WaterLoop.feeds_every_stretch(self, now: Minute) -> Bool {
   every at in 0..@stretches.size { shares(@stretches[..at], @flow * liter, now).left > 0 }
 }
 
+// Whether leaks and homes would take all of that minute's flow before it reached the last stretch.
+pub fn WaterLoop.is_flow_used_up_early(self, now: Minute) -> Bool {
+  claim result == not @feeds_every_stretch(now)
+
+  var left_ml = @flow * liter
+  for at, stretch in @stretches {
+    invariant max(left_ml, 0) == shares(@stretches[..at], @flow * liter, now).left
+
+    if left_ml <= 0 { return true }
+    left_ml -= stretch.leak_ml_per_minute() + village.demand_ml(stretch.pipe, now)
+  }
+
+  false
+}
+
 // A frozen stretch blocks its whole loop, and so does a pump that isn't running. Otherwise, the
 // pump's whole flow enters, and the leaks and the homes take their shares.
 pub spec fn WaterLoop.has_moved_if_able(
