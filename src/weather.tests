@@ -20,3 +20,25 @@ test "the weather holds for an hour, and repeats each year" {
   expect weather.at(60) != weather.at(120)
   expect weather.at(60) == weather.at(60 + 365 * calendar.minutes_per_day)
 }
+
+// Instructors plan exercises around a seed's weather. These checksums are as recorded.
+test "a seed's first 363 days never change" {
+  (seed, recorded) =
+    each((1, 243_249_462), (2, 202_744_550), (-7, 972_834_888), (Int.max_value(), 533_887_446))
+  weather = Weather.made_up(seed)
+  var checksum = 0
+  for hour in 0..363 * 24 {
+    air = weather.at(hour * 60)
+    checksum = (checksum * 1_009 + air.temperature + air.wind_kph).floor_mod(1_000_000_007)
+  }
+
+  expect checksum == recorded
+}
+
+test "the weather drifts into the new year" {
+  weather = Weather.made_up(2)
+  expect weather.at(522_660) == Air { temperature: -18_400_000, wind_kph: 12 }
+  expect -19_300_000 <= weather.at(525_540).temperature <= -15_300_000
+  expect 4 <= weather.at(525_540).wind_kph <= 14
+  expect weather.at(each(0, 525_600)) == Air { temperature: -17_300_000, wind_kph: 9 }
+}

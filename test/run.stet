@@ -111,6 +111,25 @@ fn check_many_clients(port: net.Port) {
   check(meters.count("entered_l=125798400.000 ") == 3, "every pump ran throughout")
 }
 
+fn check_new_year(port: net.Port) {
+  _ = ask(port, ["RESET 2"])
+  _ = ask(port, List.filled(51, "ADVANCE 10080"[..]))
+  day_363 = ask(port, ["ADVANCE 8580", "STATUS"])
+  check(day_363.contains("time=23:00 air_c=-18.40 wind_kph=12\n"), "day 363 ends as it always has")
+
+  last_hour = ask(port, ["ADVANCE 2880", "STATUS"])
+  check(-19.3 <= reading(last_hour, "air_c") <= -15.3, "the air ends the year near its start")
+  check(4.0 <= reading(last_hour, "wind_kph") <= 14.0, "the wind ends the year near its start")
+
+  new_year = ask(port, ["ADVANCE 60", "STATUS"])
+  check(new_year.contains("time=00:00 air_c=-17.30 wind_kph=9\n"), "the year repeats")
+}
+
+fn reading(reply: Str, key: Str) -> F64 {
+  value = reply.words().filter_map(word => word.strip_prefix("{key}=")).first()
+  value?.to_float() else panic("no {key} in {reply}")
+}
+
 fn check_clock_runs(port: net.Port) {
   _ = ask(port, ["RESET 1", "RESUME"])
   deadline = Clock.monotonic() + 30s
@@ -134,6 +153,7 @@ fn main() {
   check_longest_timers(port)
   check_full_schedule_and_log(port)
   check_many_clients(port)
+  check_new_year(port)
   check_clock_runs(port)
 
   // On Windows, :term is a kill.
