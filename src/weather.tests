@@ -42,3 +42,29 @@ test "the weather drifts into the new year" {
   expect 4 <= weather.at(525_540).wind_kph <= 14
   expect weather.at(each(0, 525_600)) == Air { temperature: -17_300_000, wind_kph: 9 }
 }
+
+fn expect_gradual(earlier: Air, later: Air) {
+  expect (later.temperature - earlier.temperature).abs() <= 2 * degree
+  expect (later.wind_kph - earlier.wind_kph).abs() <= 5
+}
+
+test "made-up weather changes by at most 2 °C and 5 kph an hour, even into the next year" (
+  seed: Int,
+) {
+  weather = Weather.made_up(seed)
+  for hour in 0..=365 * 24 {
+    expect_gradual(weather.at(hour * 60), weather.at((hour + 1) * 60))
+  }
+}
+
+// Few seeds have a front that goes all the way from 0 to 1, so this tries the start, middle and end
+// of one.
+test "even the steepest front is gradual, at any hour of the year" {
+  step = each(0, hours_per_front / 2, hours_per_front - 1)
+  (low, high) = (F64(step) / F64(hours_per_front), F64(step + 1) / F64(hours_per_front))
+  for hour in 0..365 * 24 {
+    next = (hour + 1) % (365 * 24)
+    expect_gradual(made_up_air(hour, low, low), made_up_air(next, high, high))
+    expect_gradual(made_up_air(hour, high, high), made_up_air(next, low, low))
+  }
+}
