@@ -39,7 +39,7 @@ In rules 5, 7 and 8, a scheduled fault that falls due counts as a command, and s
 - Each stretch's cable has its own timer, which the latest accepted `CABLE` for that stretch replaces or removes. It counts the clock's minutes from that command, whether or not water is moving. One that's set for 120 at minute 600 is on at 719, and off at 720. Its running out isn't logged, so it doesn't end a `WAIT`.
 - If `CABLE`'s last word is `ON` or `OFF`, a word between that and the loop is a stretch's name. So `CABLE shore ON OFF` is `no_such_stretch`, and not `usage`.
 - Wind chills bridges twice as much as raised pipe. Buried pipe feels no wind, and a quarter of the air's swings. Its ground is at -2 °C when the air is at 0 °C, so it can freeze in any air below 8 °C.
-- The weather changes on the hour, and a made-up year repeats after 365 days.
+- The weather changes on the hour, and a made-up year repeats after 365 days. Made-up weather changes by at most 2 °C and 5 kph from one hour to the next, even where it repeats.
 - The plant starts at midnight on January 1, with all its water at 8 °C, the boiler set to 8 °C, the pumps at 120 liters a minute and the cables off. Nothing is saved when the server ends.
 - Faults that fall due in a minute are carried out in order of id, after the plant has reached that minute. So a trip that's due in the very minute of a stop's restart is accepted. A `TRIP` that would be refused is logged and dropped.
 - Held weather waits for every stop to end, even one that it wouldn't freeze or that began later. It isn't tried or logged again meanwhile. After a `START`, it comes in the next minute, unless a pump has been stopped again by then.

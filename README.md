@@ -183,7 +183,7 @@ A tick is one minute of the running clock. "Only time passes" means that no comm
 - That slugs move along a stretch in order, and the temperature of moving water, from the tank and back to it. Of moving water, only the liters are proved.
 - That a whole exercise with timers gives the same heat and uses the same electricity as one whose cables are switched off by hand. Random exercises are compared with an operator who does that. That a timer's running out isn't logged is only tested too.
 - The state in which a new plant starts, such as that it has no timers.
-- The weather.
+- The weather, and that a made-up year never jumps, even as it repeats.
 - How a warning's loop, minute and stretch are written in its line, that the lines come once each and in order, that the instructor's commands give none, and that a reply is quick even during a stop or a trip of a week.
 - The `mended` and `restarted` events, the event of a fault that falls due or of held weather that comes, the stretch that a `frozen` event names, the loops in `warned`, and the order of a minute's events. Random exercises are compared with an instructor who types each fault and writes the log by hand.
 - The lines that `AT`, `SCHEDULE`, `LOG` and `WAIT` reply with, that polls show nothing of a waiting or held fault, and that replies and the clock are quick when the schedule and the log are full.

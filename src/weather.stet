@@ -34,13 +34,24 @@ pub fn Weather.made_up(seed: Int) -> Weather {
   }
 }
 
-// A value from 0 to 1 for each hour, which drifts to a new random level with each front.
+// A value from 0 to 1 for each hour, which drifts to a new random level with each front. The last
+// front also takes the hours that are left over, and drifts back to where the year began.
 fn fronts(edit rng: random.Rng, hour_count: Size) -> List<F64> {
-  levels = List.filled_by(hour_count / hours_per_front + 2, _ => rng.float())
+  last = hour_count / hours_per_front - 1
+
+  // The final two aren't used, but drawing fewer would change what each seed gives next.
+  levels = List.filled_by(last + 3, _ => rng.float())
   List.filled_by(hour_count, hour => {
-    front = hour / hours_per_front
-    progress = F64(hour % hours_per_front) / F64(hours_per_front)
-    levels[front] + (levels[front + 1] - levels[front]) * progress
+    front = min(hour / hours_per_front, last)
+    start = front * hours_per_front
+    (next, length) = if front < last {
+      (front + 1, hours_per_front)
+    } else {
+      (0, hour_count - start)
+    }
+
+    progress = F64(hour - start) / F64(length)
+    levels[front] + (levels[next] - levels[front]) * progress
   })
 }
 
