@@ -64,7 +64,7 @@ fn check_longest_timers(port: net.Port) {
 fn check_quick(port: net.Port, line: Str, line_count: Int) {
   started = Clock.monotonic()
   check(ask(port, [line]).count("\n") == line_count, "{line} gives {line_count} lines")
-  check(Clock.monotonic() - started < 2s, "{line} is quick with a full schedule and log")
+  check(Clock.monotonic() - started < 2s, "{line} is quick")
 }
 
 // A change in the weather is the slowest fault, since it has to check every stop. Here a hundred
@@ -91,6 +91,23 @@ fn check_full_schedule_and_log(port: net.Port) {
   }
 
   _ = ask(port, ["PAUSE"])
+}
+
+// A hundred storms are refused in one minute, and the last is held for the rest of a week. Then
+// each command looks eight days ahead at three loops that have ice.
+fn check_held_storm_and_ice(port: net.Port) {
+  _ = ask(port, ["RESET 1", "WEATHER STEADY 15 0"])
+  _ = ask(port, ["STOP town 10080", "STOP ridge 10080", "STOP shore 10080"])
+  _ = ask(port, List.filled(100, "AT 1 WEATHER SEED 2"[..]))
+  check_quick(port, "WAIT 10080", 101)
+  check_quick(port, "SCHEDULE", 1)
+  check_quick(port, "WAIT 10080", 5)
+
+  _ = ask(port, ["TRIP town 10080", "TRIP ridge 10080", "TRIP shore 10080", "ADVANCE 5000"])
+  _ = ask(port, ["TRIP town 10080", "TRIP ridge 10080", "TRIP shore 10080"])
+  check(ask(port, ["STATUS"]).count(" water=frozen ") == 3, "every loop has ice")
+  check_quick(port, "BOILER 8", 0)
+  check_quick(port, "CABLE shore ON 9000", 1)
 }
 
 // Between them, the clients run two years of made-up weather.
@@ -152,6 +169,7 @@ fn main() {
   check_longest_warnings(port)
   check_longest_timers(port)
   check_full_schedule_and_log(port)
+  check_held_storm_and_ice(port)
   check_many_clients(port)
   check_new_year(port)
   check_clock_runs(port)
