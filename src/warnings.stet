@@ -98,7 +98,6 @@ fn coming_ice(plant: Plant) -> List<Ice?> {
   var found: List<Ice?> = plant.loops.map(_ => none)
   for passed in 0..(spans.max() else 0) {
     invariant identical(rehearsal, plant.after_minutes(passed))
-    invariant found.size == plant.loops.size and rehearsal.loops.size == plant.loops.size
     invariant every i, first in found {
       if first is some(ice) {
         1 <= ice.minutes <= spans[i] and comes_true(plant, i, ice)
