@@ -32,7 +32,7 @@ In rules 5, 7 and 8, a scheduled fault that falls due counts as a command, and s
 - A running pump moves water again as soon as its loop has thawed.
 - While a loop is stopped, tripped or frozen, its homes draw nothing and its leaks lose nothing.
 - At a stretch's outlet, its leak takes its share before its homes do, and neither gets more than arrives. Homes draw most from 06:00 to 09:00 and from 17:00 to 21:00.
-- Another `LEAK` in the same stretch replaces the first, and its repair starts again. All of a loop's leaks are mended at the same time.
+- Another `LEAK` in the same stretch replaces the first, and its repair starts again. All of a loop's leaks are worked on at the same time.
 - What's drawn or leaked is replaced in the 8,000-liter tank by lake water at 1 °C. The boiler gives up to 150 kW, and its fuel never runs out.
 - The tank never has ice, even with the boiler off.
 - A cable gives up to 20 W a meter, and heats no water above 10 °C. That may not be enough in the worst weather.

@@ -41,3 +41,6 @@ The first review's five still stand. Each example starts paused, after `RESET 1`
 7. **A typo closes the connection.** `stauts` gives `ERR unknown_command` and a hang-up, as README.md says. So do an arrow key, a `#` comment, and a byte order mark at the start of a script. A script with a comment between two `AT` lines schedules only the first. Should a connection that has already sent a good command stay open?
 8. **A loop's leaks aren't always "mended at the same time", as NOTES.md puts it.** Send `LEAK shore dock 5`, `STOP shore 100`, `ADVANCE 100`, `LEAK shore feed 5`, `CABLE shore ON`, `STOP shore 180` and `ADVANCE 200`. Dock is mended at minute 780, and feed at 880. That's right by README.md, where each leak takes 180 minutes of stops. Should the note say "worked on at the same time"?
 9. **An instructor can set an exercise that can't be won, and isn't told.** After `WEATHER STEADY -60 100`, `CABLE shore ON` and `TRIP shore 300`, shore freezes at minute 740 with every cable on. It's still frozen a week later, even with `BOILER 30`. NOTES.md says that a cable may not be enough in the worst weather. Should README.md say what weather the cables can hold?
+
+## 2027-01-07, the owner's answers
+Questions 1, 4, 6 and 7 were faults, and are fixed. The others are settled, and that behavior stays.
