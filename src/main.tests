@@ -2,32 +2,13 @@
 import sim
 import tasks
 import server/scenarios { checkpoint, send_sigterm, wait, write_bytes }
-
-fn with_server(scenario: fn()) {
-  scenarios.run(main, settings: ["--listen", "127.0.0.1:8090", "--paused"], scenario)
+import ./scenes/helpers {
+  at_minute_600, command, logs, number, reading, send, waits_until, warns, with_server,
 }
 
-// Sends a line on the named connection, which stays open, and returns the reply.
-fn send(connection: Str, line: Str) -> Text {
-  write_bytes(connection, "{line}\n", 1s).bytes().utf8_lossy()
-}
-
-// Sends each line, all of which have to be accepted.
-fn command(lines: [Str]) {
-  for line in lines { expect send("ann", line).starts_with("OK ") }
-}
-
-// Polls, and returns the value of `key` in the first line of the reply that starts with `start`.
-fn reading(poll: Str, start: Str, key: Str) -> Text {
-  reply = send("ann", poll)
-  lines = reply.lines()
-  line = lines.first_where(each => each.starts_with(start)) else panic("no {start} in {reply}")
-  values = line.words().filter_map(word => word.strip_prefix("{key}="))
-  values.first() else panic("no {key} in {line}")
-}
-
-fn number(poll: Str, start: Str, key: Str) -> F64 {
-  reading(poll, start, key).to_float() else panic("{key} isn't a number")
+// Every scene starts the server through this, since no other file can name `main`.
+pub fn with_options(options: [Str], scenario: fn()) {
+  scenarios.run(main, settings: ["--listen", "127.0.0.1:8090"] + options, scenario)
 }
 
 test "clients share one plant" with scenarios {
@@ -139,7 +120,7 @@ fn is_closed(connection: Str) -> Bool { write_bytes(connection, "", 100ms).is_cl
 
 test "a client is disconnected after 30 silent minutes, and no sooner" with scenarios {
   last_sent = each("", "PAUSE\n", "PAU")
-  scenarios.run(main, settings: ["--listen", "127.0.0.1:8090", "--paused", "--speed", "1"], () => {
+  with_options(["--paused", "--speed", "1"], () => {
     _ = write_bytes("ann", last_sent, 100ms)
     _ = write_bytes("bo", last_sent, 100ms)
     wait(29m + 50s)
@@ -459,7 +440,7 @@ test "another trip replaces the first one's time" with scenarios {
 }
 
 test "the clock runs by itself, at its speed, until it's paused" with scenarios {
-  scenarios.run(main, settings: ["--listen", "127.0.0.1:8090", "--speed", "6"], () => {
+  with_options(["--speed", "6"], () => {
     wait(55s)
     expect send("ann", "STATUS").contains("clock minute=5 day=1 time=00:05 state=running\n")
     command(["PAUSE"])
@@ -472,7 +453,7 @@ test "the clock runs by itself, at its speed, until it's paused" with scenarios 
 }
 
 test "by default, a simulated minute passes each second" with scenarios {
-  scenarios.run(main, settings: ["--listen", "127.0.0.1:8090"], () => {
+  with_options([], () => {
     wait(100.5s)
     expect reading("STATUS", "clock", "minute") == "100"
   })
@@ -508,7 +489,7 @@ test "after a stall, the clock carries on without the minutes that it missed" {
 }
 
 test "--seed chooses the weather" with scenarios {
-  scenarios.run(main, settings: ["--listen", "127.0.0.1:8090", "--paused", "--seed", "7"], () => {
+  with_options(["--paused", "--seed", "7"], () => {
     forecast = send("ann", "FORECAST")
     command(["WEATHER SEED 7"])
     expect send("ann", "FORECAST") == forecast
@@ -557,8 +538,7 @@ test "HELP lists every command" with scenarios {
 }
 
 test "a stop that cuts it too fine is accepted with a warning, which comes true" with scenarios {
-  with_server(() => {
-    command(["ADVANCE 600"])
+  at_minute_600(() => {
     expect reading("STATUS", "loop name=shore", "ice_in_min") == "208"
     expect send("ann", "STOP shore 180") == "OK 0\n"
     expect send("ann", "STOP shore 205")
@@ -570,16 +550,6 @@ test "a stop that cuts it too fine is accepted with a warning, which comes true"
   })
 }
 
-// The reply that has these warnings, each of which is a loop, the minutes and a stretch.
-fn warns(expected: [(Str, Int, Str)]) -> Text {
-  var reply = "OK {expected.size}\n"
-  for (name, minutes, place) in expected {
-    reply.add("warning loop={name} freezes_in_min={minutes} freezes_at={place}\n")
-  }
-
-  reply
-}
-
 test "a stop warns of other loops too" with scenarios {
   with_server(() => {
     command(["PUMP ridge 10", "ADVANCE 1"])
@@ -589,8 +559,7 @@ test "a stop warns of other loops too" with scenarios {
 }
 
 test "slowing a stopped pump brings a warning, which comes true" with scenarios {
-  with_server(() => {
-    command(["RESET 1", "ADVANCE 600"])
+  at_minute_600(() => {
     expect send("ann", "STOP shore 180") == "OK 0\n"
     expect send("ann", "PUMP shore 40") == warns([("shore", 214, "return")])
     command(["ADVANCE 213"])
@@ -603,8 +572,7 @@ test "slowing a stopped pump brings a warning, which comes true" with scenarios 
 }
 
 test "a cable clears a warning, and switching it off brings it back" with scenarios {
-  with_server(() => {
-    command(["RESET 1", "ADVANCE 600"])
+  at_minute_600(() => {
     expect send("ann", "STOP shore 205") == warns([("shore", 210, "return")])
     expect send("ann", "CABLE shore ON") == "OK 0\n"
     expect send("ann", "CABLE shore OFF") == warns([("shore", 210, "return")])
@@ -614,8 +582,7 @@ test "a cable clears a warning, and switching it off brings it back" with scenar
 // Ridge's airstrip and return freeze in the same minute.
 test "switching the boiler off warns of every loop each time, and changes nothing else"
     with scenarios {
-  with_server(() => {
-    command(["RESET 1", "ADVANCE 600"])
+  at_minute_600(() => {
     polls = "STATUS\nSHOW town\nSHOW ridge\nSHOW shore"
     before = send("ann", polls)
     for _ in 0..2 {
@@ -629,8 +596,7 @@ test "switching the boiler off warns of every loop each time, and changes nothin
 }
 
 test "a start that brings ice sooner is accepted, with a warning" with scenarios {
-  with_server(() => {
-    command(["RESET 1", "ADVANCE 600"])
+  at_minute_600(() => {
     command(["STOP shore 190", "BOILER OFF", "PUMP town 400", "LEAK town feed 400", "ADVANCE 100"])
     expect send("ann", "PUMP shore 10")
       == warns([("town", 438, "clinic"), ("ridge", 205, "airstrip"), ("shore", 109, "boardwalk")])
@@ -640,8 +606,7 @@ test "a start that brings ice sooner is accepted, with a warning" with scenarios
 }
 
 test "a tripped loop is warned of until it has ice, but not by a trip or a refusal" with scenarios {
-  with_server(() => {
-    command(["RESET 1", "ADVANCE 600"])
+  at_minute_600(() => {
     expect send("ann", "TRIP shore 300") == "OK 0\n"
     expect send("ann", "PUMP town 120") == warns([("shore", 208, "boardwalk")])
     expect send("ann", "STOP town 600")
@@ -653,8 +618,8 @@ test "a tripped loop is warned of until it has ice, but not by a trip or a refus
 }
 
 test "the day that a warning looks at includes its last minute" with scenarios {
-  with_server(() => {
-    command(["RESET 1", "ADVANCE 600", "WEATHER STEADY -10 0"])
+  at_minute_600(() => {
+    command(["WEATHER STEADY -10 0"])
     expect send("ann", "BOILER OFF") == warns([("shore", 1409, "return")])
     command(["ADVANCE 18"])
     expect send("ann", "BOILER OFF") == warns([("shore", 1391, "return")])
@@ -665,8 +630,8 @@ test "the day that a warning looks at includes its last minute" with scenarios {
 }
 
 test "one loop's stop doesn't lengthen another's day" with scenarios {
-  with_server(() => {
-    command(["RESET 1", "ADVANCE 600", "WEATHER STEADY -5 0"])
+  at_minute_600(() => {
+    command(["WEATHER STEADY -5 0"])
     expect send("ann", "BOILER OFF") == "OK 0\n"
     expect send("ann", "STOP town 1000") == warns([("town", 2374, "clinic")])
     command(["ADVANCE 2310"])
@@ -707,27 +672,6 @@ test "README.md's session has a stop refused, and then a cable that it relies on
     expect send("ann", "CABLE shore OFF") == refusal
     command(["START shore", "CABLE shore OFF"])
     expect send("ann", "SHOW shore").count(" cable=off ") == 4
-  })
-}
-
-// In these, "3 914 thawed loop=shore" stands for `event n=3 minute=914 kind=thawed loop=shore`.
-fn event_lines(events: [Str]) -> Text {
-  var lines = ""
-  for event in events {
-    words = event.words().list()
-    lines.add("event n={words[0]} minute={words[1]} kind={words[2..].join(" ")}\n")
-  }
-
-  lines
-}
-
-fn logs(events: [Str]) -> Text { "OK {events.size}\n{event_lines(events)}" }
-
-// Runs the scenario in a plant that has had ten hours to settle.
-fn at_minute_600(scenario: fn()) {
-  with_server(() => {
-    command(["RESET 1", "ADVANCE 600"])
-    scenario()
   })
 }
 
@@ -971,10 +915,6 @@ test "the running clock carries out a minute's faults in order of id" with scena
       "4 7 restarted loop=town",
     ])
   })
-}
-
-fn waits_until(minute: Int, events: [Str]) -> Text {
-  "OK {events.size + 1}\nclock minute={minute}\n{event_lines(events)}"
 }
 
 test "WAIT runs its whole time, or ends with all the events of the first minute that has any"
