@@ -3,7 +3,8 @@ import sim
 import tasks
 import server/scenarios { checkpoint, send_sigterm, wait, write_bytes }
 import ./scenes/helpers {
-  at_minute_600, command, logs, number, reading, send, waits_until, warns, with_server,
+  at_minute_600, command, logs, number, reading, send, send_as, send_at_once, waits_until, warns,
+  with_server,
 }
 
 // Every scene starts the server through this, since no other file can name `main`.
@@ -13,22 +14,22 @@ pub fn with_options(options: [Str], scenario: fn()) {
 
 test "clients share one plant" with scenarios {
   with_server(() => {
-    expect send("ann", "ADVANCE 1500") == "OK 1\nclock minute=1500\n"
-    expect send("bo", "\r\nstatus\r").contains("\nclock minute=1500 day=2 time=01:00")
+    expect send_as("ann", "ADVANCE 1500") == "OK 1\nclock minute=1500\n"
+    expect send_as("bo", "\r\nstatus\r").contains("\nclock minute=1500 day=2 time=01:00")
   })
 }
 
 test "clients that advance the clock at once each move it" with scenarios {
   with_server(() => {
-    replies = simulate(only: [], () => tasks.map_index(3, i => send("client-{i}", "ADVANCE 1")))
+    replies = send_at_once(["ADVANCE 1", "ADVANCE 1", "ADVANCE 1"])
     expect replies.sorted() == List.filled_by(3, i => "OK 1\nclock minute={i + 1}\n")
   })
 }
 
 test "bad arguments get the command's usage, and the connection stays open" with scenarios {
   with_server(() => {
-    expect send("ann", "ADVANCE 0") == "ERR usage ADVANCE minutes(1..10080)\n"
-    expect send("ann", "ADVANCE 1") == "OK 1\nclock minute=1\n"
+    expect send("ADVANCE 0") == "ERR usage ADVANCE minutes(1..10080)\n"
+    expect send("ADVANCE 1") == "OK 1\nclock minute=1\n"
   })
 }
 
@@ -42,7 +43,7 @@ test "QUIT, a long line or an unknown command closes a new connection" with scen
     reply = write_bytes("ann", "{line}\nADVANCE 5\n", 1s)
     expect reply.bytes() == expected.bytes
     expect reply.is_closed()
-    expect send("bo", "STATUS").contains("clock minute=0 ")
+    expect send_as("bo", "STATUS").contains("clock minute=0 ")
   })
 }
 
@@ -50,9 +51,9 @@ test "a typo or a comment after a good command is refused, and the script goes o
   first = "fault id=1 minute=700 command=trip town 5\n"
   second = "fault id=2 minute=800 command=leak shore dock 30\n"
   at_minute_600(() => {
-    expect send("bo", "AT 700 TRIP town 5\n# now the leak\nstauts\nAT 800 LEAK shore dock 30")
+    expect send_as("bo", "AT 700 TRIP town 5\n# now the leak\nstauts\nAT 800 LEAK shore dock 30")
       == "OK 1\n{first}ERR unknown_command\nERR unknown_command\nOK 1\n{second}"
-    expect send("bo", "SCHEDULE") == "OK 2\n{first}{second}"
+    expect send_as("bo", "SCHEDULE") == "OK 2\n{first}{second}"
   })
 }
 
@@ -107,13 +108,13 @@ test "a script runs to its end, unless it has a long line, or an unknown one bef
 test "a line may have 256 bytes, not counting its ending" with scenarios {
   ending = each("", "\r")
   with_server(() => {
-    expect send("ann", "PAUSE".pad_end(256) + ending) == "OK 0\n"
-    expect send("ann", "PAUSE".pad_end(257) + ending) == "ERR line_too_long\n"
+    expect send("PAUSE".pad_end(256) + ending) == "OK 0\n"
+    expect send("PAUSE".pad_end(257) + ending) == "ERR line_too_long\n"
   })
 }
 
 test "a blank line gets no reply" with scenarios {
-  with_server(() => { expect send("ann", "\n \t\r\nPAUSE") == "OK 0\n" })
+  with_server(() => { expect send("\n \t\r\nPAUSE") == "OK 0\n" })
 }
 
 fn is_closed(connection: Str) -> Bool { write_bytes(connection, "", 100ms).is_closed() }
@@ -125,7 +126,7 @@ test "a client is disconnected after 30 silent minutes, and no sooner" with scen
     _ = write_bytes("bo", last_sent, 100ms)
     wait(29m + 50s)
     expect not is_closed("ann")
-    _ = send("bo", "")
+    _ = send_as("bo", "")
     wait(20s)
     expect is_closed("ann") and not is_closed("bo")
   })
@@ -148,20 +149,20 @@ fn serve_one_client() -> u8 {
 
 test "a full server turns a newcomer away, until a client has left" with scenarios {
   scenarios.run(serve_one_client, () => {
-    command(["ADVANCE 1"])
+    expect send_as("ann", "ADVANCE 1").starts_with("OK ")
     refusal = write_bytes("bo", "ADVANCE 5\n", 1s)
     expect refusal.bytes() == "ERR server_full\n".bytes
     expect refusal.is_closed()
 
-    command(["QUIT"])
+    expect send_as("ann", "QUIT").starts_with("OK ")
     scenarios.close("ann")
-    expect send("cy", "ADVANCE 1") == "OK 1\nclock minute=2\n"
+    expect send_as("cy", "ADVANCE 1") == "OK 1\nclock minute=2\n"
   })
 }
 
 test "a shutdown doesn't wait for an idle client" with scenarios {
   with_server(() => {
-    expect send("ann", "STATUS").starts_with("OK ")
+    expect send("STATUS").starts_with("OK ")
     since = checkpoint()
     send_sigterm()
     expect since.exit_codes() == [0]
@@ -172,16 +173,16 @@ test "a shutdown doesn't wait for an idle client" with scenarios {
 
 test "the forecast comes true, and the weather can be set" with scenarios {
   with_server(() => {
-    _ = send("ann", "ADVANCE 30")
-    forecast = send("ann", "FORECAST")
+    _ = send("ADVANCE 30")
+    forecast = send("FORECAST")
     expect forecast.lines().size == 25
-    _ = send("ann", "ADVANCE 270")
-    expect send("ann", "STATUS").lines()[2] == forecast.lines()[5]
+    _ = send("ADVANCE 270")
+    expect send("STATUS").lines()[2] == forecast.lines()[5]
 
-    expect send("ann", "WEATHER STEADY -40.5 25") == "OK 0\n"
-    expect send("ann", "STATUS").contains("weather time=05:00 air_c=-40.50 wind_kph=25\n")
-    expect send("ann", "WEATHER SEED 1") == "OK 0\n"
-    expect send("ann", "STATUS").lines()[2] == forecast.lines()[5]
+    expect send("WEATHER STEADY -40.5 25") == "OK 0\n"
+    expect send("STATUS").contains("weather time=05:00 air_c=-40.50 wind_kph=25\n")
+    expect send("WEATHER SEED 1") == "OK 0\n"
+    expect send("STATUS").lines()[2] == forecast.lines()[5]
   })
 }
 
@@ -202,14 +203,13 @@ test "polls show the water, the meters and the fuel" with scenarios {
 test "the plant starts at midnight, at 8 °C, with its pumps at 120 and its cables off"
     with scenarios {
   with_server(() => {
-    status = send("ann", "STATUS")
+    status = send("STATUS")
     expect status.lines()[1] == "clock minute=0 day=1 time=00:00 state=paused"
     expect status.lines()[3]
       == "boiler set_c=8.00 tank_c=8.00 output_kw=0.000 fuel_l=0.000 refilled_l=0.000"
     expect status.count("pump=running restart_in_min=none pump_lpm=120 ") == 3
     for (name, stretch_count) in [("town", 4), ("ridge", 5), ("shore", 4)] {
-      expect send("ann", "SHOW {name}")
-          .count("cable=off leak_lpm=0 repair_min=none coldest_c=8.00 ")
+      expect send("SHOW {name}").count("cable=off leak_lpm=0 repair_min=none coldest_c=8.00 ")
         == stretch_count
     }
   })
@@ -227,7 +227,7 @@ test "each poll prints every reading under its own name" with scenarios {
   shore_line = "loop name=shore pump=running restart_in_min=none pump_lpm=100 water=moving return_c=10.08 ice_in_min=223 ice_at=boardwalk cables_kwh=1.027"
   with_server(() => {
     run_leaky_night()
-    expect send("ann", "STATUS") == """
+    expect send("STATUS") == """
       OK 6
       clock minute=120 day=1 time=02:00 state=paused
       weather time=02:00 air_c=-40.00 wind_kph=25
@@ -236,7 +236,7 @@ test "each poll prints every reading under its own name" with scenarios {
       loop name=ridge pump=running restart_in_min=none pump_lpm=120 water=moving return_c=5.98 ice_in_min=360 ice_at=creek cables_kwh=0.000
       {shore_line}\n
       """
-    expect send("ann", "SHOW shore") == """
+    expect send("SHOW shore") == """
       OK 6
       {shore_line}
       meters entered_l=12000.000 drawn_l=97.200 leaked_l=840.000 returned_l=11062.800 frozen_min=0
@@ -245,7 +245,7 @@ test "each poll prints every reading under its own name" with scenarios {
       stretch name=dock laid=bridge length_m=60 cable=on leak_lpm=7 repair_min=180 coldest_c=10.80 ice_pct=0 ice_in_min=none cable_off_in_min=none
       stretch name=return laid=raised length_m=350 cable=off leak_lpm=0 repair_min=none coldest_c=10.07 ice_pct=0 ice_in_min=259 cable_off_in_min=none\n
       """
-    expect send("ann", "SLUGS shore dock") == """
+    expect send("SLUGS shore dock") == """
       OK 3
       slug volume_l=99.250 temperature_c=10.92 ice_pct=0
       slug volume_l=99.250 temperature_c=10.86 ice_pct=0
@@ -258,14 +258,14 @@ test "polls show ice, and how long a loop has had it" with scenarios {
   with_server(() => {
     run_leaky_night()
     command(["TRIP shore 3000", "ADVANCE 2500"])
-    shown = send("ann", "SHOW shore")
+    shown = send("SHOW shore")
     expect shown.contains(
       "pump=tripped restart_in_min=500 pump_lpm=100 water=frozen return_c=none ice_in_min=0 "
     )
     expect shown.contains(" frozen_min={2_500 - 223}\n")
     expect shown.contains(" coldest_c=0.00 ice_pct=96 ice_in_min=0 cable_off_in_min=none\n")
     expect shown.contains(" coldest_c=-24.94 ice_pct=100 ice_in_min=0 cable_off_in_min=none\n")
-    expect send("ann", "SLUGS shore feed").count(" temperature_c=0.00 ice_pct=96\n") == 9
+    expect send("SLUGS shore feed").count(" temperature_c=0.00 ice_pct=96\n") == 9
   })
 }
 
@@ -279,21 +279,21 @@ test "the loops get the tank's water as it is, however hot" with scenarios {
 test "STATUS tells the boiler's setting from the tank's temperature" with scenarios {
   with_server(() => {
     command(["BOILER 20"])
-    expect send("ann", "STATUS").contains("boiler set_c=20.00 tank_c=8.00 ")
+    expect send("STATUS").contains("boiler set_c=20.00 tank_c=8.00 ")
     command(["ADVANCE 1", "BOILER OFF"])
-    expect send("ann", "STATUS").contains("boiler set_c=off tank_c=8.26 output_kw=149.999 ")
+    expect send("STATUS").contains("boiler set_c=off tank_c=8.26 output_kw=149.999 ")
     command(["ADVANCE 1"])
 
     // 9 MJ, at 30.8 a liter
-    expect send("ann", "STATUS").contains(" output_kw=0.000 fuel_l=0.292 ")
+    expect send("STATUS").contains(" output_kw=0.000 fuel_l=0.292 ")
   })
 }
 
 test "an unknown name is refused" with scenarios {
   with_server(() => {
-    expect send("ann", each("LEAK town creek 5", "CABLE town creek ON")) == "ERR no_such_stretch\n"
-    expect send("ann", each("SHOW moon", "PUMP moon 50", "SLUGS moon feed")) == "ERR no_such_loop\n"
-    expect send("ann", "SLUGS town creek") == "ERR no_such_stretch\n"
+    expect send(each("LEAK town creek 5", "CABLE town creek ON")) == "ERR no_such_stretch\n"
+    expect send(each("SHOW moon", "PUMP moon 50", "SLUGS moon feed")) == "ERR no_such_loop\n"
+    expect send("SLUGS town creek") == "ERR no_such_stretch\n"
   })
 }
 
@@ -330,7 +330,7 @@ test "polls say where and when each loop would freeze" with scenarios {
     expect number("STATUS", "loop name=ridge", "ice_in_min") > creek
 
     command(["WEATHER STEADY 15 0"])
-    expect send("ann", "STATUS").count("ice_in_min=none ice_at=none") == 3
+    expect send("STATUS").count("ice_in_min=none ice_at=none") == 3
   })
 }
 
@@ -339,13 +339,12 @@ test "a stop that's too long is refused with the estimate, and a shorter one run
     command(["WEATHER STEADY -40 40", "ADVANCE 600"])
     left = reading("STATUS", "loop name=ridge", "ice_in_min")
     refusal = "ERR would_freeze loop=ridge ice_in_min={left} ice_at=creek\n"
-    expect send("ann", "STOP ridge {left}") == refusal
+    expect send("STOP ridge {left}") == refusal
 
     command(["STOP ridge 60", "ADVANCE 20"])
-    expect send("ann", "SHOW ridge")
-      .contains("pump=stopped restart_in_min=40 pump_lpm=120 water=still")
+    expect send("SHOW ridge").contains("pump=stopped restart_in_min=40 pump_lpm=120 water=still")
     command([each("START ridge", "ADVANCE 40")])
-    expect send("ann", "SHOW ridge").contains("pump=running restart_in_min=none")
+    expect send("SHOW ridge").contains("pump=running restart_in_min=none")
   })
 }
 
@@ -353,7 +352,7 @@ test "of a stop and a command that would undermine it, only the first is accepte
   lines = ["STOP ridge 1440", "CABLE ridge OFF", "WEATHER STEADY -60 100"]
   with_server(() => {
     command(["WEATHER STEADY -30 0", "CABLE ridge ON"])
-    replies = simulate(only: [], () => tasks.map_index(3, i => send("client-{i}", lines[i])))
+    replies = send_at_once(lines)
     accepted = replies.map(reply => reply.starts_with("OK "))
     expect accepted == [true, false, false] or accepted == [false, true, true]
   })
@@ -367,7 +366,7 @@ test "a stop and the commands that would undermine it exclude each other in any 
   with_server(() => {
     command(["WEATHER STEADY -30 0", "CABLE ridge ON"])
     for i in order {
-      expect send("client-{i}", lines[i]).starts_with("OK ") == ((i == 0) == (order[0] == 0))
+      expect send_as("client-{i}", lines[i]).starts_with("OK ") == ((i == 0) == (order[0] == 0))
     }
   })
 }
@@ -378,7 +377,7 @@ test "a leak runs until the pump has been stopped for three hours in all" with s
     expect reading("SHOW town", "meters", "leaked_l") == "3000.000"
 
     command(["STOP town 179", "ADVANCE 189"])
-    expect send("ann", "SHOW town").contains("leak_lpm=15 repair_min=1 ")
+    expect send("SHOW town").contains("leak_lpm=15 repair_min=1 ")
     command(["STOP town 1", "ADVANCE 100"])
     expect reading("SHOW town", "stretch name=school", "leak_lpm") == "0"
     expect reading("SHOW town", "meters", "leaked_l") == "3150.000"
@@ -389,11 +388,11 @@ test "the crew mends all of a loop's leaks during a stop, and none during a trip
   with_server(() => {
     command(["WEATHER STEADY 5 0", "LEAK town feed 1", "LEAK town clinic 2", "LEAK ridge feed 3"])
     command(["TRIP town 200", "ADVANCE 200"])
-    expect send("ann", "SHOW town").count(" repair_min=180 ") == 2
+    expect send("SHOW town").count(" repair_min=180 ") == 2
 
     command(["STOP town 180", "ADVANCE 100", "LEAK town clinic 4"])
-    expect send("ann", "SHOW town").contains("leak_lpm=1 repair_min=80 ")
-    expect send("ann", "SHOW town").contains("leak_lpm=4 repair_min=180 ")
+    expect send("SHOW town").contains("leak_lpm=1 repair_min=80 ")
+    expect send("SHOW town").contains("leak_lpm=4 repair_min=180 ")
     command(["ADVANCE 80"])
     expect reading("SHOW town", "stretch name=feed", "repair_min") == "none"
     expect reading("SHOW town", "stretch name=clinic", "repair_min") == "100"
@@ -411,8 +410,7 @@ test "after a trip, ice forms just when and where the poll said" with scenarios 
     expect reading("SHOW {name}", "stretch name={place}", "ice_in_min") == "{left}"
 
     command(["TRIP {name} {left}", "ADVANCE {left - 1}"])
-    expect send("ann", "SHOW {name}")
-      .contains("water=still return_c=none ice_in_min=1 ice_at={place}")
+    expect send("SHOW {name}").contains("water=still return_c=none ice_in_min=1 ice_at={place}")
     command(["ADVANCE 1"])
     expect reading("STATUS", "loop name={name}", "pump") == "running"
     expect reading("STATUS", "loop name={name}", "water") == "frozen"
@@ -423,8 +421,8 @@ test "after a trip, ice forms just when and where the poll said" with scenarios 
 test "a trip can't be cut short, and can't lengthen a stop" with scenarios {
   with_server(() => {
     command(["TRIP town 30", "STOP ridge 30"])
-    expect send("ann", each("START town", "STOP town 1")) == "ERR pump_tripped\n"
-    expect send("ann", "TRIP ridge 1000") == "ERR pump_stopped\n"
+    expect send(each("START town", "STOP town 1")) == "ERR pump_tripped\n"
+    expect send("TRIP ridge 1000") == "ERR pump_stopped\n"
     command(["ADVANCE 30", "START town", "TRIP ridge 1000"])
   })
 }
@@ -433,7 +431,7 @@ test "another trip replaces the first one's time" with scenarios {
   minutes = each(5, 50)
   with_server(() => {
     command(["TRIP town 30", "ADVANCE 10", "TRIP town {minutes}", "ADVANCE {minutes - 1}"])
-    expect send("ann", "SHOW town").contains("pump=tripped restart_in_min=1 ")
+    expect send("SHOW town").contains("pump=tripped restart_in_min=1 ")
     command(["ADVANCE 1"])
     expect reading("SHOW town", "loop", "pump") == "running"
   })
@@ -442,10 +440,10 @@ test "another trip replaces the first one's time" with scenarios {
 test "the clock runs by itself, at its speed, until it's paused" with scenarios {
   with_options(["--speed", "6"], () => {
     wait(55s)
-    expect send("ann", "STATUS").contains("clock minute=5 day=1 time=00:05 state=running\n")
+    expect send("STATUS").contains("clock minute=5 day=1 time=00:05 state=running\n")
     command(["PAUSE"])
     wait(30s)
-    expect send("ann", "STATUS").contains("clock minute=5 day=1 time=00:05 state=paused\n")
+    expect send("STATUS").contains("clock minute=5 day=1 time=00:05 state=paused\n")
     command(["RESUME"])
     wait(20s)
     expect reading("STATUS", "clock", "minute") == "7"
@@ -490,9 +488,9 @@ test "after a stall, the clock carries on without the minutes that it missed" {
 
 test "--seed chooses the weather" with scenarios {
   with_options(["--paused", "--seed", "7"], () => {
-    forecast = send("ann", "FORECAST")
+    forecast = send("FORECAST")
     command(["WEATHER SEED 7"])
-    expect send("ann", "FORECAST") == forecast
+    expect send("FORECAST") == forecast
   })
 }
 
@@ -505,23 +503,23 @@ test "a bad option ends the program with 2, and a port that's taken with 1" with
 
 test "a reset starts the exercise again" with scenarios {
   with_server(() => {
-    fresh = send("ann", "STATUS") + send("ann", "SHOW town")
+    fresh = send("STATUS") + send("SHOW town")
     command(["LEAK town feed 5", "BOILER OFF", "WEATHER SEED 9", "ADVANCE 900", "RESET 1"])
-    expect send("ann", "STATUS") + send("ann", "SHOW town") == fresh
+    expect send("STATUS") + send("SHOW town") == fresh
   })
 }
 
 test "a reset leaves the clock paused or running, and takes its seed" with scenarios {
   (line, state) = each(("PAUSE", "paused"), ("RESUME", "running"))
   with_server(() => {
-    first_year = send("ann", "FORECAST")
+    first_year = send("FORECAST")
     command(["WEATHER SEED 7"])
-    seventh_year = send("ann", "FORECAST")
+    seventh_year = send("FORECAST")
     expect seventh_year != first_year
 
     command(["WEATHER SEED 1", line, "RESET 7"])
     expect reading("STATUS", "clock", "state") == state
-    expect send("ann", "FORECAST") == seventh_year
+    expect send("FORECAST") == seventh_year
     wait(10s)
     expect (reading("STATUS", "clock", "minute") == "0") == (state == "paused")
   })
@@ -529,10 +527,10 @@ test "a reset leaves the clock paused or running, and takes its seed" with scena
 
 test "HELP lists every command" with scenarios {
   with_server(() => {
-    expect send("ann", "HELP").starts_with("OK 23\nSTATUS\nSHOW loop\n")
-    expect send("ann", "HELP").contains("\nLEAK loop stretch liters_per_minute(1..400)\n")
-    expect send("ann", "HELP").contains(" or CABLE loop [stretch] ON minutes(1..10080)\n")
-    verbs = send("ann", "HELP").lines().filter_map(line => line.words().first())
+    expect send("HELP").starts_with("OK 23\nSTATUS\nSHOW loop\n")
+    expect send("HELP").contains("\nLEAK loop stretch liters_per_minute(1..400)\n")
+    expect send("HELP").contains(" or CABLE loop [stretch] ON minutes(1..10080)\n")
+    verbs = send("HELP").lines().filter_map(line => line.words().first())
     for verb in ["AT", "SCHEDULE", "CANCEL", "LOG", "WAIT"] { expect verbs.has(verb) }
   })
 }
@@ -540,8 +538,8 @@ test "HELP lists every command" with scenarios {
 test "a stop that cuts it too fine is accepted with a warning, which comes true" with scenarios {
   at_minute_600(() => {
     expect reading("STATUS", "loop name=shore", "ice_in_min") == "208"
-    expect send("ann", "STOP shore 180") == "OK 0\n"
-    expect send("ann", "STOP shore 205")
+    expect send("STOP shore 180") == "OK 0\n"
+    expect send("STOP shore 205")
       == "OK 1\nwarning loop=shore freezes_in_min=210 freezes_at=return\n"
     command(["ADVANCE 209"])
     expect reading("STATUS", "loop name=shore", "water") == "moving"
@@ -553,29 +551,29 @@ test "a stop that cuts it too fine is accepted with a warning, which comes true"
 test "a stop warns of other loops too" with scenarios {
   with_server(() => {
     command(["PUMP ridge 10", "ADVANCE 1"])
-    expect send("ann", "STOP shore 1").starts_with("OK 1\nwarning loop=ridge ")
-    expect send("ann", "STOP ridge 1").starts_with("OK 1\nwarning loop=ridge ")
+    expect send("STOP shore 1").starts_with("OK 1\nwarning loop=ridge ")
+    expect send("STOP ridge 1").starts_with("OK 1\nwarning loop=ridge ")
   })
 }
 
 test "slowing a stopped pump brings a warning, which comes true" with scenarios {
   at_minute_600(() => {
-    expect send("ann", "STOP shore 180") == "OK 0\n"
-    expect send("ann", "PUMP shore 40") == warns([("shore", 214, "return")])
+    expect send("STOP shore 180") == "OK 0\n"
+    expect send("PUMP shore 40") == warns([("shore", 214, "return")])
     command(["ADVANCE 213"])
     expect reading("STATUS", "loop name=shore", "water") == "moving"
     command(["ADVANCE 1"])
     expect reading("STATUS", "loop name=shore", "water") == "frozen"
-    expect send("ann", "SHOW shore").count(" ice_pct=0 ") == 3
+    expect send("SHOW shore").count(" ice_pct=0 ") == 3
     expect reading("SHOW shore", "stretch name=return", "ice_pct") == "1"
   })
 }
 
 test "a cable clears a warning, and switching it off brings it back" with scenarios {
   at_minute_600(() => {
-    expect send("ann", "STOP shore 205") == warns([("shore", 210, "return")])
-    expect send("ann", "CABLE shore ON") == "OK 0\n"
-    expect send("ann", "CABLE shore OFF") == warns([("shore", 210, "return")])
+    expect send("STOP shore 205") == warns([("shore", 210, "return")])
+    expect send("CABLE shore ON") == "OK 0\n"
+    expect send("CABLE shore OFF") == warns([("shore", 210, "return")])
   })
 }
 
@@ -584,56 +582,54 @@ test "switching the boiler off warns of every loop each time, and changes nothin
     with scenarios {
   at_minute_600(() => {
     polls = "STATUS\nSHOW town\nSHOW ridge\nSHOW shore"
-    before = send("ann", polls)
+    before = send(polls)
     for _ in 0..2 {
-      expect send("ann", "BOILER OFF")
+      expect send("BOILER OFF")
         == warns([("town", 784, "return"), ("ridge", 671, "airstrip"), ("shore", 613, "return")])
     }
 
-    expect send("ann", "BOILER 8") == "OK 0\n"
-    expect send("ann", polls) == before
+    expect send("BOILER 8") == "OK 0\n"
+    expect send(polls) == before
   })
 }
 
 test "a start that brings ice sooner is accepted, with a warning" with scenarios {
   at_minute_600(() => {
     command(["STOP shore 190", "BOILER OFF", "PUMP town 400", "LEAK town feed 400", "ADVANCE 100"])
-    expect send("ann", "PUMP shore 10")
+    expect send("PUMP shore 10")
       == warns([("town", 438, "clinic"), ("ridge", 205, "airstrip"), ("shore", 109, "boardwalk")])
-    expect send("ann", "START shore")
+    expect send("START shore")
       == warns([("town", 438, "clinic"), ("ridge", 205, "airstrip"), ("shore", 86, "feed")])
   })
 }
 
 test "a tripped loop is warned of until it has ice, but not by a trip or a refusal" with scenarios {
   at_minute_600(() => {
-    expect send("ann", "TRIP shore 300") == "OK 0\n"
-    expect send("ann", "PUMP town 120") == warns([("shore", 208, "boardwalk")])
-    expect send("ann", "STOP town 600")
-      == "ERR would_freeze loop=town ice_in_min=538 ice_at=clinic\n"
+    expect send("TRIP shore 300") == "OK 0\n"
+    expect send("PUMP town 120") == warns([("shore", 208, "boardwalk")])
+    expect send("STOP town 600") == "ERR would_freeze loop=town ice_in_min=538 ice_at=clinic\n"
     command(["ADVANCE 208"])
     expect reading("STATUS", "loop name=shore", "water") == "frozen"
-    expect send("ann", "PUMP town 120") == "OK 0\n"
+    expect send("PUMP town 120") == "OK 0\n"
   })
 }
 
 test "the day that a warning looks at includes its last minute" with scenarios {
   at_minute_600(() => {
     command(["WEATHER STEADY -10 0"])
-    expect send("ann", "BOILER OFF") == warns([("shore", 1409, "return")])
+    expect send("BOILER OFF") == warns([("shore", 1409, "return")])
     command(["ADVANCE 18"])
-    expect send("ann", "BOILER OFF") == warns([("shore", 1391, "return")])
+    expect send("BOILER OFF") == warns([("shore", 1391, "return")])
     command(["ADVANCE 1"])
-    expect send("ann", "BOILER OFF")
-      == warns([("ridge", 1440, "airstrip"), ("shore", 1390, "return")])
+    expect send("BOILER OFF") == warns([("ridge", 1440, "airstrip"), ("shore", 1390, "return")])
   })
 }
 
 test "one loop's stop doesn't lengthen another's day" with scenarios {
   at_minute_600(() => {
     command(["WEATHER STEADY -5 0"])
-    expect send("ann", "BOILER OFF") == "OK 0\n"
-    expect send("ann", "STOP town 1000") == warns([("town", 2374, "clinic")])
+    expect send("BOILER OFF") == "OK 0\n"
+    expect send("STOP town 1000") == warns([("town", 2374, "clinic")])
     command(["ADVANCE 2310"])
     expect reading("STATUS", "loop name=shore", "water") == "moving"
     command(["ADVANCE 1"])
@@ -645,20 +641,20 @@ test "of two commands that freeze a loop between them, the later one warns" with
   lines = ["STOP shore 180", "PUMP shore 40"]
   with_server(() => {
     command(["ADVANCE 600"])
-    replies = simulate(only: [], () => tasks.map_index(2, i => send("client-{i}", lines[i])))
+    replies = send_at_once(lines)
     expect replies.sorted() == ["OK 0\n", warns([("shore", 214, "return")])]
   })
 }
 
 test "the instructor's commands don't warn" with scenarios {
   with_server(() => {
-    expect send("ann", "BOILER OFF").starts_with("OK 3\n")
-    expect send("ann", "ADVANCE 1") == "OK 1\nclock minute=1\n"
+    expect send("BOILER OFF").starts_with("OK 3\n")
+    expect send("ADVANCE 1") == "OK 1\nclock minute=1\n"
     for line in ["LEAK town feed 5", "TRIP ridge 5", "WEATHER STEADY -40 0", "WEATHER SEED 1"] {
-      expect send("ann", line) == "OK 0\n"
+      expect send(line) == "OK 0\n"
     }
 
-    for line in ["RESUME", "PAUSE", "RESET 1"] { expect send("ann", line) == "OK 0\n" }
+    for line in ["RESUME", "PAUSE", "RESET 1"] { expect send(line) == "OK 0\n" }
   })
 }
 
@@ -666,12 +662,12 @@ test "README.md's session has a stop refused, and then a cable that it relies on
   refusal = "ERR would_freeze loop=shore ice_in_min=208 ice_at=boardwalk\n"
   with_server(() => {
     command(["ADVANCE 600"])
-    expect send("ann", "STOP shore 240") == refusal
-    expect send("ann", "CABLE shore ON") == "OK 0\n"
-    expect send("ann", "STOP shore 240") == "OK 0\n"
-    expect send("ann", "CABLE shore OFF") == refusal
+    expect send("STOP shore 240") == refusal
+    expect send("CABLE shore ON") == "OK 0\n"
+    expect send("STOP shore 240") == "OK 0\n"
+    expect send("CABLE shore OFF") == refusal
     command(["START shore", "CABLE shore OFF"])
-    expect send("ann", "SHOW shore").count(" cable=off ") == 4
+    expect send("SHOW shore").count(" cable=off ") == 4
   })
 }
 
@@ -681,7 +677,7 @@ test "the log has each accepted command in its own words, with the loops that it
     command([" Stop\tShore  0205", "START shore", "ADVANCE 1", "boiler OFF", "BOILER 8.0"])
     command(["CABLE town feed ON", "PUMP town 120"])
     command(["Leak town feed 1", "TRIP ridge 5", "WEATHER STEADY -5.5 0", "WEATHER SEED 1"])
-    expect send("bo", "LOG") == logs([
+    expect send_as("bo", "LOG") == logs([
       "1 600 operator warned=shore command=stop shore 0205",
       "2 600 operator warned=none command=start shore",
       "3 601 operator warned=town,ridge,shore command=boiler off",
@@ -693,8 +689,8 @@ test "the log has each accepted command in its own words, with the loops that it
       "9 601 fault result=ok command=weather steady -5.5 0",
       "10 601 fault result=ok command=weather seed 1",
     ])
-    expect send("bo", "LOG 9") == logs(["10 601 fault result=ok command=weather seed 1"])
-    expect send("bo", "LOG {each(10, 11, Int.max_value())}") == "OK 0\n"
+    expect send_as("bo", "LOG 9") == logs(["10 601 fault result=ok command=weather seed 1"])
+    expect send_as("bo", "LOG {each(10, 11, Int.max_value())}") == "OK 0\n"
   })
 }
 
@@ -708,26 +704,26 @@ test "polls, refusals and the clock's commands aren't logged" with scenarios {
       "PUMP moon 50",
       "LOG -1",
     ] {
-      expect send("ann", line).starts_with("ERR ")
+      expect send(line).starts_with("ERR ")
     }
 
-    expect send("ann", "LOG") == logs(["1 600 operator warned=none command=stop shore 180"])
+    expect send("LOG") == logs(["1 600 operator warned=none command=stop shore 180"])
   })
 }
 
 test "the log keeps the latest 1,000 events, until a reset" with scenarios {
   at_minute_600(() => {
-    expect send("ann", "TRIP ridge 5\n".repeat(1_005)) == "OK 0\n".repeat(1_005)
+    expect send("TRIP ridge 5\n".repeat(1_005)) == "OK 0\n".repeat(1_005)
     kept = List.filled_by(1_000, i => "{i + 6} 600 fault result=ok command=trip ridge 5")
     for line in ["LOG", "LOG 3", "LOG 5"] {
-      expect send("ann", line) == logs(kept.map(event => event[..]))
+      expect send(line) == logs(kept.map(event => event[..]))
     }
 
-    expect send("ann", "LOG 6").starts_with("OK 999\nevent n=7 ")
-    expect send("ann", "LOG 1005") == "OK 0\n"
+    expect send("LOG 6").starts_with("OK 999\nevent n=7 ")
+    expect send("LOG 1005") == "OK 0\n"
 
     command(["RESET 1", "TRIP town 5"])
-    expect send("ann", "LOG") == logs(["1 0 fault result=ok command=trip town 5"])
+    expect send("LOG") == logs(["1 0 fault result=ok command=trip town 5"])
   })
 }
 
@@ -737,7 +733,7 @@ test "a freeze, a restart in the ice and a thaw are logged, however time is spli
     command(["ADVANCE 100", "TRIP shore 240"])
     for _ in 0..300 / step { command(["ADVANCE {step}"]) }
     command(["CABLE shore ON", "ADVANCE 600"])
-    expect send("ann", "LOG 1") == logs([
+    expect send("LOG 1") == logs([
       "2 914 frozen loop=shore at=boardwalk",
       "3 940 restarted loop=shore",
       "4 1000 operator warned=none command=cable shore on",
@@ -750,7 +746,7 @@ test "a minute's events come loop by loop, with leaks in the order of flow" with
   at_minute_600(() => {
     command(["LEAK shore dock 5", "LEAK shore feed 5", "LEAK town clinic 5"])
     command(["STOP shore 180", "TRIP ridge 180", "STOP town 180", "ADVANCE 180", "TRIP town 1"])
-    expect send("ann", "LOG 6") == logs([
+    expect send("LOG 6") == logs([
       "7 780 mended loop=town at=clinic",
       "8 780 restarted loop=town",
       "9 780 restarted loop=ridge",
@@ -765,7 +761,7 @@ test "a minute's events come loop by loop, with leaks in the order of flow" with
 test "a restart comes before a freeze in the same minute" with scenarios {
   at_minute_600(() => {
     command(["TRIP shore 208", "ADVANCE 1000"])
-    expect send("ann", "LOG 1")
+    expect send("LOG 1")
       == logs(["2 808 restarted loop=shore", "3 808 frozen loop=shore at=boardwalk"])
   })
 }
@@ -774,7 +770,7 @@ test "a stop, a trip or a leak that a command ends or replaces doesn't run out" 
   at_minute_600(() => {
     command(["LEAK town feed 5", "STOP town 180", "STOP shore 20", "TRIP ridge 20", "ADVANCE 10"])
     command(["LEAK town feed 6", "STOP town 200", "START shore", "TRIP ridge 30", "ADVANCE 300"])
-    expect send("ann", "LOG 8") == logs([
+    expect send("LOG 8") == logs([
       "9 640 restarted loop=ridge",
       "10 790 mended loop=town at=feed",
       "11 810 restarted loop=town",
@@ -786,7 +782,7 @@ test "the running clock logs events too" with scenarios {
   with_server(() => {
     command(["TRIP town 5", "RESUME"])
     wait(10s)
-    expect send("ann", "LOG 1") == logs(["2 5 restarted loop=town"])
+    expect send("LOG 1") == logs(["2 5 restarted loop=town"])
   })
 }
 
@@ -795,18 +791,18 @@ test "faults are scheduled, listed by minute and then id, canceled and reset" wi
   leak = "fault id=2 minute=700 command=leak shore dock 30\n"
   storm = "fault id=3 minute=900 command=weather steady -45 40\n"
   at_minute_600(() => {
-    expect send("ann", "AT 900 TRIP shore 300") == "OK 1\n{trip}"
-    expect send("ann", "at 700  Leak Shore dock 30") == "OK 1\n{leak}"
+    expect send("AT 900 TRIP shore 300") == "OK 1\n{trip}"
+    expect send("at 700  Leak Shore dock 30") == "OK 1\n{leak}"
     command(["AT 900 WEATHER STEADY -45 40"])
-    expect send("ann", "SCHEDULE") == "OK 3\n{leak}{trip}{storm}"
-    expect send("ann", "CANCEL 2") == "OK 0\n"
-    for id in [2, 0, 4] { expect send("ann", "CANCEL {id}") == "ERR no_such_fault\n" }
-    expect send("ann", "SCHEDULE") == "OK 2\n{trip}{storm}"
+    expect send("SCHEDULE") == "OK 3\n{leak}{trip}{storm}"
+    expect send("CANCEL 2") == "OK 0\n"
+    for id in [2, 0, 4] { expect send("CANCEL {id}") == "ERR no_such_fault\n" }
+    expect send("SCHEDULE") == "OK 2\n{trip}{storm}"
     expect reading("AT 601 TRIP town 5", "fault", "id") == "4"
-    expect send("ann", "LOG") == "OK 0\n"
+    expect send("LOG") == "OK 0\n"
 
     command(["RESET 1"])
-    expect send("ann", "SCHEDULE") == "OK 0\n"
+    expect send("SCHEDULE") == "OK 0\n"
     expect reading("AT 1 TRIP town 5", "fault", "id") == "1"
   })
 }
@@ -814,8 +810,8 @@ test "faults are scheduled, listed by minute and then id, canceled and reset" wi
 test "a canceled fault never comes, and one that has come can't be canceled" with scenarios {
   at_minute_600(() => {
     command(["AT 601 TRIP town 5", "AT 601 TRIP ridge 5", "CANCEL 1", "ADVANCE 1"])
-    expect send("ann", "CANCEL 2") == "ERR no_such_fault\n"
-    expect send("ann", "LOG") == logs(["1 601 fault result=ok command=trip ridge 5"])
+    expect send("CANCEL 2") == "ERR no_such_fault\n"
+    expect send("LOG") == logs(["1 601 fault result=ok command=trip ridge 5"])
     expect reading("AT 602 TRIP town 5", "fault", "id") == "3"
   })
 }
@@ -823,11 +819,11 @@ test "a canceled fault never comes, and one that has come can't be canceled" wit
 test "a scheduled trip freezes a loop just as a typed one does" with scenarios {
   at_minute_600(() => {
     command(["AT 700 TRIP shore 240"])
-    expect send("ann", "PUMP town 120") == "OK 0\n"
+    expect send("PUMP town 120") == "OK 0\n"
     command(["ADVANCE 400", "CABLE shore ON", "ADVANCE 600"])
     expect reading("SHOW shore", "meters", "frozen_min") == "156"
     expect reading("SHOW shore", "loop", "cables_kwh") == "211.998"
-    expect send("ann", "LOG") == logs([
+    expect send("LOG") == logs([
       "1 600 operator warned=none command=pump town 120",
       "2 700 fault result=ok command=trip shore 240",
       "3 914 frozen loop=shore at=boardwalk",
@@ -844,8 +840,8 @@ test "a trip that would undermine a stop is logged and dropped, but a storm come
     command(["STOP shore 180", "AT 650 TRIP shore 60", "AT 650 WEATHER STEADY -55 60"])
     command(["AT 780 TRIP shore 10", "ADVANCE 200"])
     expect reading("STATUS", "weather", "air_c") == "-55.00"
-    expect send("ann", "SCHEDULE") == "OK 0\n"
-    expect send("ann", "LOG 1") == logs([
+    expect send("SCHEDULE") == "OK 0\n"
+    expect send("LOG 1") == logs([
       "2 650 fault result=pump_stopped command=trip shore 60",
       "3 650 fault result=would_freeze command=weather steady -55 60",
       "4 780 restarted loop=shore",
@@ -859,46 +855,43 @@ test "a trip that would undermine a stop is logged and dropped, but a storm come
 
 test "polls, warnings and refusals know nothing of a fault that's waiting" with scenarios {
   at_minute_600(() => {
-    before = send("ann", "STATUS\nFORECAST")
+    before = send("STATUS\nFORECAST")
     command(["AT 610 WEATHER STEADY -55 60"])
-    expect send("ann", "STATUS\nFORECAST") == before
+    expect send("STATUS\nFORECAST") == before
     expect reading("STATUS", "loop name=shore", "ice_in_min") == "208"
-    expect send("ann", "STOP shore 205") == warns([("shore", 210, "return")])
+    expect send("STOP shore 205") == warns([("shore", 210, "return")])
 
     command(["START shore", "ADVANCE 10"])
     expect reading("STATUS", "weather", "air_c") == "-55.00"
-    expect send("ann", "SHOW shore").contains(" ice_in_min=83 ice_at=dock ")
+    expect send("SHOW shore").contains(" ice_in_min=83 ice_at=dock ")
   })
 }
 
 test "a bad AT is refused with its first error, and changes nothing" with scenarios {
   at_minute_600(() => {
-    for minute in [600, 0, -1] {
-      expect send("ann", "AT {minute} TRIP town 5") == "ERR too_late\n"
-    }
+    for minute in [600, 0, -1] { expect send("AT {minute} TRIP town 5") == "ERR too_late\n" }
 
     for minute in [600, 700] {
-      expect send("ann", "AT {minute} TRIP moon 5") == "ERR no_such_loop\n"
-      expect send("ann", "AT {minute} LEAK moon dock 5") == "ERR no_such_loop\n"
-      expect send("ann", "AT {minute} LEAK town dock 5") == "ERR no_such_stretch\n"
+      expect send("AT {minute} TRIP moon 5") == "ERR no_such_loop\n"
+      expect send("AT {minute} LEAK moon dock 5") == "ERR no_such_loop\n"
+      expect send("AT {minute} LEAK town dock 5") == "ERR no_such_stretch\n"
       for fault in ["BOILER OFF", "TRIP town 0", "TRIP moon 0", "STATSU"] {
-        expect send("ann", "AT {minute} {fault}").starts_with("ERR usage AT ")
+        expect send("AT {minute} {fault}").starts_with("ERR usage AT ")
       }
     }
 
-    expect send("ann", "LOG -1").starts_with("ERR usage LOG ")
-    expect send("ann", "STOP shore 240")
-      == "ERR would_freeze loop=shore ice_in_min=208 ice_at=boardwalk\n"
-    expect send("ann", "LOG\nSCHEDULE") == "OK 0\nOK 0\n"
+    expect send("LOG -1").starts_with("ERR usage LOG ")
+    expect send("STOP shore 240") == "ERR would_freeze loop=shore ice_in_min=208 ice_at=boardwalk\n"
+    expect send("LOG\nSCHEDULE") == "OK 0\nOK 0\n"
     expect reading("AT {Int.max_value()} TRIP town 5", "fault", "id") == "1"
   })
 }
 
 test "the schedule holds 100 faults" with scenarios {
   at_minute_600(() => {
-    expect send("ann", "AT 5000 TRIP town 5\n".repeat(100)).count("OK 1\n") == 100
-    expect send("ann", "AT 5000 TRIP town 5") == "ERR schedule_full\n"
-    expect send("ann", "AT 600 TRIP town 5") == "ERR too_late\n"
+    expect send("AT 5000 TRIP town 5\n".repeat(100)).count("OK 1\n") == 100
+    expect send("AT 5000 TRIP town 5") == "ERR schedule_full\n"
+    expect send("AT 600 TRIP town 5") == "ERR too_late\n"
     command(["CANCEL 7"])
     expect reading("AT 5000 TRIP town 5", "fault", "id") == "101"
   })
@@ -908,7 +901,7 @@ test "the running clock carries out a minute's faults in order of id" with scena
   with_server(() => {
     command(["AT 3 TRIP town 50", "AT 2 TRIP town 90", "AT 3 TRIP town 4", "RESUME"])
     wait(10s)
-    expect send("ann", "LOG") == logs([
+    expect send("LOG") == logs([
       "1 2 fault result=ok command=trip town 90",
       "2 3 fault result=ok command=trip town 50",
       "3 3 fault result=ok command=trip town 4",
@@ -922,13 +915,13 @@ test "WAIT runs its whole time, or ends with all the events of the first minute 
   repair = ["3 880 mended loop=shore at=dock", "4 880 restarted loop=shore"]
   at_minute_600(() => {
     command(["AT 700 LEAK shore dock 30"])
-    expect send("ann", "WAIT 0") == "ERR usage WAIT minutes(1..10080)\n"
-    expect send("ann", "WAIT 50") == "OK 1\nclock minute=650\n"
-    expect send("ann", "WAIT {each(50, 1000)}")
+    expect send("WAIT 0") == "ERR usage WAIT minutes(1..10080)\n"
+    expect send("WAIT 50") == "OK 1\nclock minute=650\n"
+    expect send("WAIT {each(50, 1000)}")
       == waits_until(700, ["1 700 fault result=ok command=leak shore dock 30"])
-    expect send("ann", "STOP shore 180") == "OK 0\n"
-    expect send("ann", "WAIT 1000") == waits_until(880, repair)
-    expect send("ann", "LOG 2") == logs(repair)
+    expect send("STOP shore 180") == "OK 0\n"
+    expect send("WAIT 1000") == waits_until(880, repair)
+    expect send("LOG 2") == logs(repair)
   })
 }
 
@@ -942,18 +935,18 @@ test "WAIT ends at each freeze that was warned of" with scenarios {
   at_minute_600(() => {
     command(["BOILER OFF"])
     for i, minute in [1213, 1271, 1384] {
-      expect send("ann", "WAIT 10080") == waits_until(minute, [events[i + 1]])
+      expect send("WAIT 10080") == waits_until(minute, [events[i + 1]])
     }
 
-    expect send("ann", "LOG") == logs(events)
+    expect send("LOG") == logs(events)
   })
 }
 
 test "WAIT ends at a fault that's refused, even when the log is full" with scenarios {
   at_minute_600(() => {
-    _ = send("ann", "TRIP ridge 500\n".repeat(1_000))
+    _ = send("TRIP ridge 500\n".repeat(1_000))
     command(["STOP town 60", "AT 610 TRIP town 5"])
-    expect send("ann", "WAIT 100")
+    expect send("WAIT 100")
       == waits_until(610, ["1002 610 fault result=pump_stopped command=trip town 5"])
   })
 }
@@ -961,7 +954,7 @@ test "WAIT ends at a fault that's refused, even when the log is full" with scena
 test "clients that wait at once are each given their own event" with scenarios {
   with_server(() => {
     command(["AT 2 TRIP town 1"])
-    replies = simulate(only: [], () => tasks.map_index(2, i => send("client-{i}", "WAIT 10")))
+    replies = send_at_once(["WAIT 10", "WAIT 10"])
     expect replies.sorted() == [
       waits_until(2, ["1 2 fault result=ok command=trip town 1"]),
       waits_until(3, ["2 3 restarted loop=town"]),
@@ -973,8 +966,8 @@ test "a fault that's canceled as it falls due either comes or is canceled" with 
   lines = ["CANCEL 1", "ADVANCE 1"]
   with_server(() => {
     command(["AT 1 TRIP town 5"])
-    replies = simulate(only: [], () => tasks.map_index(2, i => send("client-{i}", lines[i])))
-    outcome = replies[0] + send("ann", "LOG")
+    replies = send_at_once(lines)
+    outcome = replies[0] + send("LOG")
     expect outcome == "OK 0\nOK 0\n"
       or outcome == "ERR no_such_fault\n" + logs(["1 1 fault result=ok command=trip town 5"])
   })
@@ -992,28 +985,27 @@ fn before_the_storm(scenario: fn()) {
 
 test "a storm that a stop refuses is held until the restart" with scenarios {
   before_the_storm(() => {
-    expect send("ann", "WAIT 1000")
-      == waits_until(700, ["2 700 fault result=would_freeze {the_storm}"])
-    expect send("ann", "SCHEDULE") == "OK 1\nfault id=1 minute=700 {the_storm}\n"
-    expect send("ann", "WAIT 1000")
+    expect send("WAIT 1000") == waits_until(700, ["2 700 fault result=would_freeze {the_storm}"])
+    expect send("SCHEDULE") == "OK 1\nfault id=1 minute=700 {the_storm}\n"
+    expect send("WAIT 1000")
       == waits_until(780, ["3 780 restarted loop=shore", "4 780 fault result=ok {the_storm}"])
-    expect send("ann", "SCHEDULE") == "OK 0\n"
-    expect send("ann", "STATUS").contains(" air_c=-55.00 wind_kph=60\n")
+    expect send("SCHEDULE") == "OK 0\n"
+    expect send("STATUS").contains(" air_c=-55.00 wind_kph=60\n")
   })
 }
 
 test "a held storm comes in the minute after a START" with scenarios {
   before_the_storm(() => {
     command(["ADVANCE 120"])
-    expect send("ann", "START shore") == "OK 0\n"
-    expect send("ann", "WAIT 1000") == waits_until(721, ["4 721 fault result=ok {the_storm}"])
+    expect send("START shore") == "OK 0\n"
+    expect send("WAIT 1000") == waits_until(721, ["4 721 fault result=ok {the_storm}"])
   })
 }
 
 test "a storm is held while any pump is stopped" with scenarios {
   before_the_storm(() => {
     command(["STOP town 300", "ADVANCE 400"])
-    expect send("ann", "LOG 3") == logs([
+    expect send("LOG 3") == logs([
       "4 780 restarted loop=shore",
       "5 900 restarted loop=town",
       "6 900 fault result=ok {the_storm}",
@@ -1024,14 +1016,14 @@ test "a storm is held while any pump is stopped" with scenarios {
 test "a tripped pump doesn't hold a storm" with scenarios {
   before_the_storm(() => {
     command(["TRIP town 300", "ADVANCE 180"])
-    expect send("ann", "LOG 4") == logs(["5 780 fault result=ok {the_storm}"])
+    expect send("LOG 4") == logs(["5 780 fault result=ok {the_storm}"])
   })
 }
 
 test "a held storm comes before the faults that are due in that minute" with scenarios {
   before_the_storm(() => {
     command(["AT 780 WEATHER STEADY -20 0", "ADVANCE 300"])
-    expect send("ann", "LOG 3") == logs([
+    expect send("LOG 3") == logs([
       "4 780 fault result=ok {the_storm}",
       "5 780 fault result=ok command=weather steady -20 0",
     ])
@@ -1045,34 +1037,34 @@ test "later weather that's accepted removes a held storm, unlogged" with scenari
   )
   before_the_storm(() => {
     command(lines)
-    expect send("ann", "LOG 2")
+    expect send("LOG 2")
       == logs(["3 750 fault result=ok command=weather steady -20 0", "4 780 restarted loop=shore"])
-    expect send("ann", "SCHEDULE") == "OK 0\n"
-    expect send("ann", "STATUS").contains(" air_c=-20.00 wind_kph=0\n")
+    expect send("SCHEDULE") == "OK 0\n"
+    expect send("STATUS").contains(" air_c=-20.00 wind_kph=0\n")
   })
 }
 
 test "a later storm that's held takes the first one's place, and can be canceled" with scenarios {
   before_the_storm(() => {
     command(["AT 750 WEATHER STEADY -60 100", "ADVANCE 150"])
-    expect send("ann", "SCHEDULE") == "OK 1\nfault id=2 minute=750 command=weather steady -60 100\n"
-    expect send("ann", "CANCEL 1") == "ERR no_such_fault\n"
-    expect send("ann", "CANCEL 2") == "OK 0\n"
+    expect send("SCHEDULE") == "OK 1\nfault id=2 minute=750 command=weather steady -60 100\n"
+    expect send("CANCEL 1") == "ERR no_such_fault\n"
+    expect send("CANCEL 2") == "OK 0\n"
     command(["ADVANCE 150"])
-    expect send("ann", "LOG 3") == logs(["4 780 restarted loop=shore"])
+    expect send("LOG 3") == logs(["4 780 restarted loop=shore"])
   })
 }
 
 test "a held storm counts toward the 100, until a reset" with scenarios {
   before_the_storm(() => {
-    expect send("ann", "AT 5000 TRIP town 5\n".repeat(99)).count("OK 1\n") == 99
+    expect send("AT 5000 TRIP town 5\n".repeat(99)).count("OK 1\n") == 99
     command(["ADVANCE 100"])
-    expect send("ann", "AT 5000 TRIP town 5") == "ERR schedule_full\n"
-    expect send("ann", "SCHEDULE").starts_with("OK 100\nfault id=1 minute=700 {the_storm}\n")
+    expect send("AT 5000 TRIP town 5") == "ERR schedule_full\n"
+    expect send("SCHEDULE").starts_with("OK 100\nfault id=1 minute=700 {the_storm}\n")
 
     command(["RESET 1"])
-    expect send("ann", "SCHEDULE") == "OK 0\n"
-    expect send("ann", "WAIT 1000") == waits_until(1000, [])
+    expect send("SCHEDULE") == "OK 0\n"
+    expect send("WAIT 1000") == waits_until(1000, [])
   })
 }
 
@@ -1080,11 +1072,11 @@ test "polls, warnings and refusals know nothing of a held storm" with scenarios 
   lines = "STATUS\nFORECAST\nSHOW shore\nSTOP shore 200\nSTOP shore 105"
   before_the_storm(() => {
     command(["ADVANCE 100"])
-    while_held = send("ann", lines)
-    expect send("ann", "SCHEDULE") == "OK 1\nfault id=1 minute=700 {the_storm}\n"
+    while_held = send(lines)
+    expect send("SCHEDULE") == "OK 1\nfault id=1 minute=700 {the_storm}\n"
 
     command(["RESET 1", "ADVANCE 600", "STOP shore 180", "ADVANCE 100"])
-    expect send("ann", lines) == while_held
+    expect send(lines) == while_held
   })
 }
 
@@ -1093,8 +1085,8 @@ test "a held storm that's canceled as the pump restarts either comes or is cance
   lines = ["CANCEL 1", "ADVANCE 1"]
   before_the_storm(() => {
     command(["ADVANCE 179"])
-    replies = simulate(only: [], () => tasks.map_index(2, i => send("client-{i}", lines[i])))
-    outcome = replies[0] + send("ann", "LOG 3")
+    replies = send_at_once(lines)
+    outcome = replies[0] + send("LOG 3")
     expect outcome == "OK 0\nOK 0\n"
       or outcome == "ERR no_such_fault\n" + logs(["4 780 fault result=ok {the_storm}"])
   })
@@ -1103,7 +1095,7 @@ test "a held storm that's canceled as the pump restarts either comes or is cance
 // For each of the loop's stretches, its `cable` and then its `cable_off_in_min`, which ends its
 // line.
 fn cables_of(name: Str) -> List<Text> {
-  send("ann", "SHOW {name}").lines().filter_map(line => {
+  send("SHOW {name}").lines().filter_map(line => {
     switch = try line.words().filter_map(word => word.strip_prefix("cable=")).first()
     "{switch} {try line.cut_text(" cable_off_in_min=").1}"
   })
@@ -1113,7 +1105,7 @@ fn four(cable: Text) -> List<Text> { List.filled(4, cable) }
 
 test "a timed cable is on for its minutes, and then uses no more electricity" with scenarios {
   at_minute_600(() => {
-    expect send("ann", "CABLE shore ON 120") == "OK 0\n"
+    expect send("CABLE shore ON 120") == "OK 0\n"
     expect cables_of("shore") == four("on 120")
     command(["ADVANCE 119"])
     expect cables_of("shore") == four("on 1")
@@ -1128,13 +1120,12 @@ test "a timed cable is on for its minutes, and then uses no more electricity" wi
 
 test "setting a timer is logged, but its running out isn't, and doesn't end a WAIT" with scenarios {
   at_minute_600(() => {
-    expect send("ann", "cable Ridge creek on 30") == "OK 0\n"
+    expect send("cable Ridge creek on 30") == "OK 0\n"
     expect cables_of("ridge") == ["off none", "on 30", "off none", "off none", "off none"]
-    expect send("ann", "WAIT 100") == waits_until(700, [])
+    expect send("WAIT 100") == waits_until(700, [])
     expect cables_of("ridge")[1] == "off none"
     expect reading("SHOW ridge", "loop", "cables_kwh") == "0.799"
-    expect send("ann", "LOG")
-      == logs(["1 600 operator warned=none command=cable ridge creek on 30"])
+    expect send("LOG") == logs(["1 600 operator warned=none command=cable ridge creek on 30"])
   })
 }
 
@@ -1158,7 +1149,7 @@ test "two hours of cable thaw a loop" with scenarios {
     expect reading("SHOW shore", "loop", "water") == "moving"
     expect reading("SHOW shore", "meters", "frozen_min") == "156"
     expect reading("SHOW shore", "loop", "cables_kwh") == "42.399"
-    expect send("ann", "LOG 3") == logs([
+    expect send("LOG 3") == logs([
       "4 1000 operator warned=none command=cable shore on 120",
       "5 1070 thawed loop=shore",
     ])
@@ -1171,21 +1162,21 @@ test "a timer runs out even if its loop is still frozen" with scenarios {
     expect reading("SHOW shore", "loop", "water") == "frozen"
     expect reading("SHOW shore", "meters", "frozen_min") == "686"
     expect reading("SHOW shore", "loop", "cables_kwh") == "10.599"
-    expect send("ann", "LOG 4") == "OK 0\n"
+    expect send("LOG 4") == "OK 0\n"
   })
 }
 
 test "a bad timer is refused, and changes nothing" with scenarios {
   at_minute_600(() => {
     for rest in ["ON 0", "ON 10081", "dock ON 1.5", "OFF 60", "dock OFF 60", "60"] {
-      expect send("ann", "CABLE shore {rest}").starts_with("ERR usage CABLE ")
+      expect send("CABLE shore {rest}").starts_with("ERR usage CABLE ")
     }
 
-    expect send("ann", "CABLE moon ON 5") == "ERR no_such_loop\n"
-    expect send("ann", "CABLE town dock ON 5") == "ERR no_such_stretch\n"
+    expect send("CABLE moon ON 5") == "ERR no_such_loop\n"
+    expect send("CABLE town dock ON 5") == "ERR no_such_stretch\n"
     expect cables_of("town") + cables_of("ridge") + cables_of("shore")
       == List.filled(13, "off none")
-    expect send("ann", "LOG") == "OK 0\n"
+    expect send("LOG") == "OK 0\n"
   })
 }
 
@@ -1212,9 +1203,9 @@ test "the running clock counts a timer down, and a paused one doesn't" with scen
 test "the estimate counts on a timer's running out, and comes true" with scenarios {
   at_minute_600(() => {
     command(["CABLE shore ON 60"])
-    expect send("ann", "SHOW shore").contains(" ice_in_min=313 ice_at=boardwalk ")
+    expect send("SHOW shore").contains(" ice_in_min=313 ice_at=boardwalk ")
     command(["TRIP shore 400"])
-    expect send("ann", "WAIT 1000") == waits_until(913, ["3 913 frozen loop=shore at=boardwalk"])
+    expect send("WAIT 1000") == waits_until(913, ["3 913 frozen loop=shore at=boardwalk"])
   })
 }
 
@@ -1222,16 +1213,16 @@ test "a stop can't outlast the timer that it relies on, whichever comes first" w
   refusal = "ERR would_freeze loop=shore ice_in_min=313 ice_at=boardwalk\n"
   at_minute_600(() => {
     command(["CABLE shore ON 60"])
-    expect send("ann", "STOP shore 313") == refusal
+    expect send("STOP shore 313") == refusal
     command(["CABLE shore ON", "STOP shore 313"])
-    expect send("ann", "CABLE shore ON 60") == refusal
+    expect send("CABLE shore ON 60") == refusal
     expect cables_of("shore") == four("on none")
 
     command(["STOP shore 312", "CABLE shore ON 60"])
-    expect send("ann", "CABLE shore dock ON 10")
+    expect send("CABLE shore dock ON 10")
       == "ERR would_freeze loop=shore ice_in_min=233 ice_at=dock\n"
     expect cables_of("shore") == four("on 60")
-    expect send("ann", "WAIT 1000") == waits_until(912, ["6 912 restarted loop=shore"])
+    expect send("WAIT 1000") == waits_until(912, ["6 912 restarted loop=shore"])
     expect cables_of("shore") == four("off none")
   })
 }
@@ -1239,20 +1230,20 @@ test "a stop can't outlast the timer that it relies on, whichever comes first" w
 test "a timer that leaves a loop to freeze brings a warning, which comes true" with scenarios {
   at_minute_600(() => {
     command(["CABLE shore ON"])
-    expect send("ann", "PUMP shore 20") == "OK 0\n"
-    expect send("ann", "CABLE shore ON 120") == warns([("shore", 476, "return")])
-    expect send("ann", "WAIT 2000") == waits_until(1076, ["4 1076 frozen loop=shore at=return"])
+    expect send("PUMP shore 20") == "OK 0\n"
+    expect send("CABLE shore ON 120") == warns([("shore", 476, "return")])
+    expect send("WAIT 2000") == waits_until(1076, ["4 1076 frozen loop=shore at=return"])
   })
 }
 
 test "a loop that has ice is warned if it would thaw and freeze again" with scenarios {
   at_minute_600(() => {
     command(["TRIP shore 2000", "ADVANCE 220"])
-    expect send("ann", "CABLE shore ON 5") == "OK 0\n"  // It would stay frozen.
-    expect send("ann", "CABLE shore ON") == "OK 0\n"    // It would stay thawed.
-    expect send("ann", "CABLE shore ON 120") == warns([("shore", 241, "boardwalk")])
+    expect send("CABLE shore ON 5") == "OK 0\n"  // It would stay frozen.
+    expect send("CABLE shore ON") == "OK 0\n"    // It would stay thawed.
+    expect send("CABLE shore ON 120") == warns([("shore", 241, "boardwalk")])
     command(["ADVANCE 600"])
-    expect send("ann", "LOG 4") == logs([
+    expect send("LOG 4") == logs([
       "5 820 operator warned=shore command=cable shore on 120",
       "6 831 thawed loop=shore",
       "7 1061 frozen loop=shore at=boardwalk",
@@ -1264,7 +1255,7 @@ test "of a stop and a timer that's too short for it, only the first is accepted"
   lines = ["STOP shore 600", "CABLE shore ON 60"]
   with_server(() => {
     command(["CABLE shore ON"])
-    replies = simulate(only: [], () => tasks.map_index(2, i => send("client-{i}", lines[i])))
+    replies = send_at_once(lines)
     expect replies.count(reply => reply.starts_with("ERR would_freeze ")) == 1
     is_stopped = reading("SHOW shore", "loop", "pump") == "stopped"
     expect cables_of("shore") == four(if is_stopped { "on none" } else { "on 60" })

@@ -1,6 +1,7 @@
 // What the scenes share: ways to start the server, to talk to it, and to spell out its replies. A
 // scene runs the real main on a simulated network and clock. This folder has a file for each
 // subject, and a helper that only one subject needs is at the top of its file.
+import tasks
 import server/scenarios { write_bytes }
 import ../main { with_options }
 
@@ -15,18 +16,26 @@ pub fn at_minute_600(scenario: fn()) {
 }
 
 // Sends a line on the named connection, which stays open, and returns the reply.
-pub fn send(connection: Str, line: Str) -> Text {
+pub fn send_as(connection: Str, line: Str) -> Text {
   write_bytes(connection, "{line}\n", 1s).bytes().utf8_lossy()
+}
+
+// The same, where it doesn't matter who sends it.
+pub fn send(line: Str) -> Text { send_as("anyone", line) }
+
+// Races the lines, each from a client of its own, and returns the reply to each.
+pub fn send_at_once(lines: [Str]) -> List<Text> {
+  simulate(only: [], () => tasks.map_index(lines.size, i => send_as("client-{i}", lines[i])))
 }
 
 // Sends each line, all of which have to be accepted.
 pub fn command(lines: [Str]) {
-  for line in lines { expect send("ann", line).starts_with("OK ") }
+  for line in lines { expect send(line).starts_with("OK ") }
 }
 
 // Polls, and returns the value of `key` in the first line of the reply that starts with `start`.
 pub fn reading(poll: Str, start: Str, key: Str) -> Text {
-  reply = send("ann", poll)
+  reply = send(poll)
   lines = reply.lines()
   line = lines.first_where(each => each.starts_with(start)) else panic("no {start} in {reply}")
   values = line.words().filter_map(word => word.strip_prefix("{key}="))
