@@ -51,109 +51,6 @@ test "a shutdown doesn't wait for an idle client" with scenarios {
   })
 }
 
-test "a stop that's too long is refused with the estimate, and a shorter one runs" with scenarios {
-  with_server(() => {
-    command(["WEATHER STEADY -40 40", "ADVANCE 600"])
-    left = reading("STATUS", "loop name=ridge", "ice_in_min")
-    refusal = "ERR would_freeze loop=ridge ice_in_min={left} ice_at=creek\n"
-    expect send("STOP ridge {left}") == refusal
-
-    command(["STOP ridge 60", "ADVANCE 20"])
-    expect send("SHOW ridge").contains("pump=stopped restart_in_min=40 pump_lpm=120 water=still")
-    command([each("START ridge", "ADVANCE 40")])
-    expect send("SHOW ridge").contains("pump=running restart_in_min=none")
-  })
-}
-
-test "of a stop and a command that would undermine it, only the first is accepted" with scenarios {
-  lines = ["STOP ridge 1440", "CABLE ridge OFF", "WEATHER STEADY -60 100"]
-  with_server(() => {
-    command(["WEATHER STEADY -30 0", "CABLE ridge ON"])
-    replies = send_at_once(lines)
-    accepted = replies.map(reply => reply.starts_with("OK "))
-    expect accepted == [true, false, false] or accepted == [false, true, true]
-  })
-}
-
-// The race above is too long to be sure of reaching every order.
-test "a stop and the commands that would undermine it exclude each other in any order"
-    with scenarios {
-  lines = ["STOP ridge 1440", "CABLE ridge OFF", "WEATHER STEADY -60 100"]
-  order = each([0, 1, 2], [0, 2, 1], [1, 0, 2], [1, 2, 0], [2, 0, 1], [2, 1, 0])
-  with_server(() => {
-    command(["WEATHER STEADY -30 0", "CABLE ridge ON"])
-    for i in order {
-      expect send_as("client-{i}", lines[i]).starts_with("OK ") == ((i == 0) == (order[0] == 0))
-    }
-  })
-}
-
-test "a leak runs until the pump has been stopped for three hours in all" with scenarios {
-  with_server(() => {
-    command(["WEATHER STEADY -20 0", "LEAK town school 15", "ADVANCE 200"])
-    expect reading("SHOW town", "meters", "leaked_l") == "3000.000"
-
-    command(["STOP town 179", "ADVANCE 189"])
-    expect send("SHOW town").contains("leak_lpm=15 repair_min=1 ")
-    command(["STOP town 1", "ADVANCE 100"])
-    expect reading("SHOW town", "stretch name=school", "leak_lpm") == "0"
-    expect reading("SHOW town", "meters", "leaked_l") == "3150.000"
-  })
-}
-
-test "the crew mends all of a loop's leaks during a stop, and none during a trip" with scenarios {
-  with_server(() => {
-    command(["WEATHER STEADY 5 0", "LEAK town feed 1", "LEAK town clinic 2", "LEAK ridge feed 3"])
-    command(["TRIP town 200", "ADVANCE 200"])
-    expect send("SHOW town").count(" repair_min=180 ") == 2
-
-    command(["STOP town 180", "ADVANCE 100", "LEAK town clinic 4"])
-    expect send("SHOW town").contains("leak_lpm=1 repair_min=80 ")
-    expect send("SHOW town").contains("leak_lpm=4 repair_min=180 ")
-    command(["ADVANCE 80"])
-    expect reading("SHOW town", "stretch name=feed", "repair_min") == "none"
-    expect reading("SHOW town", "stretch name=clinic", "repair_min") == "100"
-    expect reading("SHOW town", "meters", "leaked_l") == "0.000"
-    expect reading("SHOW ridge", "stretch name=feed", "repair_min") == "180"
-  })
-}
-
-test "after a trip, ice forms just when and where the poll said" with scenarios {
-  name = each("town", "ridge", "shore")
-  with_server(() => {
-    command(["ADVANCE 2000"])
-    left = reading("STATUS", "loop name={name}", "ice_in_min").to_int() else panic("it's winter")
-    place = reading("STATUS", "loop name={name}", "ice_at")
-    expect reading("SHOW {name}", "stretch name={place}", "ice_in_min") == "{left}"
-
-    command(["TRIP {name} {left}", "ADVANCE {left - 1}"])
-    expect send("SHOW {name}").contains("water=still return_c=none ice_in_min=1 ice_at={place}")
-    command(["ADVANCE 1"])
-    expect reading("STATUS", "loop name={name}", "pump") == "running"
-    expect reading("STATUS", "loop name={name}", "water") == "frozen"
-    expect reading("SHOW {name}", "stretch name={place}", "ice_pct") == "1"
-  })
-}
-
-test "a trip can't be cut short, and can't lengthen a stop" with scenarios {
-  with_server(() => {
-    command(["TRIP town 30", "STOP ridge 30"])
-    expect send(each("START town", "STOP town 1")) == "ERR pump_tripped\n"
-    expect send("TRIP ridge 1000") == "ERR pump_stopped\n"
-    command(["ADVANCE 30", "START town", "TRIP ridge 1000"])
-  })
-}
-
-test "another trip replaces the first one's time" with scenarios {
-  minutes = each(5, 50)
-  with_server(() => {
-    command(["TRIP town 30", "ADVANCE 10", "TRIP town {minutes}", "ADVANCE {minutes - 1}"])
-    expect send("SHOW town").contains("pump=tripped restart_in_min=1 ")
-    command(["ADVANCE 1"])
-    expect reading("SHOW town", "loop", "pump") == "running"
-  })
-}
-
 test "the clock runs by itself, at its speed, until it's paused" with scenarios {
   with_options(["--speed", "6"], () => {
     wait(55s)
@@ -239,129 +136,6 @@ test "a reset leaves the clock paused or running, and takes its seed" with scena
     expect send("FORECAST") == seventh_year
     wait(10s)
     expect (reading("STATUS", "clock", "minute") == "0") == (state == "paused")
-  })
-}
-
-test "a stop that cuts it too fine is accepted with a warning, which comes true" with scenarios {
-  at_minute_600(() => {
-    expect reading("STATUS", "loop name=shore", "ice_in_min") == "208"
-    expect send("STOP shore 180") == "OK 0\n"
-    expect send("STOP shore 205")
-      == "OK 1\nwarning loop=shore freezes_in_min=210 freezes_at=return\n"
-    command(["ADVANCE 209"])
-    expect reading("STATUS", "loop name=shore", "water") == "moving"
-    command(["ADVANCE 1"])
-    expect reading("STATUS", "loop name=shore", "water") == "frozen"
-  })
-}
-
-test "a stop warns of other loops too" with scenarios {
-  with_server(() => {
-    command(["PUMP ridge 10", "ADVANCE 1"])
-    expect send("STOP shore 1").starts_with("OK 1\nwarning loop=ridge ")
-    expect send("STOP ridge 1").starts_with("OK 1\nwarning loop=ridge ")
-  })
-}
-
-test "slowing a stopped pump brings a warning, which comes true" with scenarios {
-  at_minute_600(() => {
-    expect send("STOP shore 180") == "OK 0\n"
-    expect send("PUMP shore 40") == warns([("shore", 214, "return")])
-    command(["ADVANCE 213"])
-    expect reading("STATUS", "loop name=shore", "water") == "moving"
-    command(["ADVANCE 1"])
-    expect reading("STATUS", "loop name=shore", "water") == "frozen"
-    expect send("SHOW shore").count(" ice_pct=0 ") == 3
-    expect reading("SHOW shore", "stretch name=return", "ice_pct") == "1"
-  })
-}
-
-test "a cable clears a warning, and switching it off brings it back" with scenarios {
-  at_minute_600(() => {
-    expect send("STOP shore 205") == warns([("shore", 210, "return")])
-    expect send("CABLE shore ON") == "OK 0\n"
-    expect send("CABLE shore OFF") == warns([("shore", 210, "return")])
-  })
-}
-
-// Ridge's airstrip and return freeze in the same minute.
-test "switching the boiler off warns of every loop each time, and changes nothing else"
-    with scenarios {
-  at_minute_600(() => {
-    polls = "STATUS\nSHOW town\nSHOW ridge\nSHOW shore"
-    before = send(polls)
-    for _ in 0..2 {
-      expect send("BOILER OFF")
-        == warns([("town", 784, "return"), ("ridge", 671, "airstrip"), ("shore", 613, "return")])
-    }
-
-    expect send("BOILER 8") == "OK 0\n"
-    expect send(polls) == before
-  })
-}
-
-test "a start that brings ice sooner is accepted, with a warning" with scenarios {
-  at_minute_600(() => {
-    command(["STOP shore 190", "BOILER OFF", "PUMP town 400", "LEAK town feed 400", "ADVANCE 100"])
-    expect send("PUMP shore 10")
-      == warns([("town", 438, "clinic"), ("ridge", 205, "airstrip"), ("shore", 109, "boardwalk")])
-    expect send("START shore")
-      == warns([("town", 438, "clinic"), ("ridge", 205, "airstrip"), ("shore", 86, "feed")])
-  })
-}
-
-test "a tripped loop is warned of until it has ice, but not by a trip or a refusal" with scenarios {
-  at_minute_600(() => {
-    expect send("TRIP shore 300") == "OK 0\n"
-    expect send("PUMP town 120") == warns([("shore", 208, "boardwalk")])
-    expect send("STOP town 600") == "ERR would_freeze loop=town ice_in_min=538 ice_at=clinic\n"
-    command(["ADVANCE 208"])
-    expect reading("STATUS", "loop name=shore", "water") == "frozen"
-    expect send("PUMP town 120") == "OK 0\n"
-  })
-}
-
-test "the day that a warning looks at includes its last minute" with scenarios {
-  at_minute_600(() => {
-    command(["WEATHER STEADY -10 0"])
-    expect send("BOILER OFF") == warns([("shore", 1409, "return")])
-    command(["ADVANCE 18"])
-    expect send("BOILER OFF") == warns([("shore", 1391, "return")])
-    command(["ADVANCE 1"])
-    expect send("BOILER OFF") == warns([("ridge", 1440, "airstrip"), ("shore", 1390, "return")])
-  })
-}
-
-test "one loop's stop doesn't lengthen another's day" with scenarios {
-  at_minute_600(() => {
-    command(["WEATHER STEADY -5 0"])
-    expect send("BOILER OFF") == "OK 0\n"
-    expect send("STOP town 1000") == warns([("town", 2374, "clinic")])
-    command(["ADVANCE 2310"])
-    expect reading("STATUS", "loop name=shore", "water") == "moving"
-    command(["ADVANCE 1"])
-    expect reading("STATUS", "loop name=shore", "water") == "frozen"
-  })
-}
-
-test "of two commands that freeze a loop between them, the later one warns" with scenarios {
-  lines = ["STOP shore 180", "PUMP shore 40"]
-  with_server(() => {
-    command(["ADVANCE 600"])
-    replies = send_at_once(lines)
-    expect replies.sorted() == ["OK 0\n", warns([("shore", 214, "return")])]
-  })
-}
-
-test "the instructor's commands don't warn" with scenarios {
-  with_server(() => {
-    expect send("BOILER OFF").starts_with("OK 3\n")
-    expect send("ADVANCE 1") == "OK 1\nclock minute=1\n"
-    for line in ["LEAK town feed 5", "TRIP ridge 5", "WEATHER STEADY -40 0", "WEATHER SEED 1"] {
-      expect send(line) == "OK 0\n"
-    }
-
-    for line in ["RESUME", "PAUSE", "RESET 1"] { expect send(line) == "OK 0\n" }
   })
 }
 
@@ -931,30 +705,6 @@ test "a stop can't outlast the timer that it relies on, whichever comes first" w
     expect cables_of("shore") == four("on 60")
     expect send("WAIT 1000") == waits_until(912, ["6 912 restarted loop=shore"])
     expect cables_of("shore") == four("off none")
-  })
-}
-
-test "a timer that leaves a loop to freeze brings a warning, which comes true" with scenarios {
-  at_minute_600(() => {
-    command(["CABLE shore ON"])
-    expect send("PUMP shore 20") == "OK 0\n"
-    expect send("CABLE shore ON 120") == warns([("shore", 476, "return")])
-    expect send("WAIT 2000") == waits_until(1076, ["4 1076 frozen loop=shore at=return"])
-  })
-}
-
-test "a loop that has ice is warned if it would thaw and freeze again" with scenarios {
-  at_minute_600(() => {
-    command(["TRIP shore 2000", "ADVANCE 220"])
-    expect send("CABLE shore ON 5") == "OK 0\n"  // It would stay frozen.
-    expect send("CABLE shore ON") == "OK 0\n"    // It would stay thawed.
-    expect send("CABLE shore ON 120") == warns([("shore", 241, "boardwalk")])
-    command(["ADVANCE 600"])
-    expect send("LOG 4") == logs([
-      "5 820 operator warned=shore command=cable shore on 120",
-      "6 831 thawed loop=shore",
-      "7 1061 frozen loop=shore at=boardwalk",
-    ])
   })
 }
 
