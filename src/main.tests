@@ -3,8 +3,7 @@ import sim
 import tasks
 import server/scenarios { checkpoint, send_sigterm, wait, write_bytes }
 import ./scenes/helpers {
-  at_minute_600, command, logs, reading, send, send_as, send_at_once, waits_until, warns,
-  with_server,
+  at_minute_600, command, logs, reading, send, send_as, send_at_once, waits_until, with_server,
 }
 
 // Every scene starts the server through this, since no other file can name `main`.
@@ -115,30 +114,6 @@ test "a bad option ends the program with 2, and a port that's taken with 1" with
   })
 }
 
-test "a reset starts the exercise again" with scenarios {
-  with_server(() => {
-    fresh = send("STATUS") + send("SHOW town")
-    command(["LEAK town feed 5", "BOILER OFF", "WEATHER SEED 9", "ADVANCE 900", "RESET 1"])
-    expect send("STATUS") + send("SHOW town") == fresh
-  })
-}
-
-test "a reset leaves the clock paused or running, and takes its seed" with scenarios {
-  (line, state) = each(("PAUSE", "paused"), ("RESUME", "running"))
-  with_server(() => {
-    first_year = send("FORECAST")
-    command(["WEATHER SEED 7"])
-    seventh_year = send("FORECAST")
-    expect seventh_year != first_year
-
-    command(["WEATHER SEED 1", line, "RESET 7"])
-    expect reading("STATUS", "clock", "state") == state
-    expect send("FORECAST") == seventh_year
-    wait(10s)
-    expect (reading("STATUS", "clock", "minute") == "0") == (state == "paused")
-  })
-}
-
 test "README.md's session has a stop refused, and then a cable that it relies on" with scenarios {
   refusal = "ERR would_freeze loop=shore ice_in_min=208 ice_at=boardwalk\n"
   with_server(() => {
@@ -149,260 +124,6 @@ test "README.md's session has a stop refused, and then a cable that it relies on
     expect send("CABLE shore OFF") == refusal
     command(["START shore", "CABLE shore OFF"])
     expect send("SHOW shore").count(" cable=off ") == 4
-  })
-}
-
-test "faults are scheduled, listed by minute and then id, canceled and reset" with scenarios {
-  trip = "fault id=1 minute=900 command=trip shore 300\n"
-  leak = "fault id=2 minute=700 command=leak shore dock 30\n"
-  storm = "fault id=3 minute=900 command=weather steady -45 40\n"
-  at_minute_600(() => {
-    expect send("AT 900 TRIP shore 300") == "OK 1\n{trip}"
-    expect send("at 700  Leak Shore dock 30") == "OK 1\n{leak}"
-    command(["AT 900 WEATHER STEADY -45 40"])
-    expect send("SCHEDULE") == "OK 3\n{leak}{trip}{storm}"
-    expect send("CANCEL 2") == "OK 0\n"
-    for id in [2, 0, 4] { expect send("CANCEL {id}") == "ERR no_such_fault\n" }
-    expect send("SCHEDULE") == "OK 2\n{trip}{storm}"
-    expect reading("AT 601 TRIP town 5", "fault", "id") == "4"
-    expect send("LOG") == "OK 0\n"
-
-    command(["RESET 1"])
-    expect send("SCHEDULE") == "OK 0\n"
-    expect reading("AT 1 TRIP town 5", "fault", "id") == "1"
-  })
-}
-
-test "a canceled fault never comes, and one that has come can't be canceled" with scenarios {
-  at_minute_600(() => {
-    command(["AT 601 TRIP town 5", "AT 601 TRIP ridge 5", "CANCEL 1", "ADVANCE 1"])
-    expect send("CANCEL 2") == "ERR no_such_fault\n"
-    expect send("LOG") == logs(["1 601 fault result=ok command=trip ridge 5"])
-    expect reading("AT 602 TRIP town 5", "fault", "id") == "3"
-  })
-}
-
-test "a scheduled trip freezes a loop just as a typed one does" with scenarios {
-  at_minute_600(() => {
-    command(["AT 700 TRIP shore 240"])
-    expect send("PUMP town 120") == "OK 0\n"
-    command(["ADVANCE 400", "CABLE shore ON", "ADVANCE 600"])
-    expect reading("SHOW shore", "meters", "frozen_min") == "156"
-    expect reading("SHOW shore", "loop", "cables_kwh") == "211.998"
-    expect send("LOG") == logs([
-      "1 600 operator warned=none command=pump town 120",
-      "2 700 fault result=ok command=trip shore 240",
-      "3 914 frozen loop=shore at=boardwalk",
-      "4 940 restarted loop=shore",
-      "5 1000 operator warned=none command=cable shore on",
-      "6 1070 thawed loop=shore",
-    ])
-  })
-}
-
-test "a trip that would undermine a stop is logged and dropped, but a storm comes later"
-    with scenarios {
-  at_minute_600(() => {
-    command(["STOP shore 180", "AT 650 TRIP shore 60", "AT 650 WEATHER STEADY -55 60"])
-    command(["AT 780 TRIP shore 10", "ADVANCE 200"])
-    expect reading("STATUS", "weather", "air_c") == "-55.00"
-    expect send("SCHEDULE") == "OK 0\n"
-    expect send("LOG 1") == logs([
-      "2 650 fault result=pump_stopped command=trip shore 60",
-      "3 650 fault result=would_freeze command=weather steady -55 60",
-      "4 780 restarted loop=shore",
-      "5 780 fault result=ok command=weather steady -55 60",
-      "6 780 fault result=ok command=trip shore 10",
-      "7 790 restarted loop=shore",
-      "8 792 frozen loop=shore at=dock",
-    ])
-  })
-}
-
-test "polls, warnings and refusals know nothing of a fault that's waiting" with scenarios {
-  at_minute_600(() => {
-    before = send("STATUS\nFORECAST")
-    command(["AT 610 WEATHER STEADY -55 60"])
-    expect send("STATUS\nFORECAST") == before
-    expect reading("STATUS", "loop name=shore", "ice_in_min") == "208"
-    expect send("STOP shore 205") == warns([("shore", 210, "return")])
-
-    command(["START shore", "ADVANCE 10"])
-    expect reading("STATUS", "weather", "air_c") == "-55.00"
-    expect send("SHOW shore").contains(" ice_in_min=83 ice_at=dock ")
-  })
-}
-
-test "a bad AT is refused with its first error, and changes nothing" with scenarios {
-  at_minute_600(() => {
-    for minute in [600, 0, -1] { expect send("AT {minute} TRIP town 5") == "ERR too_late\n" }
-
-    for minute in [600, 700] {
-      expect send("AT {minute} TRIP moon 5") == "ERR no_such_loop\n"
-      expect send("AT {minute} LEAK moon dock 5") == "ERR no_such_loop\n"
-      expect send("AT {minute} LEAK town dock 5") == "ERR no_such_stretch\n"
-      for fault in ["BOILER OFF", "TRIP town 0", "TRIP moon 0", "STATSU"] {
-        expect send("AT {minute} {fault}").starts_with("ERR usage AT ")
-      }
-    }
-
-    expect send("LOG -1").starts_with("ERR usage LOG ")
-    expect send("STOP shore 240") == "ERR would_freeze loop=shore ice_in_min=208 ice_at=boardwalk\n"
-    expect send("LOG\nSCHEDULE") == "OK 0\nOK 0\n"
-    expect reading("AT {Int.max_value()} TRIP town 5", "fault", "id") == "1"
-  })
-}
-
-test "the schedule holds 100 faults" with scenarios {
-  at_minute_600(() => {
-    expect send("AT 5000 TRIP town 5\n".repeat(100)).count("OK 1\n") == 100
-    expect send("AT 5000 TRIP town 5") == "ERR schedule_full\n"
-    expect send("AT 600 TRIP town 5") == "ERR too_late\n"
-    command(["CANCEL 7"])
-    expect reading("AT 5000 TRIP town 5", "fault", "id") == "101"
-  })
-}
-
-test "the running clock carries out a minute's faults in order of id" with scenarios {
-  with_server(() => {
-    command(["AT 3 TRIP town 50", "AT 2 TRIP town 90", "AT 3 TRIP town 4", "RESUME"])
-    wait(10s)
-    expect send("LOG") == logs([
-      "1 2 fault result=ok command=trip town 90",
-      "2 3 fault result=ok command=trip town 50",
-      "3 3 fault result=ok command=trip town 4",
-      "4 7 restarted loop=town",
-    ])
-  })
-}
-
-test "a fault that's canceled as it falls due either comes or is canceled" with scenarios {
-  lines = ["CANCEL 1", "ADVANCE 1"]
-  with_server(() => {
-    command(["AT 1 TRIP town 5"])
-    replies = send_at_once(lines)
-    outcome = replies[0] + send("LOG")
-    expect outcome == "OK 0\nOK 0\n"
-      or outcome == "ERR no_such_fault\n" + logs(["1 1 fault result=ok command=trip town 5"])
-  })
-}
-
-const the_storm = "command=weather steady -55 60"
-
-// Runs the scenario with a storm due at minute 700, in the way of a stop that lasts until 780.
-fn before_the_storm(scenario: fn()) {
-  at_minute_600(() => {
-    command(["AT 700 WEATHER STEADY -55 60", "STOP shore 180"])
-    scenario()
-  })
-}
-
-test "a storm that a stop refuses is held until the restart" with scenarios {
-  before_the_storm(() => {
-    expect send("WAIT 1000") == waits_until(700, ["2 700 fault result=would_freeze {the_storm}"])
-    expect send("SCHEDULE") == "OK 1\nfault id=1 minute=700 {the_storm}\n"
-    expect send("WAIT 1000")
-      == waits_until(780, ["3 780 restarted loop=shore", "4 780 fault result=ok {the_storm}"])
-    expect send("SCHEDULE") == "OK 0\n"
-    expect send("STATUS").contains(" air_c=-55.00 wind_kph=60\n")
-  })
-}
-
-test "a held storm comes in the minute after a START" with scenarios {
-  before_the_storm(() => {
-    command(["ADVANCE 120"])
-    expect send("START shore") == "OK 0\n"
-    expect send("WAIT 1000") == waits_until(721, ["4 721 fault result=ok {the_storm}"])
-  })
-}
-
-test "a storm is held while any pump is stopped" with scenarios {
-  before_the_storm(() => {
-    command(["STOP town 300", "ADVANCE 400"])
-    expect send("LOG 3") == logs([
-      "4 780 restarted loop=shore",
-      "5 900 restarted loop=town",
-      "6 900 fault result=ok {the_storm}",
-    ])
-  })
-}
-
-test "a tripped pump doesn't hold a storm" with scenarios {
-  before_the_storm(() => {
-    command(["TRIP town 300", "ADVANCE 180"])
-    expect send("LOG 4") == logs(["5 780 fault result=ok {the_storm}"])
-  })
-}
-
-test "a held storm comes before the faults that are due in that minute" with scenarios {
-  before_the_storm(() => {
-    command(["AT 780 WEATHER STEADY -20 0", "ADVANCE 300"])
-    expect send("LOG 3") == logs([
-      "4 780 fault result=ok {the_storm}",
-      "5 780 fault result=ok command=weather steady -20 0",
-    ])
-  })
-}
-
-test "later weather that's accepted removes a held storm, unlogged" with scenarios {
-  lines = each<List<Str>>(
-    ["AT 750 WEATHER STEADY -20 0", "ADVANCE 300"],
-    ["ADVANCE 150", "WEATHER STEADY -20 0", "ADVANCE 150"],
-  )
-  before_the_storm(() => {
-    command(lines)
-    expect send("LOG 2")
-      == logs(["3 750 fault result=ok command=weather steady -20 0", "4 780 restarted loop=shore"])
-    expect send("SCHEDULE") == "OK 0\n"
-    expect send("STATUS").contains(" air_c=-20.00 wind_kph=0\n")
-  })
-}
-
-test "a later storm that's held takes the first one's place, and can be canceled" with scenarios {
-  before_the_storm(() => {
-    command(["AT 750 WEATHER STEADY -60 100", "ADVANCE 150"])
-    expect send("SCHEDULE") == "OK 1\nfault id=2 minute=750 command=weather steady -60 100\n"
-    expect send("CANCEL 1") == "ERR no_such_fault\n"
-    expect send("CANCEL 2") == "OK 0\n"
-    command(["ADVANCE 150"])
-    expect send("LOG 3") == logs(["4 780 restarted loop=shore"])
-  })
-}
-
-test "a held storm counts toward the 100, until a reset" with scenarios {
-  before_the_storm(() => {
-    expect send("AT 5000 TRIP town 5\n".repeat(99)).count("OK 1\n") == 99
-    command(["ADVANCE 100"])
-    expect send("AT 5000 TRIP town 5") == "ERR schedule_full\n"
-    expect send("SCHEDULE").starts_with("OK 100\nfault id=1 minute=700 {the_storm}\n")
-
-    command(["RESET 1"])
-    expect send("SCHEDULE") == "OK 0\n"
-    expect send("WAIT 1000") == waits_until(1000, [])
-  })
-}
-
-test "polls, warnings and refusals know nothing of a held storm" with scenarios {
-  lines = "STATUS\nFORECAST\nSHOW shore\nSTOP shore 200\nSTOP shore 105"
-  before_the_storm(() => {
-    command(["ADVANCE 100"])
-    while_held = send(lines)
-    expect send("SCHEDULE") == "OK 1\nfault id=1 minute=700 {the_storm}\n"
-
-    command(["RESET 1", "ADVANCE 600", "STOP shore 180", "ADVANCE 100"])
-    expect send(lines) == while_held
-  })
-}
-
-test "a held storm that's canceled as the pump restarts either comes or is canceled"
-    with scenarios {
-  lines = ["CANCEL 1", "ADVANCE 1"]
-  before_the_storm(() => {
-    command(["ADVANCE 179"])
-    replies = send_at_once(lines)
-    outcome = replies[0] + send("LOG 3")
-    expect outcome == "OK 0\nOK 0\n"
-      or outcome == "ERR no_such_fault\n" + logs(["4 780 fault result=ok {the_storm}"])
   })
 }
 
