@@ -1,4 +1,4 @@
-// Scheduled faults, and RESET, which starts an exercise again.
+// Faults that AT schedules, and CANCEL removes.
 import server/scenarios { wait }
 import ./helpers { at_minute_600, command, logs, reading, send, send_at_once, warns, with_server }
 
@@ -115,29 +115,5 @@ test "a fault that's canceled as it falls due either comes or is canceled" with 
     outcome = replies[0] + send("LOG")
     expect outcome == "OK 0\nOK 0\n"
       or outcome == "ERR no_such_fault\n" + logs(["1 1 fault result=ok command=trip town 5"])
-  })
-}
-
-test "a reset starts the exercise again" with scenarios {
-  with_server(() => {
-    fresh = send("STATUS") + send("SHOW town")
-    command(["LEAK town feed 5", "BOILER OFF", "WEATHER SEED 9", "ADVANCE 900", "RESET 1"])
-    expect send("STATUS") + send("SHOW town") == fresh
-  })
-}
-
-test "a reset leaves the clock paused or running, and takes its seed" with scenarios {
-  (line, state) = each(("PAUSE", "paused"), ("RESUME", "running"))
-  with_server(() => {
-    first_year = send("FORECAST")
-    command(["WEATHER SEED 7"])
-    seventh_year = send("FORECAST")
-    expect seventh_year != first_year
-
-    command(["WEATHER SEED 1", line, "RESET 7"])
-    expect reading("STATUS", "clock", "state") == state
-    expect send("FORECAST") == seventh_year
-    wait(10s)
-    expect (reading("STATUS", "clock", "minute") == "0") == (state == "paused")
   })
 }
