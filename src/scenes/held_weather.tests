@@ -61,6 +61,14 @@ test "a storm is held while any pump is stopped" with scenarios {
   })
 }
 
+test "a stop that begins in the minute of a START keeps the storm held" with scenarios {
+  before_the_storm(() => {
+    command(["ADVANCE 120", "START shore", "STOP town 30"])
+    expect send("WAIT 1000")
+      == waits_until(750, ["5 750 restarted loop=town", "6 750 fault result=ok {the_storm}"])
+  })
+}
+
 test "a tripped pump doesn't hold a storm" with scenarios {
   before_the_storm(() => {
     command(["TRIP town 300", "ADVANCE 180"])
@@ -100,6 +108,19 @@ test "a later storm that's held takes the first one's place, and can be canceled
     expect send("CANCEL 2") == "OK 0\n"
     command(["ADVANCE 150"])
     expect send("LOG 3") == logs(["4 780 restarted loop=shore"])
+  })
+}
+
+test "typed weather that's refused leaves a held storm, which freezes the loop after its restart"
+    with scenarios {
+  before_the_storm(() => {
+    command(["ADVANCE 110"])
+    expect send("WEATHER STEADY -60 100")
+      == "ERR would_freeze loop=shore ice_in_min=29 ice_at=dock\n"
+    expect send("SCHEDULE") == "OK 1\nfault id=1 minute=700 {the_storm}\n"
+    expect send("WAIT 1000")
+      == waits_until(780, ["3 780 restarted loop=shore", "4 780 fault result=ok {the_storm}"])
+    expect send("WAIT 1000") == waits_until(795, ["5 795 frozen loop=shore at=return"])
   })
 }
 

@@ -1,6 +1,8 @@
 // Pumps that are stopped or tripped, and the leaks that a stop mends.
 import server/scenarios
-import ./helpers { command, reading, send, send_as, send_at_once, with_server }
+import ./helpers {
+  at_minute_600, command, reading, send, send_as, send_at_once, waits_until, with_server,
+}
 
 test "a stop that's too long is refused with the estimate, and a shorter one runs" with scenarios {
   with_server(() => {
@@ -13,6 +15,18 @@ test "a stop that's too long is refused with the estimate, and a shorter one run
     expect send("SHOW ridge").contains("pump=stopped restart_in_min=40 pump_lpm=120 water=still")
     command([each("START ridge", "ADVANCE 40")])
     expect send("SHOW ridge").contains("pump=running restart_in_min=none")
+  })
+}
+
+test "a frozen loop loses nothing to a leak, and can be started but not stopped" with scenarios {
+  at_minute_600(() => {
+    command(["TRIP shore 208", "ADVANCE 208", "LEAK shore feed 50", "ADVANCE 100"])
+    expect reading("SHOW shore", "loop", "pump") == "running"
+    expect reading("SHOW shore", "loop", "water") == "frozen"
+    expect send("SHOW shore").lines()[2]
+      == "meters entered_l=72000.000 drawn_l=1976.400 leaked_l=0.000 returned_l=70023.600 frozen_min=100"
+    expect send("STOP shore 1") == "ERR would_freeze loop=shore ice_in_min=0 ice_at=feed\n"
+    expect send("START shore") == "OK 0\n"
   })
 }
 
@@ -102,5 +116,15 @@ test "the crew mends all of a loop's leaks during a stop, and none during a trip
     expect reading("SHOW town", "stretch name=clinic", "repair_min") == "100"
     expect reading("SHOW town", "meters", "leaked_l") == "0.000"
     expect reading("SHOW ridge", "stretch name=feed", "repair_min") == "180"
+  })
+}
+
+test "each of a loop's leaks is mended once it has had its own three hours" with scenarios {
+  at_minute_600(() => {
+    command(["LEAK shore dock 5", "STOP shore 100", "ADVANCE 100"])
+    command(["LEAK shore feed 5", "CABLE shore ON", "STOP shore 180"])
+    expect send("WAIT 1000") == waits_until(780, ["7 780 mended loop=shore at=dock"])
+    expect send("WAIT 1000")
+      == waits_until(880, ["8 880 mended loop=shore at=feed", "9 880 restarted loop=shore"])
   })
 }

@@ -57,6 +57,18 @@ test "a timer that leaves a loop to freeze brings a warning, which comes true" w
   })
 }
 
+test "the shortest timer that a stop allows brings a warning for the minute after its restart"
+    with scenarios {
+  at_minute_600(() => {
+    command(["CABLE shore ON", "STOP shore 600"])
+    expect send("CABLE shore ON 305")
+      == "ERR would_freeze loop=shore ice_in_min=600 ice_at=boardwalk\n"
+    expect send("CABLE shore ON 306") == warns([("shore", 601, "boardwalk")])
+    expect send("WAIT 1000") == waits_until(1200, ["4 1200 restarted loop=shore"])
+    expect send("WAIT 1000") == waits_until(1201, ["5 1201 frozen loop=shore at=boardwalk"])
+  })
+}
+
 // Ridge's airstrip and return freeze in the same minute.
 test "switching the boiler off warns of every loop each time, and changes nothing else"
     with scenarios {
@@ -127,6 +139,15 @@ test "one loop's stop doesn't lengthen another's day" with scenarios {
     expect reading("STATUS", "loop name=shore", "water") == "moving"
     command(["ADVANCE 1"])
     expect reading("STATUS", "loop name=shore", "water") == "frozen"
+  })
+}
+
+test "a timer doesn't lengthen the day, so a freeze after a long one isn't warned of"
+    with scenarios {
+  at_minute_600(() => {
+    expect send("CABLE shore ON 1440") == "OK 0\n"
+    expect send("PUMP shore 10") == "OK 0\n"
+    expect send("WAIT 10080") == waits_until(2304, ["3 2304 frozen loop=shore at=boardwalk"])
   })
 }
 
