@@ -115,8 +115,8 @@ fn Simulator.pass_minute(edit self) {
   spec due = promises.faults_due(ran, old @schedule)
   claim identical(@plant, promises.after_typing(ran, due))
   claim identical(
-    @schedule.waiting,
-    (old @schedule.waiting).filter(each => each.minute != @plant.now),
+    @schedule.upcoming,
+    (old @schedule.upcoming).filter(each => each.minute != @plant.now),
   )
 
   // No weather is lost to a stop, unless later weather takes its place.
@@ -148,7 +148,7 @@ fn Simulator.pass_minute(edit self) {
 }
 
 fn carry_out(due: [Scheduled], edit plant: Plant, edit schedule: Schedule, edit log: EventLog) {
-  proved require schedule.waiting.size + due.size <= 100
+  proved require schedule.upcoming.size + due.size <= 100
   claim identical(plant, promises.after_typing(old plant, due))
   claim if promises.latest_weather(due) is some(latest) {
     if promises.weather_of(latest.fault) returns some(weather) {
@@ -158,7 +158,7 @@ fn carry_out(due: [Scheduled], edit plant: Plant, edit schedule: Schedule, edit 
     identical(schedule.held, old schedule.held)
   }
 
-  claim identical(schedule.waiting, old schedule.waiting)
+  claim identical(schedule.upcoming, old schedule.upcoming)
     and schedule.last_id == old schedule.last_id
   claim plant.has_same_ice_and_stops(old plant) and plant.keeps_timers(old plant)
   claim log.continues(old log, plant.now) and log.count == old log.count + due.size
@@ -181,10 +181,10 @@ fn carry_out(due: [Scheduled], edit plant: Plant, edit schedule: Schedule, edit 
 }
 
 fn inflict_or_hold(due: Scheduled, edit plant: Plant, edit schedule: Schedule) -> Refusal? {
-  proved require schedule.waiting.size < 100
+  proved require schedule.upcoming.size < 100
   claim identical(plant, faults.typed(old plant, due.fault))
   claim plant.has_same_ice_and_stops(old plant) and plant.keeps_timers(old plant)
-  claim identical(schedule.waiting, old schedule.waiting)
+  claim identical(schedule.upcoming, old schedule.upcoming)
     and schedule.last_id == old schedule.last_id
   claim if promises.weather_of(due.fault) is some(weather) {
     promises.has_come_or_is_held(due, weather, plant, schedule.held)

@@ -372,7 +372,7 @@ test "storms that meet stops come just as if they were typed again by hand" (
         outcome = by_hand.type_in(weather_for(sky), "typed")
         if outcome == "ok" { by_hand.note("fault result=ok command=typed") }
       }
-      some(:cancel_first) => if simulator.schedule.in_order_due().first() is some(first) {
+      some(:cancel_first) => if simulator.schedule.waiting().first() is some(first) {
         _ = simulator.run(:cancel(first.id), "")
         by_hand.to_type.retain(each => each.2 != first.words)
         if by_hand.to_retype?.2 == first.words { by_hand.to_retype = none }
@@ -382,7 +382,7 @@ test "storms that meet stops come just as if they were typed again by hand" (
 
     expect simulator.plant == by_hand.typed_into.plant
     expect simulator.log.latest.map(event => event.line(simulator.plant)) == by_hand.notes
-    expect simulator.schedule.in_order_due().map(each => (Int(each.minute), each.words))
+    expect simulator.schedule.waiting().map(each => (Int(each.minute), each.words))
       == by_hand.still_to_type()
   }
 }

@@ -24,7 +24,7 @@ pub fn answer(simulator: Simulator, poll: Poll) -> List<Text> {
     }
     :forecast => forecast(plant)
     :log(number) => simulator.log.since(number).map(event => event.line(plant))
-    :schedule => simulator.schedule.in_order_due().map(waiting => waiting.line())
+    :schedule => simulator.schedule.waiting().map(waiting => waiting.line())
   }
 }
 

@@ -29,8 +29,8 @@ pub spec fn is_accepted(command: Command, plant: Plant, schedule: Schedule) -> B
     :fault(fault) => is_fault_accepted(fault, plant)
     :at(minute, fault, _) => has_places(fault, plant)
       and minute > plant.now
-      and schedule.waiting.size < if schedule.held is none { 100 } else { 99 }
-    :cancel(id) => schedule.held?.id == id or any each in schedule.waiting { each.id == id }
+      and schedule.upcoming.size < if schedule.held is none { 100 } else { 99 }
+    :cancel(id) => schedule.held?.id == id or any each in schedule.upcoming { each.id == id }
     :boiler(_) | :advance(_) | :wait(_) | :pause | :resume | :reset(_) => true
   }
 }
@@ -88,17 +88,17 @@ pub spec fn only_runs(before: Plant, after: Plant, schedule: Schedule) -> Bool {
 pub spec fn is_schedule_done(command: Command, before: Schedule, after: Schedule) -> Bool {
   match command {
     :at(minute, fault, words) => {
-      after.waiting.last() is some(added)
+      after.upcoming.last() is some(added)
         and added.id == after.last_id == before.last_id + 1
         and added.minute == minute
         and identical(added.fault, fault)
         and added.words == words
-        and identical(after.waiting, before.waiting + [added])
+        and identical(after.upcoming, before.upcoming + [added])
         and identical(after.held, before.held)
     }
     :cancel(id) => {
       after.last_id == before.last_id
-        and identical(after.waiting, before.waiting.filter(each => each.id != id))
+        and identical(after.upcoming, before.upcoming.filter(each => each.id != id))
         and if before.held?.id == id {
           after.held is none
         } else {
@@ -107,10 +107,10 @@ pub spec fn is_schedule_done(command: Command, before: Schedule, after: Schedule
     }
     :fault(:steady_weather(_) | :made_up_weather(_)) => {
       after.last_id == before.last_id
-        and identical(after.waiting, before.waiting)
+        and identical(after.upcoming, before.upcoming)
         and after.held is none
     }
-    :reset(_) => after.last_id == 0 and after.waiting.is_empty() and after.held is none
+    :reset(_) => after.last_id == 0 and after.upcoming.is_empty() and after.held is none
     :advance(_) | :wait(_) => after.last_id == before.last_id
     else => identical(after, before)
   }
@@ -140,7 +140,7 @@ pub spec fn is_logged(
 // The faults to carry out once the plant has reached a minute: the held weather if no pump is
 // stopped, and then that minute's own, in order of id.
 pub spec fn faults_due(plant: Plant, schedule: Schedule) -> [Scheduled] {
-  own = schedule.waiting.filter(each => each.minute == plant.now)
+  own = schedule.upcoming.filter(each => each.minute == plant.now)
   if schedule.held is some(storm) and not is_any_stopped(plant) { [storm] + own } else { own }
 }
 

@@ -1,5 +1,5 @@
-// The faults that are waiting for their minute, or for a stop to end. They're kept apart from the
-// plant, so nothing that predicts the plant can know of them.
+// The waiting faults: those that are upcoming, and any weather that's held until no pump is
+// stopped. They're kept apart from the plant, so nothing that predicts the plant can know of them.
 import ./calendar { Minute }
 import ./faults { Fault }
 import ./refusal { Refusal }
@@ -13,65 +13,66 @@ pub fn Scheduled.line(self) -> Text { "fault id={@id} minute={@minute} command={
 
 pub type Schedule {
   pub readonly last_id: Size = 0,
-  pub readonly waiting: List<Scheduled> = [],  // for their minute, in order of id
-  pub readonly held: Scheduled? = none,        // weather that a stop refused in its minute
+  pub readonly upcoming: List<Scheduled> = [],  // faults for later minutes, in order of id
+  pub readonly held: Scheduled? = none,         // weather that a stop refused in its minute
 }
-  claim @size() <= 100
+  claim @waiting_count() <= 100
   claim if @held is some(storm) { storm.fault.is_weather() }
   // No id is used twice.
-  claim every each in @waiting { 1 <= each.id <= @last_id }
-  claim every i in 0..@waiting.size {
-    every j in 0..i { @waiting[j].id < @waiting[i].id }
+  claim every each in @upcoming { 1 <= each.id <= @last_id }
+  claim every i in 0..@upcoming.size {
+    every j in 0..i { @upcoming[j].id < @upcoming[i].id }
   }
 
 pub spec fn Schedule.has_none_due_by(self, minute: Int) -> Bool {
-  every each in @waiting { each.minute > minute }
+  every each in @upcoming { each.minute > minute }
 }
 
 pub fn Schedule.new() -> Schedule { Schedule {} }
 
-pub fn Schedule.size(self) -> Int {
-  @waiting.size + if @held is none { 0 } else { 1 }
+// All the waiting faults, by minute and then id. Held weather's minute has passed, so it's first.
+pub fn Schedule.waiting(self) -> List<Scheduled> {
+  in_order = @upcoming.sorted_by(each => (each.minute, each.id))
+  if @held is some(storm) { [storm] + in_order } else { in_order }
+}
+
+pub fn Schedule.waiting_count(self) -> Int {
+  @upcoming.size + if @held is none { 0 } else { 1 }
 }
 
 pub fn Schedule.add(edit self, now: Minute, minute: Int, fault: Fault, words: Str) -> Scheduled
     fails Refusal {
   if minute <= now { fail Refusal.too_late }
-  if @size() >= max_waiting { fail Refusal.schedule_full }
+  if @waiting_count() >= max_waiting { fail Refusal.schedule_full }
   @last_id += 1
   added = Scheduled { id: @last_id, minute, fault, words }
-  @waiting.push(added)
+  @upcoming.push(added)
   added
 }
 
 pub fn Schedule.cancel(edit self, id: Int) fails Refusal {
   if @held?.id == id {
     @held = none
-  } else if not @waiting.any(each => each.id == id) {
+  } else if not @upcoming.any(each => each.id == id) {
     fail Refusal.no_such_fault
   }
 
-  @waiting.retain(each => each.id != id)
+  @upcoming.retain(each => each.id != id)
 }
 
 // Removes the faults to carry out in that minute, and returns them in order: the held weather if no
 // pump is stopped, and then that minute's own, by id.
 pub fn Schedule.take_due(edit self, now: Minute, has_stopped_pump: Bool) -> List<Scheduled> {
-  due = @waiting.filter(each => each.minute == now)
-  @waiting.retain(each => each.minute != now)
+  due = @upcoming.filter(each => each.minute == now)
+  @upcoming.retain(each => each.minute != now)
   if not has_stopped_pump and @held.take() is some(storm) { [storm] + due } else { due }
 }
 
 // Puts back weather that fell due and was refused. It replaces any that was held.
 pub fn Schedule.hold(edit self, storm: Scheduled) {
-  proved require storm.fault.is_weather(), @waiting.size < max_waiting
+  proved require storm.fault.is_weather(), @upcoming.size < max_waiting
 
   @held = storm
 }
 
 pub fn Schedule.drop_held(edit self) { @held = none }
-
-pub fn Schedule.in_order_due(self) -> List<Scheduled> {
-  to_come = @waiting.sorted_by(each => (each.minute, each.id))
-  if @held is some(storm) { [storm] + to_come } else { to_come }
-}
