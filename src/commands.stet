@@ -12,6 +12,7 @@ import ./refusal { Refusal }
 import ./schedule { Schedule, Scheduled }
 import ./warnings
 import ./weather { Weather }
+import ./passing
 
 pub shared port Shared = SharedState<Simulator>
 
@@ -67,10 +68,10 @@ fn Simulator.after_a_minute(self) -> Simulator {
 // those minutes.
 spec fn Simulator.follows(self, before: Simulator) -> Bool {
   identical(self, before.after_minutes(@plant.now - before.plant.now))
-    and promises.only_runs(before.plant, @plant, before.schedule)
+    and passing.only_runs(before.plant, @plant, before.schedule)
     and @plant.honors_stops(before.plant)
     and @plant.keeps_timers(before.plant)
-    and if promises.is_quiet_until(@plant.now, before.plant, before.schedule) {
+    and if passing.is_quiet_until(@plant.now, before.plant, before.schedule) {
       identical(@schedule, before.schedule)
     }
 }
@@ -112,23 +113,23 @@ fn Simulator.pass_minute(edit self) {
 
   // The plant runs for a minute, and then is as if that minute's faults were typed in order.
   spec ran = (old @plant).after_minutes(1)
-  spec due = promises.faults_due(ran, old @schedule)
-  claim identical(@plant, promises.after_typing(ran, due))
+  spec due = passing.faults_due(ran, old @schedule)
+  claim identical(@plant, passing.after_typing(ran, due))
   claim identical(
     @schedule.upcoming,
     (old @schedule.upcoming).filter(each => each.minute != @plant.now),
   )
 
   // No weather is lost to a stop, unless later weather takes its place.
-  claim if promises.latest_weather(due) is some(latest) {
-    if promises.weather_of(latest.fault) returns some(weather) {
-      promises.has_come_or_is_held(latest, weather, @plant, @schedule.held)
+  claim if passing.latest_weather(due) is some(latest) {
+    if passing.weather_of(latest.fault) returns some(weather) {
+      passing.has_come_or_is_held(latest, weather, @plant, @schedule.held)
     }
   } else {
     identical(@schedule.held, old @schedule.held)
   }
 
-  claim if promises.is_quiet_until(@plant.now, old @plant, old @schedule) {
+  claim if passing.is_quiet_until(@plant.now, old @plant, old @schedule) {
     identical(@plant, (old @plant).after_minutes(1))
       and identical(@plant.weather, old @plant.weather)
       and identical(@schedule, old @schedule)
@@ -149,10 +150,10 @@ fn Simulator.pass_minute(edit self) {
 
 fn carry_out(due: [Scheduled], edit plant: Plant, edit schedule: Schedule, edit log: EventLog) {
   proved require schedule.upcoming.size + due.size <= 100
-  claim identical(plant, promises.after_typing(old plant, due))
-  claim if promises.latest_weather(due) is some(latest) {
-    if promises.weather_of(latest.fault) returns some(weather) {
-      promises.has_come_or_is_held(latest, weather, plant, schedule.held)
+  claim identical(plant, passing.after_typing(old plant, due))
+  claim if passing.latest_weather(due) is some(latest) {
+    if passing.weather_of(latest.fault) returns some(weather) {
+      passing.has_come_or_is_held(latest, weather, plant, schedule.held)
     }
   } else {
     identical(schedule.held, old schedule.held)
@@ -167,9 +168,9 @@ fn carry_out(due: [Scheduled], edit plant: Plant, edit schedule: Schedule, edit 
   }
 
   for at, each in due {
-    invariant if promises.latest_weather(due[..at]) is some(latest) {
-      if promises.weather_of(latest.fault) returns some(weather) {
-        promises.has_come_or_is_held(latest, weather, plant, schedule.held)
+    invariant if passing.latest_weather(due[..at]) is some(latest) {
+      if passing.weather_of(latest.fault) returns some(weather) {
+        passing.has_come_or_is_held(latest, weather, plant, schedule.held)
       }
     } else {
       identical(schedule.held, old schedule.held)
@@ -186,8 +187,8 @@ fn inflict_or_hold(due: Scheduled, edit plant: Plant, edit schedule: Schedule) -
   claim plant.has_same_ice_and_stops(old plant) and plant.keeps_timers(old plant)
   claim identical(schedule.upcoming, old schedule.upcoming)
     and schedule.last_id == old schedule.last_id
-  claim if promises.weather_of(due.fault) is some(weather) {
-    promises.has_come_or_is_held(due, weather, plant, schedule.held)
+  claim if passing.weather_of(due.fault) is some(weather) {
+    passing.has_come_or_is_held(due, weather, plant, schedule.held)
   }
 
   claim if not due.fault.is_weather() {

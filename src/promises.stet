@@ -1,6 +1,6 @@
 // What each command promises: when it's accepted, and all that it then changes. `Simulator.run` is
-// proved against this, so it follows README.md and NOTES.md, and calls none of the commands' code,
-// except to say that a scheduled fault is like a typed one.
+// proved against this, so it follows README.md and NOTES.md, and calls none of the commands' code.
+// What happens as time passes is in passing.stet.
 import ./cable { Cable }
 import ./events { EventLog }
 import ./faults { Fault }
@@ -10,6 +10,7 @@ import ./protocol { Command }
 import ./schedule { Schedule, Scheduled }
 import ./water_loop { WaterLoop }
 import ./weather { Weather }
+import ./passing
 
 pub spec fn is_accepted(command: Command, plant: Plant, schedule: Schedule) -> Bool {
   match command {
@@ -57,30 +58,12 @@ pub spec fn is_done(command: Command, before: Plant, after: Plant, schedule: Sch
         )
     }
     :fault(fault) => is_fault_done(fault, before, after)
-    :advance(minutes) => after.now == before.now + minutes and only_runs(before, after, schedule)
+    :advance(minutes) =>
+      after.now == before.now + minutes and passing.only_runs(before, after, schedule)
     :wait(minutes) =>
-      before.now < after.now <= before.now + minutes and only_runs(before, after, schedule)
+      before.now < after.now <= before.now + minutes and passing.only_runs(before, after, schedule)
     :at(_, _, _) | :cancel(_) | :pause | :resume => identical(after, before)
     :reset(seed) => identical(after, Plant.new(Weather.made_up(seed)))
-  }
-}
-
-// If nothing is typed, no fault falls due up to and including that minute. Held weather falls due
-// again when the last stop ends.
-pub spec fn is_quiet_until(minute: Int, plant: Plant, schedule: Schedule) -> Bool {
-  schedule.has_none_due_by(minute)
-    and (schedule.held is none
-      or any each in plant.loops { each.pump is :stopped(restart) and minute < restart })
-}
-
-// Until a fault falls due, the plant does nothing but run its minutes. `Simulator.pass_minute` says
-// what happens when one does.
-pub spec fn only_runs(before: Plant, after: Plant, schedule: Schedule) -> Bool {
-  if is_quiet_until(after.now, before, schedule) {
-    identical(after, before.after_minutes(after.now - before.now))
-      and identical(after.weather, before.weather)
-  } else {
-    true
   }
 }
 
@@ -137,52 +120,6 @@ pub spec fn is_logged(
     }
 }
 
-// The faults to carry out once the plant has reached a minute: the held weather if no pump is
-// stopped, and then that minute's own, in order of id.
-pub spec fn faults_due(plant: Plant, schedule: Schedule) -> [Scheduled] {
-  own = schedule.upcoming.filter(each => each.minute == plant.now)
-  if schedule.held is some(storm) and not is_any_stopped(plant) { [storm] + own } else { own }
-}
-
-// The weather that `latest` sets is in force, and nothing is held. Or else it would freeze a
-// stopped loop, and `latest` is what's held.
-pub spec fn has_come_or_is_held(
-  latest: Scheduled,
-  weather: Weather,
-  plant: Plant,
-  held: Scheduled?,
-) -> Bool {
-  storm = held else return identical(plant.weather, weather)
-  identical(storm, latest) and not are_stops_safe(plant, weather)
-}
-
-pub spec fn latest_weather(due: [Scheduled]) -> Scheduled? {
-  claim if result is some(latest) {
-    latest.fault.is_weather()
-  } else {
-    every each in due { not each.fault.is_weather() }
-  }
-
-  last = try due.last()
-  if last.fault is :leak(_, _, _) | :trip(_, _) { return latest_weather(due[..due.size - 1]) }
-  last
-}
-
-// Only claims call this. It isn't a spec, since a claim has to suppose that making a year returns.
-pub fn weather_of(fault: Fault) -> Weather? {
-  match fault {
-    :steady_weather(air) => Weather.steady(air)
-    :made_up_weather(seed) => Weather.made_up(seed)
-    :leak(_, _, _) | :trip(_, _) => none
-  }
-}
-
-// The plant once those faults have been typed, one after another.
-pub spec fn after_typing(plant: Plant, due: [Scheduled]) -> Plant {
-  last = due.last() else return plant
-  faults.typed(after_typing(plant, due[..due.size - 1]), last.fault)
-}
-
 pub spec fn has_places(fault: Fault, plant: Plant) -> Bool {
   match fault {
     :leak(name, stretch_name, _) => {
@@ -233,10 +170,6 @@ spec fn find(plant: Plant, name: Str) -> WaterLoop? { plant.loops[try plant.loop
 spec fn with_cables(found: WaterLoop, stretch_name: Text?, cable: Cable) -> WaterLoop? {
   name = stretch_name else return found.with_cables(none, cable)
   found.with_cables(try found.stretch_named(name), cable)
-}
-
-spec fn is_any_stopped(plant: Plant) -> Bool {
-  any each in plant.loops { each.pump is :stopped(_) }
 }
 
 pub spec fn are_stops_safe(plant: Plant, weather: Weather) -> Bool {
