@@ -121,13 +121,7 @@ fn Simulator.pass_minute(edit self) {
   )
 
   // No weather is lost to a stop, unless later weather takes its place.
-  claim if passing.latest_weather(due) is some(latest) {
-    if passing.weather_of(latest.fault) returns some(weather) {
-      passing.has_come_or_is_held(latest, weather, @plant, @schedule.held)
-    }
-  } else {
-    identical(@schedule.held, old @schedule.held)
-  }
+  claim passing.latest_weather_wins(due, @plant, old @schedule.held, @schedule.held)
 
   claim if passing.is_quiet_until(@plant.now, old @plant, old @schedule) {
     identical(@plant, (old @plant).after_minutes(1))
@@ -151,13 +145,7 @@ fn Simulator.pass_minute(edit self) {
 fn carry_out(due: [Scheduled], edit plant: Plant, edit schedule: Schedule, edit log: EventLog) {
   proved require schedule.upcoming.size + due.size <= 100
   claim identical(plant, passing.after_typing(old plant, due))
-  claim if passing.latest_weather(due) is some(latest) {
-    if passing.weather_of(latest.fault) returns some(weather) {
-      passing.has_come_or_is_held(latest, weather, plant, schedule.held)
-    }
-  } else {
-    identical(schedule.held, old schedule.held)
-  }
+  claim passing.latest_weather_wins(due, plant, old schedule.held, schedule.held)
 
   claim identical(schedule.upcoming, old schedule.upcoming)
     and schedule.last_id == old schedule.last_id
@@ -168,13 +156,7 @@ fn carry_out(due: [Scheduled], edit plant: Plant, edit schedule: Schedule, edit 
   }
 
   for at, each in due {
-    invariant if passing.latest_weather(due[..at]) is some(latest) {
-      if passing.weather_of(latest.fault) returns some(weather) {
-        passing.has_come_or_is_held(latest, weather, plant, schedule.held)
-      }
-    } else {
-      identical(schedule.held, old schedule.held)
-    }
+    invariant passing.latest_weather_wins(due[..at], plant, old schedule.held, schedule.held)
 
     refusal = inflict_or_hold(each, edit plant, edit schedule)
     log.record(plant.now, :fault(each.words, refusal))
@@ -198,13 +180,18 @@ fn inflict_or_hold(due: Scheduled, edit plant: Plant, edit schedule: Schedule) -
       }
   }
 
-  faults.inflict(edit plant, due.fault) catch refusal {
+  inflict_and_drop_held(due.fault, edit plant, edit schedule) catch refusal {
     if due.fault.is_weather() { schedule.hold(due) }
     return refusal
   }
 
-  if due.fault.is_weather() { schedule.drop_held() }
   none
+}
+
+// Weather that's accepted, whether it was typed or scheduled, removes any that's held.
+fn inflict_and_drop_held(fault: Fault, edit plant: Plant, edit schedule: Schedule) fails Refusal {
+  faults.inflict(edit plant, fault)
+  if fault.is_weather() { schedule.drop_held() }
 }
 
 // Returns the lines of the reply. `words` are how the command appears in the log.
@@ -251,8 +238,7 @@ pub fn Simulator.run(edit self, command: Command, words: Str) -> List<Text> {
       @plant.set_cables(index, only, cable)
     }
     :fault(fault) => {
-      faults.inflict(edit @plant, fault)
-      if fault.is_weather() { @schedule.drop_held() }
+      inflict_and_drop_held(fault, edit @plant, edit @schedule)
       @log.record(@plant.now, :fault(words, none))
     }
     :at(minute, fault, fault_words) => {

@@ -43,6 +43,20 @@ pub spec fn after_typing(plant: Plant, due: [Scheduled]) -> Plant {
   faults.typed(after_typing(plant, due[..due.size - 1]), last.fault)
 }
 
+// Once those faults have been tried, the latest weather among them has come or is held. If there's
+// none, what was held still is.
+pub spec fn latest_weather_wins(
+  due: [Scheduled],
+  plant: Plant,
+  was_held: Scheduled?,
+  held: Scheduled?,
+) -> Bool {
+  latest = latest_weather(due) else return identical(held, was_held)
+  if weather_of(latest.fault) returns some(weather) {
+    has_come_or_is_held(latest, weather, plant, held)
+  }
+}
+
 // The weather that `latest` sets is in force, and nothing is held. Or else it would freeze a
 // stopped loop, and `latest` is what's held.
 pub spec fn has_come_or_is_held(
@@ -55,7 +69,7 @@ pub spec fn has_come_or_is_held(
   identical(storm, latest) and not promises.are_stops_safe(plant, weather)
 }
 
-pub spec fn latest_weather(due: [Scheduled]) -> Scheduled? {
+spec fn latest_weather(due: [Scheduled]) -> Scheduled? {
   claim if result is some(latest) {
     latest.fault.is_weather()
   } else {
