@@ -172,12 +172,14 @@ test "a loop that has ice is warned of just its next freeze" (
   expect reply == [0, 1, 2].filter_map(index => warning_by_waiting(simulator.plant, index))
 }
 
+data PlannedFault { minute: Int, fault: Fault, words: Text }
+
 // An instructor who sits by the clock, types each fault when its minute comes, and writes down what
 // can be seen. This uses the simulator only to type into, and has no schedule or log but its own.
 type ByHand {
   typed_into: Simulator,
-  to_type: List<(Int, Fault, Text)> = [],
-  to_retype: (Int, Fault, Text)? = none,  // weather that was refused in its own minute
+  to_type: List<PlannedFault> = [],
+  to_retype: PlannedFault? = none,  // weather that was refused in its own minute
   notes: List<Text> = [],
 }
 
@@ -209,15 +211,15 @@ fn ByHand.sit_for_a_minute(edit self) {
   }
 
   stops = @typed_into.plant.loops.count(each => each.pump is :stopped(_))
-  if stops == 0 and @to_retype.take() is some((_, fault, words)) {
-    expect @type_in(fault, words) == "ok"
-    @note("fault result=ok command={words}")
+  if stops == 0 and @to_retype.take() is some(refused) {
+    expect @type_in(refused.fault, refused.words) == "ok"
+    @note("fault result=ok command={refused.words}")
   }
 
-  for (minute, fault, words) in @to_type.filter(each => each.0 == now) {
-    outcome = @type_in(fault, words)
-    @note("fault result={outcome} command={words}")
-    if outcome == "would_freeze" { @to_retype = (minute, fault, words) }
+  for planned in @to_type.filter(each => each.minute == now) {
+    outcome = @type_in(planned.fault, planned.words)
+    @note("fault result={outcome} command={planned.words}")
+    if outcome == "would_freeze" { @to_retype = planned }
   }
 }
 
@@ -228,11 +230,57 @@ fn ByHand.type_in(edit self, fault: Fault, words: Str) -> Text {
   "ok"
 }
 
-// The minute and the words of each fault that's still to be typed, in that order.
-fn ByHand.still_to_type(self) -> List<(Int, Text)> {
-  var left = @to_type.filter(each => each.0 > @typed_into.plant.now)
+// The faults that are still to be typed, in that order.
+fn ByHand.still_to_type(self) -> List<PlannedFault> {
+  var left = @to_type.filter(each => each.minute > @typed_into.plant.now)
   if @to_retype is some(refused) { left.push(refused) }
-  left.sorted_by(each => each.0).map(each => (each.0, each.2))
+  left.sorted_by(each => each.minute)
+}
+
+// One exercise that's run twice: with the simulator's schedule and log, and by hand.
+type BothWays { simulator: Simulator, by_hand: ByHand }
+
+fn BothWays.new(start: Simulator) -> BothWays {
+  BothWays { simulator: start, by_hand: ByHand { typed_into: start } }
+}
+
+// Each fault gets words of its own, to know it by.
+fn BothWays.schedule(edit self, minute: Int, fault: Fault) {
+  words = "fault {@by_hand.to_type.size}"
+  _ = @simulator.run(:at(minute, fault, words), "")
+  @by_hand.to_type.push(PlannedFault { minute, fault, words })
+}
+
+fn BothWays.cancel_first(edit self) {
+  first = @simulator.schedule.waiting().first() else return
+  _ = @simulator.run(:cancel(first.id), "")
+  @by_hand.to_type.retain(each => each.words != first.words)
+  if @by_hand.to_retype?.words == first.words { @by_hand.to_retype = none }
+}
+
+fn BothWays.type_in(edit self, fault: Fault) {
+  _ = @simulator.run(:fault(fault), "typed") catch _ {}
+  if @by_hand.type_in(fault, "typed") == "ok" { @by_hand.note("fault result=ok command=typed") }
+}
+
+// Lets that many minutes pass at most, and shows `watch` the plant after each.
+fn BothWays.pass(edit self, how: Passing, minutes: Span, watch: fn(Plant)) {
+  replied = @simulator.pass(how, minutes)
+  seen = @by_hand.notes.size
+  for _ in 0..minutes {
+    @by_hand.sit_for_a_minute()
+    watch(@by_hand.typed_into.plant)
+    if how is :wait and @by_hand.notes.size > seen { break }
+  }
+
+  if how is :wait { expect replied == @by_hand.notes[seen..] }
+}
+
+fn BothWays.expect_agreement(self) {
+  expect @simulator.plant == @by_hand.typed_into.plant
+  expect @simulator.log.latest.map(event => event.line(@simulator.plant)) == @by_hand.notes
+  expect @simulator.schedule.waiting().map(each => (Int(each.minute), each.words))
+    == @by_hand.still_to_type().map(each => (each.minute, each.words))
 }
 
 // Faults fall on the half hour, so that they often tie with each other and with restarts.
@@ -273,25 +321,14 @@ test "a scheduled exercise goes just as one that's typed and written down by han
   simulator.plant.stop_pump(Int(stopped), stop_length * 30) catch :would_freeze(_, _, _) {}
   restart = simulator.plant.loops[Int(stopped)].pump.restart() else 0
 
-  var by_hand = ByHand { typed_into: simulator }
-  for i, (half_hours, mishap) in mishaps {
-    by_hand.to_type.push((half_hours * 30, fault_for(mishap), "mishap {i}"))
-    _ = simulator.run(:at(half_hours * 30, fault_for(mishap), "mishap {i}"), "")
-  }
-
+  var exercise = BothWays.new(simulator)
+  for (half_hours, mishap) in mishaps { exercise.schedule(half_hours * 30, fault_for(mishap)) }
   for how in passings {
-    replied = simulator.pass(how, 100)
-    seen = by_hand.notes.size
-    for _ in 0..100 {
-      by_hand.sit_for_a_minute()
-      plant = by_hand.typed_into.plant
+    exercise.pass(how, 100, plant => {
       if plant.now <= restart { expect not plant.loops[Int(stopped)].is_frozen() }
-      if how is :wait and by_hand.notes.size > seen { break }
-    }
+    })
 
-    expect simulator.plant == by_hand.typed_into.plant
-    expect simulator.log.latest.map(event => event.line(simulator.plant)) == by_hand.notes
-    if how is :wait { expect replied == by_hand.notes[seen..] }
+    exercise.expect_agreement()
   }
 }
 
@@ -352,38 +389,21 @@ test "storms that meet stops come just as if they were typed again by hand" (
   rounds: [(Passing, Meddling?); 12],
 ) {
   set_time_limit(120s)
-  var simulator = stopped_in_a_lull()
-  var by_hand = ByHand { typed_into: simulator }
-  for i, (beat, sky) in skies {
-    by_hand.to_type.push((beat * 30, weather_for(sky), "sky {i}"))
-    _ = simulator.run(:at(beat * 30, weather_for(sky), "sky {i}"), "")
-  }
-
+  var exercise = BothWays.new(stopped_in_a_lull())
+  for (beat, sky) in skies { exercise.schedule(beat * 30, weather_for(sky)) }
   for (how, meddling) in rounds {
-    _ = simulator.pass(how, 30)
-    while by_hand.typed_into.plant.now < simulator.plant.now { by_hand.sit_for_a_minute() }
+    exercise.pass(how, 30, _ => {})
     match meddling {
       some(:pump(work)) => {
-        work_pump(edit simulator.plant, work)
-        work_pump(edit by_hand.typed_into.plant, work)
+        work_pump(edit exercise.simulator.plant, work)
+        work_pump(edit exercise.by_hand.typed_into.plant, work)
       }
-      some(:weather(sky)) => {
-        _ = simulator.run(:fault(weather_for(sky)), "typed") catch _ {}
-        outcome = by_hand.type_in(weather_for(sky), "typed")
-        if outcome == "ok" { by_hand.note("fault result=ok command=typed") }
-      }
-      some(:cancel_first) => if simulator.schedule.waiting().first() is some(first) {
-        _ = simulator.run(:cancel(first.id), "")
-        by_hand.to_type.retain(each => each.2 != first.words)
-        if by_hand.to_retype?.2 == first.words { by_hand.to_retype = none }
-      }
+      some(:weather(sky)) => exercise.type_in(weather_for(sky))
+      some(:cancel_first) => exercise.cancel_first()
       none => {}
     }
 
-    expect simulator.plant == by_hand.typed_into.plant
-    expect simulator.log.latest.map(event => event.line(simulator.plant)) == by_hand.notes
-    expect simulator.schedule.waiting().map(each => (Int(each.minute), each.words))
-      == by_hand.still_to_type()
+    exercise.expect_agreement()
   }
 }
 
