@@ -1,47 +1,27 @@
-// Random exercises, with every rule in NOTES.md checked after each command.
-import ./cable { Cable }
+// Random exercises, made of the steps in steps.tests. The first test checks the liters, the stops,
+// the blocking by ice, refusals and the estimate. The others compare the warnings, the schedule,
+// the log and the timers with slow models, which use none of the code for those.
 import ./calendar { Span }
 import ./events { Event }
 import ./freezing
+import ./steps {
+  AnyStep, HalfHours, Length, LoopName, Place, Sky, Step, command_for, fault_for, weather_for,
+}
 import ./tank { Setpoint }
-import ./water_loop { Flow, LeakRate, WaterLoop }
+import ./water_loop { Flow, WaterLoop }
 import ./weather { Air }
 
-// Every loop has these two stretches.
-type Place = feed | back
-type LoopName = town | ridge | shore
+type Passing = ticks | advance | wait
 
-type Step =
-  | pump(LoopName, Flow)
-  | stop(LoopName, Span)
-  | start(LoopName)
-  | boiler(Setpoint?)
-  | cables(LoopName, Place?, Cable)
-  | leak(LoopName, Place, LeakRate)
-  | trip(LoopName, Span)
-  | advance(u8)
-  | weather(Air)
-  | seed(Int)
-
-table stretch_name(place: Place) -> Str {
-  :feed => "feed"
-  :back => "return"
-}
-
-fn command_for(step: Step) -> Command {
-  match step {
-    :pump(which, flow) => :pump(which.name, flow)
-    :stop(which, minutes) => :stop(which.name, minutes)
-    :start(which) => :start(which.name)
-    :boiler(setpoint) => :boiler(setpoint)
-    :cables(which, none, cable) => :cables(which.name, none, cable)
-    :cables(which, some(place), cable) => :cables(which.name, stretch_name(place), cable)
-    :leak(which, place, rate) => :fault(:leak(which.name, stretch_name(place), rate))
-    :trip(which, minutes) => :fault(:trip(which.name, minutes))
-    :advance(minutes) => :advance(Int(minutes) + 1)
-    :weather(air) => :fault(:steady_weather(air))
-    :seed(seed) => :fault(:made_up_weather(seed))
+// Lets that many minutes pass at most, and returns the reply's events, if it has any.
+fn Simulator.pass(edit self, how: Passing, minutes: Span) -> List<Text> {
+  match how {
+    :ticks => for _ in 0..minutes { @tick() }
+    :advance => _ = @run(:advance(minutes), "")
+    :wait => return copy @run(:wait(minutes), "")[1..]
   }
+
+  []
 }
 
 fn expect_books_to_balance(plant: Plant) {
@@ -96,7 +76,7 @@ fn state_of(simulator: Simulator) -> (Plant, Schedule, Int, List<Event>, Bool) {
   )
 }
 
-test "no exercise breaks a rule" (air: Air, steps: [Step; 8], watched: LoopName) {
+test "no exercise breaks a rule" (air: Air, steps: [AnyStep; 8], watched: LoopName) {
   set_time_limit(120s)
   var simulator = Simulator { plant: Plant.new(Weather.steady(air)), is_paused: true }
   for step in steps {
@@ -137,7 +117,7 @@ fn warning_by_waiting(plant: Plant, index: Size) -> Text? {
 
 test "after any exercise, an operator is warned of just the ice that comes" (
   air: Air,
-  steps: [Step; 5],
+  steps: [AnyStep; 5],
   setpoint: Setpoint?,
 ) {
   set_time_limit(120s)
@@ -283,46 +263,24 @@ fn BothWays.expect_agreement(self) {
     == @by_hand.still_to_type().map(each => (each.minute, each.words))
 }
 
-// Faults fall on the half hour, so that they often tie with each other and with restarts.
-type HalfHours = Int where 1 <= it <= 16
-type Mishap = leak(LoopName, Place, LeakRate) | trip(LoopName, HalfHours) | weather(Air) | thaw
-type Passing = ticks | advance | wait
-
-fn fault_for(mishap: Mishap) -> Fault {
-  match mishap {
-    :leak(which, place, rate) => :leak(which.name, stretch_name(place), rate)
-    :trip(which, length) => :trip(which.name, length * 30)
-    :weather(air) => :steady_weather(air)
-    :thaw => :steady_weather(Air { temperature: 30_000_000, wind_kph: 100 })
-  }
-}
-
-// Lets that many minutes pass at most, and returns the reply's events, if it has any.
-fn Simulator.pass(edit self, how: Passing, minutes: Span) -> List<Text> {
-  match how {
-    :ticks => for _ in 0..minutes { @tick() }
-    :advance => _ = @run(:advance(minutes), "")
-    :wait => return copy @run(:wait(minutes), "")[1..]
-  }
-
-  []
-}
+// Among these, a loop often freezes and thaws again.
+type FaultStep = Step<HalfHours<16>> where it is :leak(_, _, _) | :trip(_, _) | :weather(_) | :thaw
 
 test "a scheduled exercise goes just as one that's typed and written down by hand" (
-  mishaps: [(HalfHours, Mishap); 8],
+  planned: [(HalfHours<16>, FaultStep); 8],
   stopped: LoopName,
-  stop_length: HalfHours,
+  stop_length: HalfHours<16>,
   passings: [Passing; 12],
 ) {
   set_time_limit(120s)
   cold = Weather.steady(Air { temperature: -45_000_000, wind_kph: 40 })
   var simulator = Simulator { plant: Plant.new(cold), is_paused: false }
   simulator.plant.spring_leak(Int(stopped), 0, 5)
-  simulator.plant.stop_pump(Int(stopped), stop_length * 30) catch :would_freeze(_, _, _) {}
+  simulator.plant.stop_pump(Int(stopped), stop_length.minutes()) catch :would_freeze(_, _, _) {}
   restart = simulator.plant.loops[Int(stopped)].pump.restart() else 0
 
   var exercise = BothWays.new(simulator)
-  for (half_hours, mishap) in mishaps { exercise.schedule(half_hours * 30, fault_for(mishap)) }
+  for (time, step) in planned { exercise.schedule(time.minutes(), fault_for(step)) }
   for how in passings {
     exercise.pass(how, 100, plant => {
       if plant.now <= restart { expect not plant.loops[Int(stopped)].is_frozen() }
@@ -332,24 +290,16 @@ test "a scheduled exercise goes just as one that's typed and written down by han
   }
 }
 
-type Sky = storm | gale | winter | lull
-type Beat = Int where 1 <= it <= 8  // Each is half an hour, as for the faults above.
-
-table weather_for(sky: Sky) -> Fault {
-  :storm  => :steady_weather(Air { temperature: -60_000_000, wind_kph: 100 })
-  :gale   => :steady_weather(Air { temperature: -55_000_000, wind_kph: 60 })
-  :winter => :made_up_weather(1)
-  :lull   => :steady_weather(Air { temperature: -10_000_000, wind_kph: 0 })
-}
-
-type PumpWork = stop(LoopName, Beat) | start(LoopName) | trip(LoopName, Beat)
+// These move the end of the last stop, which held weather waits for.
+type PumpStep = Step<HalfHours<8>> where it is :stop(_, _) | :start(_) | :trip(_, _)
 
 // This goes straight to the plant, since an operator's warnings are slow to find.
-fn work_pump(edit plant: Plant, work: PumpWork) {
-  match work {
-    :stop(which, length) => plant.stop_pump(Int(which), length * 30)
+fn work_pump(edit plant: Plant, step: PumpStep) {
+  match step {
+    :stop(which, length) => plant.stop_pump(Int(which), length.minutes())
     :start(which) => plant.start_pump(Int(which))
-    :trip(which, length) => plant.trip_pump(Int(which), length * 30)
+    :trip(which, length) => plant.trip_pump(Int(which), length.minutes())
+    else => panic("this step isn't for a pump")
   } catch _ {}
 }
 
@@ -361,19 +311,19 @@ fn stopped_in_a_lull() -> Simulator {
 }
 
 test "whatever a trainee does with the pumps, the latest scheduled weather comes in the end" (
-  skies: [(Beat, Sky); 3],
-  rounds: [(PumpWork, Passing); 6],
+  skies: [(HalfHours<8>, Sky); 3],
+  rounds: [(PumpStep, Passing); 6],
 ) {
   set_time_limit(120s)
   var worked = stopped_in_a_lull(), left_alone = copy worked
   left_alone.plant.start_pump(Int(LoopName.shore))
-  for (beat, sky) in skies {
-    _ = worked.run(:at(beat * 30, weather_for(sky), sky.name), "")
-    _ = left_alone.run(:at(beat * 30, weather_for(sky), sky.name), "")
+  for (time, sky) in skies {
+    _ = worked.run(:at(time.minutes(), weather_for(sky), sky.name), "")
+    _ = left_alone.run(:at(time.minutes(), weather_for(sky), sky.name), "")
   }
 
-  for (work, how) in rounds {
-    work_pump(edit worked.plant, work)
+  for (step, how) in rounds {
+    work_pump(edit worked.plant, step)
     _ = worked.pass(how, 30)
   }
 
@@ -382,25 +332,27 @@ test "whatever a trainee does with the pumps, the latest scheduled weather comes
   expect worked.plant.weather == left_alone.plant.weather
 }
 
-type Meddling = pump(PumpWork) | weather(Sky) | cancel_first
+// All that can delay, hasten or remove held weather. Don't make it optional, or nearly every step
+// that's drawn is `:cancel_first`.
+type StormStep = Step<HalfHours<8>>
+  where it is :stop(_, _) | :start(_) | :trip(_, _) | :sky(_) | :cancel_first
 
 test "storms that meet stops come just as if they were typed again by hand" (
-  skies: [(Beat, Sky); 4],
-  rounds: [(Passing, Meddling?); 12],
+  skies: [(HalfHours<8>, Sky); 4],
+  rounds: [(Passing, StormStep); 12],
 ) {
   set_time_limit(120s)
   var exercise = BothWays.new(stopped_in_a_lull())
-  for (beat, sky) in skies { exercise.schedule(beat * 30, weather_for(sky)) }
-  for (how, meddling) in rounds {
+  for (time, sky) in skies { exercise.schedule(time.minutes(), weather_for(sky)) }
+  for (how, step) in rounds {
     exercise.pass(how, 30, _ => {})
-    match meddling {
-      some(:pump(work)) => {
-        work_pump(edit exercise.simulator.plant, work)
-        work_pump(edit exercise.by_hand.typed_into.plant, work)
+    match step {
+      :sky(sky) => exercise.type_in(weather_for(sky))
+      :cancel_first => exercise.cancel_first()
+      else => {
+        work_pump(edit exercise.simulator.plant, step)
+        work_pump(edit exercise.by_hand.typed_into.plant, step)
       }
-      some(:weather(sky)) => exercise.type_in(weather_for(sky))
-      some(:cancel_first) => exercise.cancel_first()
-      none => {}
     }
 
     exercise.expect_agreement()
@@ -454,13 +406,14 @@ fn expect_same_but_for_timers(timed: Plant, by_hand: Plant) {
 
 test "timed cables heat and cost just as those that are switched off by hand" (
   air: Air,
-  rounds: [(LoopName, Place?, Delay, Step, Passing, Delay); 5],
+  rounds: [(LoopName, Place?, Delay, AnyStep, Passing, Delay); 5],
 ) {
   set_time_limit(120s)
   var simulator = Simulator { plant: Plant.new(Weather.steady(air)), is_paused: false }
   var by_hand = Timekeeper { typed_into: simulator }
   for (which, place, delay, step, how, minutes) in rounds {
-    for command in [command_for(:cables(which, place, :timed(delay))), command_for(step)] {
+    timer: AnyStep = :cables(which, place, :timed(delay))
+    for command in [command_for(timer), command_for(step)] {
       _ = simulator.run(command, "") catch _ { continue }
       if command is not :advance(_) { by_hand.type_in(command) }
     }
