@@ -30,7 +30,7 @@ data Outline { has_leak: List<Bool>, is_running: Bool, is_frozen: Bool }
 // Runs the plant for a minute, and returns what changed, loop by loop.
 pub fn watch_minute(edit plant: Plant) -> List<Change> {
   claim identical(plant, (old plant).after_minutes(1)) and plant.now == old plant.now + 1
-  claim plant.keeps_stops(old plant, none) and identical(plant.weather, old plant.weather)
+  claim plant.keeps_stops_then_runs(old plant, none) and identical(plant.weather, old plant.weather)
   claim plant.keeps_timers(old plant)
   claim every i, after in plant.loops {
     result.count(change => change.is_freeze_of(i)) == freezes_between((old plant).loops[i], after)

@@ -30,7 +30,7 @@ pub type Simulator {
   claim every i, each in @plant.loops {
     @log.freezes(i) == @log.thaws(i) + if each.is_frozen() { 1 } else { 0 }
   }
-  claim every method except [run] { @plant.honors_stops(old @plant) }
+  claim every method except [run] { @plant.keeps_stops_until_restart(old @plant, none) }
   claim every method except [run] { @plant.keeps_timers(old @plant) }
 
 pub fn Simulator.new(seed: Int, is_paused: Bool) -> Simulator {
@@ -69,7 +69,7 @@ fn Simulator.after_a_minute(self) -> Simulator {
 spec fn Simulator.follows(self, before: Simulator) -> Bool {
   identical(self, before.after_minutes(@plant.now - before.plant.now))
     and passing.only_runs(before.plant, @plant, before.schedule)
-    and @plant.honors_stops(before.plant)
+    and @plant.keeps_stops_until_restart(before.plant, none)
     and @plant.keeps_timers(before.plant)
     and if passing.is_quiet_until(@plant.now, before.plant, before.schedule) {
       identical(@schedule, before.schedule)
@@ -219,9 +219,10 @@ pub fn Simulator.run(edit self, command: Command, words: Str) -> List<Text> {
   // loop.
   claim match command {
     :reset(_) => true
-    :start(name) | :stop(name, _) => @plant.keeps_stops(old @plant, (old @plant).loop_named(name))
-    :advance(_) | :wait(_) => @plant.honors_stops(old @plant)
-    else => @plant.keeps_stops(old @plant, none)
+    :start(name) | :stop(name, _) =>
+      @plant.keeps_stops_then_runs(old @plant, (old @plant).loop_named(name))
+    :advance(_) | :wait(_) => @plant.keeps_stops_until_restart(old @plant, none)
+    else => @plant.keeps_stops_then_runs(old @plant, none)
   }
 
   // A timer counts the clock's minutes, and no other command or fault disturbs it.

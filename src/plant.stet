@@ -33,7 +33,7 @@ pub type Plant {
   // So the lake refills exactly what was drawn and leaked.
   claim @tank.refilled_ml == @loops.sum(each => each.meters.drawn + each.meters.leaked)
   // Only a start or another stop can end a stop before its restart.
-  claim every method except [start_pump, stop_pump] { @keeps_stops(old self, none) }
+  claim every method except [start_pump, stop_pump] { @keeps_stops_then_runs(old self, none) }
   // Only switching a cable can set, move or remove its timer.
   claim every method except [set_cables] { @keeps_timers(old self) }
 
@@ -46,21 +46,11 @@ pub spec fn Plant.keeps_timers(self, before: Plant) -> Bool {
   }
 }
 
-// Each stop in `before` still holds if its restart is to come, and has left no ice if that's now.
-// The loop at `other_than` is left out.
-pub spec fn Plant.keeps_stops(self, before: Plant, other_than: Size?) -> Bool {
+// Each stop in `before` still holds if its restart is to come, and has ended with no ice if that's
+// now. The pump may then have tripped at once. The loop at `other_than` is left out.
+pub spec fn Plant.keeps_stops_until_restart(self, before: Plant, other_than: Size?) -> Bool {
   @now >= before.now and @loops.size == before.loops.size and every i, each in @loops {
     if other_than != i and before.loops[i].pump is :stopped(restart) and @now <= restart {
-      not each.is_frozen()
-        and each.pump == if @now < restart { Pump.stopped(restart) } else { Pump.running }
-    }
-  }
-}
-
-// The same, except that a pump may have tripped in the minute that it restarted.
-pub spec fn Plant.honors_stops(self, before: Plant) -> Bool {
-  @now >= before.now and @loops.size == before.loops.size and every i, each in @loops {
-    if before.loops[i].pump is :stopped(restart) and @now <= restart {
       not each.is_frozen()
         and if @now < restart {
           each.pump == Pump.stopped(restart)
@@ -68,6 +58,14 @@ pub spec fn Plant.honors_stops(self, before: Plant) -> Bool {
           each.pump is not :stopped(_)
         }
     }
+  }
+}
+
+// The same, and a pump whose restart is now is running. A tick can't promise this much, since a
+// scheduled trip may fall due in that minute.
+pub spec fn Plant.keeps_stops_then_runs(self, before: Plant, other_than: Size?) -> Bool {
+  @keeps_stops_until_restart(before, other_than) and every i, each in @loops {
+    if other_than != i and before.loops[i].pump == Pump.stopped(@now) { each.pump is :running }
   }
 }
 
@@ -233,7 +231,7 @@ pub fn Plant.stop_pump(edit self, index: Size, minutes: Span) fails Refusal {
     @loops[index].pump is :stopped(restart) and restart == @now + minutes
   }
 
-  claim @keeps_stops(old self, index)
+  claim @keeps_stops_then_runs(old self, index)
   claim if fails { identical(self, old self) }
 
   if @loops[index].pump is :tripped(_) { fail Refusal.pump_tripped }
@@ -244,7 +242,7 @@ pub fn Plant.stop_pump(edit self, index: Size, minutes: Span) fails Refusal {
 }
 
 pub fn Plant.start_pump(edit self, index: Size) fails Refusal {
-  claim @keeps_stops(old self, index)
+  claim @keeps_stops_then_runs(old self, index)
   claim if fails { identical(self, old self) }
 
   if @loops[index].pump is :tripped(_) { fail Refusal.pump_tripped }
