@@ -211,7 +211,7 @@ pub fn Simulator.run(edit self, command: Command, words: Str) -> List<Text> {
   claim if command is :wait(minutes) { @has_waited(old self, minutes) }
 
   // An operator is warned about the plant as the command has left it.
-  claim if succeeds and promises.is_warned(command) {
+  claim if succeeds and promises.is_operator_command(command) {
     result == warnings.find(@plant).map(warning => warning.line())
   }
 
@@ -249,12 +249,12 @@ pub fn Simulator.run(edit self, command: Command, words: Str) -> List<Text> {
     :cancel(id) => @schedule.cancel(id)
     :advance(minutes) => {
       @advance(minutes)
-      return [clock_line(@plant)]
+      return [minute_reached_line(@plant)]
     }
     :wait(minutes) => {
       seen = @log.count
       @wait(minutes)
-      return [clock_line(@plant)] + @log.since(seen).map(event => event.line(@plant))
+      return [minute_reached_line(@plant)] + @log.since(seen).map(event => event.line(@plant))
     }
     :pause => @is_paused = true
     :resume => @is_paused = false
@@ -267,4 +267,4 @@ pub fn Simulator.run(edit self, command: Command, words: Str) -> List<Text> {
   found.map(warning => warning.line())
 }
 
-fn clock_line(plant: Plant) -> Text { "clock minute={plant.now}" }
+fn minute_reached_line(plant: Plant) -> Text { "clock minute={plant.now}" }

@@ -40,7 +40,7 @@ pub spec fn can_stand(stretch: Stretch, weather: Weather, now: Minute, until: Mi
 
 // The prediction agrees with what the plant does: standing for a minute uses up exactly that
 // minute.
-pub proof fn comes_true(
+pub proof fn standing_uses_up_a_minute(
   before: Stretch,
   after: Stretch,
   weather: Weather,

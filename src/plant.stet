@@ -112,7 +112,8 @@ pub spec fn Plant.after_minutes(self, minutes: Int) -> Plant {
   @after_minutes(minutes - 1).after_a_minute()
 }
 
-// It makes no difference how the time is split into ticks and advances.
+// Nothing calls this, but README.md relies on it. Warnings are proved of `after_minutes` in one
+// piece, so this is why they come true however the time is split among ticks, ADVANCE and WAIT.
 pub proof fn minutes_add_up(plant: Plant, first: Int, second: Int) {
   require first >= 0, second >= 0
   claim identical(

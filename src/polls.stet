@@ -104,7 +104,7 @@ fn water_state(shown: WaterLoop, now: Minute) -> Str {
 
   if shown.is_frozen() { return "frozen" }
   if shown.moving_ml() == 0 { return "still" }
-  if shown.is_flow_used_up_early(now) { "partly_still" } else { "moving" }
+  if shown.flow_reaches_every_stretch(now) { "moving" } else { "partly_still" }
 }
 
 fn meters_line(shown: WaterLoop) -> Text {

@@ -109,12 +109,14 @@ pub spec fn is_logged(
 ) -> Bool {
   if command is :reset(_) { return after.count == 0 }
   if command is :advance(_) | :wait(_) { return true }  // See `Simulator.pass_minute`.
-  if command is not :fault(_) and not is_warned(command) { return identical(after, before) }
+  if command is not :fault(_) and not is_operator_command(command) {
+    return identical(after, before)
+  }
 
   after.continues(before, plant.now)
     and after.count == before.count + 1
     and match after.history[before.count].happening {
-      :operator(logged, _) => is_warned(command) and logged == words
+      :operator(logged, _) => is_operator_command(command) and logged == words
       :fault(logged, refusal) => command is :fault(_) and logged == words and refusal is none
       :change(_) => false
     }
@@ -156,7 +158,8 @@ pub spec fn is_fault_done(fault: Fault, before: Plant, after: Plant) -> Bool {
   }
 }
 
-pub spec fn is_warned(command: Command) -> Bool {
+// These are logged as an operator's, and their replies have any warnings.
+pub spec fn is_operator_command(command: Command) -> Bool {
   command is :pump(_, _) | :stop(_, _) | :start(_) | :boiler(_) | :cables(_, _, _)
 }
 

@@ -73,7 +73,9 @@ proof fn still_agrees(
     }
   } by {
     // Standing for a minute uses up exactly that minute of the prediction.
-    if until >= next { freezing.comes_true(last, after, weather, now, until) }
+    if until >= next {
+      freezing.standing_uses_up_a_minute(last, after, weather, now, until)
+    }
   }
 }
 

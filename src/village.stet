@@ -55,8 +55,9 @@ table home_ml_per_minute(hour: Int) -> Size {
   else    => 140
 }
 
-// Homes draw most from 06:00 to 09:00 and from 17:00 to 21:00, and least before 06:00.
-pub spec fn exact_demand_ml(pipe: Pipe, now: Minute) -> Int {
+// The spec of `demand_ml`. Homes draw most from 06:00 to 09:00 and from 17:00 to 21:00, and least
+// before 06:00.
+pub spec fn specified_demand_ml(pipe: Pipe, now: Minute) -> Int {
   minute = now % 1_440
   is_peak = 6 * 60 <= minute < 9 * 60 or 17 * 60 <= minute < 21 * 60
   pipe.homes * if is_peak { 300 } else if minute < 6 * 60 { 30 } else { 140 }
@@ -64,7 +65,7 @@ pub spec fn exact_demand_ml(pipe: Pipe, now: Minute) -> Int {
 
 // What the homes on a pipe want in this minute.
 pub fn demand_ml(pipe: Pipe, now: Minute) -> Size {
-  claim result == exact_demand_ml(pipe, now)
+  claim result == specified_demand_ml(pipe, now)
 
   pipe.homes * home_ml_per_minute(calendar.hour_of_day(now))
 }

@@ -16,8 +16,9 @@ spec fn has_no_freeze(plant: Plant, index: Size, minutes: Int) -> Bool {
   }
 }
 
-// So a loop that has no ice now has none at all before its warning's minute, or with no warning,
-// for its whole span.
+// Nothing calls this, but README.md relies on it, in saying that silence can be trusted. A loop
+// that has no ice now has none at all for its whole span, or if it's warned, before its warning's
+// minute.
 pub proof fn stays_free_of_ice(plant: Plant, index: Size, minutes: Int) {
   require has_ice_after(plant, index, 0) == false, has_no_freeze(plant, index, minutes)
   claim every passed in 0..=minutes { has_ice_after(plant, index, passed) == false }
@@ -35,7 +36,7 @@ spec fn span(plant: Plant, index: Size) -> Int {
 }
 
 // The loop's next freeze is in that minute. Then it has ice in that stretch, and in no earlier one.
-spec fn comes_true(plant: Plant, index: Size, ice: Ice) -> Bool {
+spec fn is_next_freeze(plant: Plant, index: Size, ice: Ice) -> Bool {
   stretches = plant.after_minutes(ice.minutes).loops.get(index)?.stretches else return false
   has_no_freeze(plant, index, ice.minutes - 1)
     and has_ice_after(plant, index, ice.minutes - 1) == false
@@ -84,7 +85,7 @@ fn coming_ice(plant: Plant) -> List<Ice?> {
   // A warning comes true, within its loop's span.
   claim every i, first in result {
     if first is some(ice) {
-      1 <= ice.minutes <= span(plant, i) and comes_true(plant, i, ice)
+      1 <= ice.minutes <= span(plant, i) and is_next_freeze(plant, i, ice)
     }
   }
 
@@ -100,7 +101,7 @@ fn coming_ice(plant: Plant) -> List<Ice?> {
     invariant identical(rehearsal, plant.after_minutes(passed))
     invariant every i, first in found {
       if first is some(ice) {
-        1 <= ice.minutes <= spans[i] and comes_true(plant, i, ice)
+        1 <= ice.minutes <= spans[i] and is_next_freeze(plant, i, ice)
       } else {
         has_no_freeze(plant, i, min(passed, spans[i]))
       }

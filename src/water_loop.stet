@@ -141,7 +141,7 @@ pub spec fn shares(stretches: [Stretch], ml: Size, now: Minute) -> Shares {
   last = stretches.last() else return Shares { leaked: 0, drawn: 0, left: ml }
   before = shares(stretches[..stretches.size - 1], ml, now)
   leaked = min(before.left, last.leak?.ml_per_minute else 0)
-  drawn = min(before.left - leaked, village.exact_demand_ml(last.pipe, now))
+  drawn = min(before.left - leaked, village.specified_demand_ml(last.pipe, now))
   Shares {
     leaked: before.leaked + leaked,
     drawn: before.drawn + drawn,
@@ -154,19 +154,19 @@ pub spec fn WaterLoop.feeds_every_stretch(self, now: Minute) -> Bool {
   every at in 0..@stretches.size { shares(@stretches[..at], @flow * liter, now).left > 0 }
 }
 
-// Whether leaks and homes would take all of that minute's flow before it reached the last stretch.
-pub fn WaterLoop.is_flow_used_up_early(self, now: Minute) -> Bool {
-  claim result == not @feeds_every_stretch(now)
+// Whether leaks and homes would leave some of that minute's flow to reach the last stretch.
+pub fn WaterLoop.flow_reaches_every_stretch(self, now: Minute) -> Bool {
+  claim result == @feeds_every_stretch(now)
 
   var left_ml = @flow * liter
   for at, stretch in @stretches {
     invariant max(left_ml, 0) == shares(@stretches[..at], @flow * liter, now).left
 
-    if left_ml <= 0 { return true }
+    if left_ml <= 0 { return false }
     left_ml -= stretch.leak_ml_per_minute() + village.demand_ml(stretch.pipe, now)
   }
 
-  false
+  true
 }
 
 // A frozen stretch blocks its whole loop, and so does a pump that isn't running. Otherwise, the
