@@ -3,11 +3,11 @@
 // the log and the timers with slow models, which use none of the code for those.
 import ./calendar { Span }
 import ./events { Event }
+import ./fixtures { LoopName, ridge, shore, steady, town }
 import ./freezing
-import ./steps {
-  AnyStep, HalfHours, Length, LoopName, Place, Sky, Step, command_for, fault_for, weather_for,
-}
+import ./steps { AnyStep, HalfHours, Length, Place, Sky, Step, command_for, fault_for, weather_for }
 import ./tank { Setpoint }
+import ./units { degree }
 import ./water_loop { Flow, WaterLoop }
 import ./weather { Air }
 
@@ -128,7 +128,8 @@ test "after any exercise, an operator is warned of just the ice that comes" (
   }
 
   reply = simulator.run(:boiler(setpoint), "")
-  expect reply == [0, 1, 2].filter_map(index => warning_by_waiting(simulator.plant, index))
+  expect reply
+    == [town, ridge, shore].filter_map(index => warning_by_waiting(simulator.plant, index))
 }
 
 type FiveHoursAtMost = Int where 1 <= it <= 300
@@ -140,8 +141,7 @@ test "a loop that has ice is warned of just its next freeze" (
   timer: FiveHoursAtMost,
 ) {
   set_time_limit(120s)
-  shore = Int(LoopName.shore)
-  var plant = Plant.new(Weather.steady(Air { temperature: -45_000_000, wind_kph: 20 }))
+  var plant = Plant.new(steady(-45 * degree, 20))
   plant.trip_pump(shore, 2_000)
   while not plant.loops[shore].is_frozen() { plant.advance(1) }
   plant.trip_pump(shore, trip)
@@ -149,7 +149,8 @@ test "a loop that has ice is warned of just its next freeze" (
 
   var simulator = Simulator { plant, is_paused: true }
   reply = simulator.run(:cables("shore", none, :timed(timer)), "")
-  expect reply == [0, 1, 2].filter_map(index => warning_by_waiting(simulator.plant, index))
+  expect reply
+    == [town, ridge, shore].filter_map(index => warning_by_waiting(simulator.plant, index))
 }
 
 data PlannedFault { minute: Int, fault: Fault, words: Text }
@@ -273,7 +274,7 @@ test "a scheduled exercise goes just as one that's typed and written down by han
   passings: [Passing; 12],
 ) {
   set_time_limit(120s)
-  cold = Weather.steady(Air { temperature: -45_000_000, wind_kph: 40 })
+  cold = steady(-45 * degree, 40)
   var simulator = Simulator { plant: Plant.new(cold), is_paused: false }
   simulator.plant.spring_leak(Int(stopped), 0, 5)
   simulator.plant.stop_pump(Int(stopped), stop_length.minutes()) catch :would_freeze(_, _, _) {}
@@ -305,8 +306,8 @@ fn work_pump(edit plant: Plant, step: PumpStep) {
 
 // The shore's pump is stopped for four hours, which is too long for a storm or a gale.
 fn stopped_in_a_lull() -> Simulator {
-  var plant = Plant.new(Weather.steady(Air { temperature: -10_000_000, wind_kph: 0 }))
-  plant.stop_pump(Int(LoopName.shore), 240) catch _ { panic("it's mild enough") }
+  var plant = Plant.new(steady(-10 * degree, 0))
+  plant.stop_pump(shore, 240) catch _ { panic("it's mild enough") }
   Simulator { plant, is_paused: false }
 }
 
@@ -316,7 +317,7 @@ test "whatever a trainee does with the pumps, the latest scheduled weather comes
 ) {
   set_time_limit(120s)
   var worked = stopped_in_a_lull(), left_alone = copy worked
-  left_alone.plant.start_pump(Int(LoopName.shore))
+  left_alone.plant.start_pump(shore)
   for (time, sky) in skies {
     _ = worked.run(:at(time.minutes(), weather_for(sky), sky.name), "")
     _ = left_alone.run(:at(time.minutes(), weather_for(sky), sky.name), "")

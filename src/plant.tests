@@ -1,11 +1,5 @@
 import ./calendar { minutes_per_day, minutes_per_week }
-import ./weather { Air, AirTemperature }
-
-const shore = 2
-
-fn steady(temperature: AirTemperature) -> Weather {
-  Weather.steady(Air { temperature, wind_kph: 20 })
-}
+import ./fixtures { bitter_weather, shore, steady }
 
 test "left as it starts, the plant gets through the worst of a made-up winter" {
   var plant = Plant.new(Weather.made_up(each(1, 2, 3)))
@@ -15,9 +9,9 @@ test "left as it starts, the plant gets through the worst of a made-up winter" {
 }
 
 test "colder weather and hotter water each burn more fuel" {
-  var usual = Plant.new(steady(-20 * degree)), costly = copy usual
+  var usual = Plant.new(steady(-20 * degree, 20)), costly = copy usual
   if each(true, false) {
-    costly.set_weather(steady(-40 * degree))
+    costly.set_weather(steady(-40 * degree, 20))
   } else {
     costly.set_boiler(15 * degree)
   }
@@ -28,14 +22,14 @@ test "colder weather and hotter water each burn more fuel" {
 }
 
 test "a slow pump freezes its own loop, and no other" {
-  var plant = Plant.new(steady(-40 * degree))
+  var plant = Plant.new(steady(-40 * degree, 20))
   plant.set_flow(shore, 20)
   plant.advance(minutes_per_day)
   expect plant.loops.map(each => each.is_frozen()) == [false, false, true]
 }
 
 test "without the boiler, every loop freezes in the end" {
-  var plant = Plant.new(steady(-40 * degree))
+  var plant = Plant.new(steady(-40 * degree, 20))
   plant.set_boiler(none)
   plant.advance(minutes_per_day)
   expect plant.loops.all(each => each.is_frozen())
@@ -69,7 +63,7 @@ test "a stop is accepted up to the last minute without ice, and the pump restart
 }
 
 test "a stop can't be stretched by repeating it" {
-  var plant = warmed_up(steady(-40 * degree))
+  var plant = warmed_up(steady(-40 * degree, 20))
   left = plant.minutes_left(shore)
   plant.stop_pump(shore, left - 1)
   plant.advance(left - 10)
@@ -78,21 +72,22 @@ test "a stop can't be stretched by repeating it" {
 }
 
 test "a frozen loop can't be stopped" {
-  var plant = warmed_up(steady(-40 * degree))
+  var plant = warmed_up(steady(-40 * degree, 20))
   plant.set_flow(shore, 10)
   plant.advance(minutes_per_day)
   expect plant.stop_pump(shore, 1) fails :would_freeze("shore", _, 0)
 }
 
 test "nothing that a stop relies on can be taken away before its restart" {
-  var plant = warmed_up(steady(-40 * degree))
+  var plant = warmed_up(steady(-40 * degree, 20))
   expect plant.stop_pump(shore, minutes_per_week) fails :would_freeze(_, _, _)
   plant.set_cables(shore, none, :on)
   plant.stop_pump(shore, minutes_per_week)
 
   before = copy plant
-  storm = Weather.steady(Air { temperature: -60 * degree, wind_kph: 100 })
-  expect plant.set_cables(shore, 2, :off) fails :would_freeze("shore", "dock", _)
+  storm = steady(-60 * degree, 100)
+  dock = plant.loops[shore].find_stretch("dock")
+  expect plant.set_cables(shore, dock, :off) fails :would_freeze("shore", "dock", _)
   expect plant.set_weather(storm) fails :would_freeze("shore", _, _)
   expect plant == before
 
@@ -102,7 +97,7 @@ test "nothing that a stop relies on can be taken away before its restart" {
 }
 
 test "a stop can rely on a timed cable only until it goes off" {
-  var plant = warmed_up(steady(-40 * degree))
+  var plant = warmed_up(steady(-40 * degree, 20))
   unheated = plant.minutes_left(shore)
   plant.set_cables(shore, none, :timed(100))
   left = plant.minutes_left(shore)
@@ -112,7 +107,7 @@ test "a stop can rely on a timed cable only until it goes off" {
 
   before = copy plant
   expect plant.set_cables(shore, none, :timed(99)) fails :would_freeze("shore", _, _)
-  expect plant.set_weather(steady(-41 * degree)) fails :would_freeze("shore", _, _)
+  expect plant.set_weather(steady(-41 * degree, 20)) fails :would_freeze("shore", _, _)
   expect plant == before
 
   plant.advance(left - 1)
@@ -122,7 +117,7 @@ test "a stop can rely on a timed cable only until it goes off" {
 
 // This works each loop out in floats, from the textbook's formula for a pipe in steady flow.
 test "the boiler's output matches the heat that the village loses" {
-  var plant = Plant.new(Weather.steady(Air { temperature: -40 * degree, wind_kph: 0 }))
+  var plant = Plant.new(bitter_weather())
   plant.advance(5 * 60)
 
   var watts = 0.0

@@ -1,5 +1,5 @@
+import ./fixtures { steady }
 import ./units { degree }
-import ./weather { Air, Weather }
 
 // Flows and leaks are small, so that they and the homes often come close to each other.
 type SmallFlow = Int where 10 <= it <= 30
@@ -21,7 +21,7 @@ test "a running loop is shown as moving just when water then enters every stretc
   is_just_before: Bool,
 ) {
   set_time_limit(120s)
-  var plant = Plant.new(Weather.steady(Air { temperature: -5 * degree, wind_kph: 0 }))
+  var plant = Plant.new(steady(-5 * degree, 0))
   plant.advance((hour + 1) * 60 - if is_just_before { 1 } else { 0 })
   for index in 0..plant.loops.size {
     plant.set_flow(index, flow)

@@ -1,3 +1,5 @@
+import ./units { degree }
+
 expect parse("  Advance\t90 ") == :command(:advance(90))
 expect parse("") fails :unknown_verb
 expect parse([0xff, 0xfe]) fails :unknown_verb
@@ -28,8 +30,8 @@ test "each command's words reach the right fields" {
     ("PUMP ridge 400", :pump("ridge", 400)),
     ("STOP ridge 1", :stop("ridge", 1)),
     ("START ridge", :start("ridge")),
-    ("BOILER 1", :boiler(1_000_000)),
-    ("BOILER 30", :boiler(30_000_000)),
+    ("BOILER 1", :boiler(1 * degree)),
+    ("BOILER 30", :boiler(30 * degree)),
     ("BOILER OFF", :boiler(none)),
     ("CABLE ridge ON", :cables("ridge", none, :on)),
     ("CABLE ridge OFF", :cables("ridge", none, :off)),
@@ -40,7 +42,7 @@ test "each command's words reach the right fields" {
     ("LEAK ridge creek 1", :fault(:leak("ridge", "creek", 1))),
     ("LEAK ridge creek 400", :fault(:leak("ridge", "creek", 400))),
     ("TRIP ridge 10080", :fault(:trip("ridge", 10_080))),
-    ("WEATHER STEADY 30 0", :fault(:steady_weather(Air { temperature: 30_000_000, wind_kph: 0 }))),
+    ("WEATHER STEADY 30 0", :fault(:steady_weather(Air { temperature: 30 * degree, wind_kph: 0 }))),
     ("WEATHER SEED -3", :fault(:made_up_weather(-3))),
     ("PAUSE", :pause),
     ("RESUME", :resume),

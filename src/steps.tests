@@ -3,12 +3,12 @@
 import ./cable { Cable }
 import ./calendar { Span }
 import ./faults { Fault }
+import ./fixtures { LoopName }
 import ./protocol { Command }
 import ./tank { Setpoint }
+import ./units { degree }
 import ./water_loop { Flow, LeakRate }
 import ./weather { Air }
-
-pub type LoopName = town | ridge | shore
 
 // Every loop has these two stretches.
 pub table Place | stretch_name: Str {
@@ -35,10 +35,10 @@ pub HalfHours<most> is Length {
 pub type Sky = storm | gale | winter | lull
 
 pub table weather_for(sky: Sky) -> Fault {
-  :storm  => :steady_weather(Air { temperature: -60_000_000, wind_kph: 100 })
-  :gale   => :steady_weather(Air { temperature: -55_000_000, wind_kph: 60 })
+  :storm  => :steady_weather(Air { temperature: -60 * degree, wind_kph: 100 })
+  :gale   => :steady_weather(Air { temperature: -55 * degree, wind_kph: 60 })
   :winter => :made_up_weather(1)
-  :lull   => :steady_weather(Air { temperature: -10_000_000, wind_kph: 0 })
+  :lull   => :steady_weather(Air { temperature: -10 * degree, wind_kph: 0 })
 }
 
 pub type Step<L> =
@@ -73,7 +73,7 @@ pub fn command_for<L: Length>(step: Step<L>) -> Command {
     :advance(minutes) => :advance(Int(minutes) + 1)
     :weather(air) => :fault(:steady_weather(air))
     :seed(seed) => :fault(:made_up_weather(seed))
-    :thaw => :fault(:steady_weather(Air { temperature: 30_000_000, wind_kph: 100 }))
+    :thaw => :fault(:steady_weather(Air { temperature: 30 * degree, wind_kph: 100 }))
     :sky(sky) => :fault(weather_for(sky))
     :cancel_first => panic("only a schedule knows which fault is first")
   }

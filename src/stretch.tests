@@ -1,22 +1,19 @@
+import ./fixtures { bitter, sample_pipe }
 import ./units { degree }
 
-// It holds 785.3 liters.
-const sample = Pipe { name: "sample", laying: :raised, meters: 100, bore_mm: 100, loss_mw: 250 }
-const bitter = Air { temperature: -40 * degree, wind_kph: 0 }
-
 test "warm water reaches the outlet only after it has pushed out all the cold" {
-  var stretch = Stretch.new(sample, 2 * degree)
+  var stretch = Stretch.new(sample_pipe, 2 * degree)
   warm = Slug { ml: 100_000, heat: 10 * degree }
   for _ in 0..7 {
     expect stretch.pass(warm) == Slug { ml: 100_000, heat: 2 * degree }
   }
 
-  expect stretch.pass(warm).heat == 3_176_000  // 85.3 liters of cold and 14.7 of warm
+  expect stretch.pass(warm).heat == 3_176 * degree / 1_000  // 85.3 liters of cold and 14.7 of warm
   expect stretch.pass(warm) == warm
 }
 
 test "moving water is coldest at the outlet" {
-  var stretch = Stretch.new(sample, 8 * degree)
+  var stretch = Stretch.new(sample_pipe, 8 * degree)
   for _ in 0..20 {
     _ = stretch.pass(Slug { ml: 100_000, heat: 8 * degree })
     stretch.expose(bitter)
@@ -29,7 +26,7 @@ test "moving water is coldest at the outlet" {
 
 // Cooling from 8 °C to 0 °C takes ln(48 / 40) / 0.000456 = 399.8 minutes.
 test "standing water freezes" {
-  var stretch = Stretch.new(sample, 8 * degree)
+  var stretch = Stretch.new(sample_pipe, 8 * degree)
   for _ in 0..399 { stretch.expose(bitter) }
   expect not stretch.is_frozen()
   stretch.expose(bitter)
@@ -37,7 +34,7 @@ test "standing water freezes" {
 }
 
 test "a trickle doesn't pile up slugs" {
-  var stretch = Stretch.new(sample, 8 * degree)
+  var stretch = Stretch.new(sample_pipe, 8 * degree)
   for _ in 0..20_000 { _ = stretch.pass(Slug { ml: 50, heat: 8 * degree }) }
   expect stretch.slugs.size <= slugs_per_stretch + 2
 }
@@ -47,7 +44,7 @@ type Push = Int where 0 <= it <= 2_000_000
 fn total_heat(slugs: [Slug]) -> Int { slugs.sum(slug => slug.ml * slug.heat) }
 
 test "moving and mixing lose no water, and no heat beyond rounding" (pushes: List<(Push, Heat)>) {
-  var stretch = Stretch.new(sample, 8 * degree)
+  var stretch = Stretch.new(sample_pipe, 8 * degree)
   for (ml, heat) in pushes {
     before = total_heat(stretch.slugs) + ml * heat
     roundings = stretch.slugs.size + 2
@@ -60,7 +57,7 @@ test "moving and mixing lose no water, and no heat beyond rounding" (pushes: Lis
 }
 
 test "a cable thaws a stretch, draws its full power meanwhile, and never overheats it" {
-  var stretch = Stretch.new(sample, -degree)
+  var stretch = Stretch.new(sample_pipe, -degree)
   stretch.set_cable(:on)
   for _ in 0..60 { stretch.expose(bitter) }
   expect not stretch.is_frozen()
@@ -72,7 +69,7 @@ test "a cable thaws a stretch, draws its full power meanwhile, and never overhea
 
 test "a timed cable heats for just its minutes, and then is off" {
   minutes = each(1, 2, 60)
-  var timed = Stretch.new(sample, 2 * degree), by_hand = copy timed
+  var timed = Stretch.new(sample_pipe, 2 * degree), by_hand = copy timed
   timed.set_cable(:timed(minutes))
   by_hand.set_cable(:on)
   for passed in 0..minutes {

@@ -1,14 +1,6 @@
 import ./calendar { minutes_per_day, minutes_per_week }
+import ./fixtures { ridge, shore, steady, town }
 import ./units { degree }
-import ./weather { Air, AirTemperature, Weather, WindKph }
-
-const town = 0
-const ridge = 1
-const shore = 2
-
-fn steady(temperature: AirTemperature, wind_kph: WindKph) -> Plant {
-  Plant.new(Weather.steady(Air { temperature, wind_kph }))
-}
 
 fn minutes_until_frozen(take plant: Plant, index: Size) -> Int {
   start = plant.now
@@ -20,7 +12,7 @@ fn minutes_until_frozen(take plant: Plant, index: Size) -> Int {
 // that.
 test "a loop is watched for exactly a day, from now or from its restart" {
   (pump, off_minutes) = each(("running", 0), ("stopped", 1), ("tripped", 1))
-  var plant = steady(-6 * degree, 0)
+  var plant = Plant.new(steady(-6 * degree, 0))
   plant.set_boiler(none)
   plant.advance(minutes_until_frozen(copy plant, shore) - minutes_per_day - 5)
 
@@ -40,7 +32,7 @@ test "a loop is watched for exactly a day, from now or from its restart" {
 }
 
 test "ice is seen in the first minute after a restart, and only in the loop that has it" {
-  var plant = steady(-40 * degree, 20)
+  var plant = Plant.new(steady(-40 * degree, 20))
   plant.advance(600)
   plant.set_flow(shore, 10)
   estimate = freezing.first_ice(plant.loops[shore].stretches, plant.weather, plant.now)
@@ -54,7 +46,7 @@ test "ice is seen in the first minute after a restart, and only in the loop that
 }
 
 test "ice is seen after the restart of a week's stop" {
-  var plant = steady(15 * degree / 2, 0)  // The ground is just below 0 °C.
+  var plant = Plant.new(steady(75 * degree / 10, 0))  // The ground is just below 0 °C.
   plant.set_flow(town, 10)
   plant.stop_pump(town, minutes_per_week)
   expect coming_ice(plant).map(ice => ice?.minutes) == [minutes_per_week + 353, none, none]
@@ -62,7 +54,7 @@ test "ice is seen after the restart of a week's stop" {
 
 test "a loop that's thawing is warned of the same freeze before its thaw as after" {
   (creek, houses) = (1, 2)
-  var plant = steady(-40 * degree, 40)
+  var plant = Plant.new(steady(-40 * degree, 40))
   plant.trip_pump(ridge, minutes_per_day)
   plant.advance(minutes_until_frozen(copy plant, ridge))
   plant.set_cables(ridge, creek, :on)

@@ -1,8 +1,10 @@
-const bitter = Exposure { surroundings: -40 * degree, loss_ppm: 1_000 }
+import ./fixtures { bitter }
+
+const exposure = Exposure { surroundings: bitter.temperature, loss_ppm: 1_000 }
 
 fn after(minutes: Int, start: Heat) -> Heat {
   var heat = start
-  for _ in 0..minutes { heat = after_a_minute(heat, bitter) }
+  for _ in 0..minutes { heat = after_a_minute(heat, exposure) }
   heat
 }
 

@@ -37,10 +37,10 @@ test "a seed's first 363 days never change" {
 
 test "the weather drifts into the new year" {
   weather = Weather.made_up(2)
-  expect weather.at(522_660) == Air { temperature: -18_400_000, wind_kph: 12 }
-  expect -19_300_000 <= weather.at(525_540).temperature <= -15_300_000
+  expect weather.at(522_660) == Air { temperature: -184 * degree / 10, wind_kph: 12 }
+  expect -193 * degree / 10 <= weather.at(525_540).temperature <= -153 * degree / 10
   expect 4 <= weather.at(525_540).wind_kph <= 14
-  expect weather.at(each(0, 525_600)) == Air { temperature: -17_300_000, wind_kph: 9 }
+  expect weather.at(each(0, 525_600)) == Air { temperature: -173 * degree / 10, wind_kph: 9 }
 }
 
 fn expect_gradual(earlier: Air, later: Air) {
