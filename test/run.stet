@@ -1,4 +1,5 @@
 // Checks the built server for what a simulation can't show: real sockets, many clients and speed.
+// Each check sets up its own plant, so they can run in any order.
 import exec
 import net
 import settings
@@ -30,47 +31,79 @@ fn ask(port: net.Port, lines: [Str]) -> Text {
   replies
 }
 
-// Slow pumps make the most slugs, and cables and a thaw make every prediction run its full length.
-fn check_heaviest_commands(port: net.Port) {
-  _ = ask(port, ["WEATHER STEADY 5 0"])
-  for name in ["town", "ridge", "shore"] { _ = ask(port, ["PUMP {name} 10", "CABLE {name} ON"]) }
-  started = Clock.monotonic()
-  replies = ask(port, ["ADVANCE 10080", "STOP shore 10080", "STATUS", "SLUGS ridge houses"])
-  check(replies.contains("restart_in_min=10080"), "the longest stop is accepted")
-  check(Clock.monotonic() - started < 5s, "the heaviest commands are quick")
+fn reading(reply: Str, key: Str) -> F64 {
+  value = reply.words().filter_map(word => word.strip_prefix("{key}=")).first()
+  value?.to_float() else panic("no {key} in {reply}")
 }
 
-// In that same plant, each of these looks eight days ahead.
+// The clock is paused first, since RESET leaves it as it is.
+fn start_again(port: net.Port, seed: Int = 1) { _ = ask(port, ["PAUSE", "RESET {seed}"]) }
+
+// The same as `ask`, but all the replies have to come within the limit.
+fn ask_within(limit: Duration, port: net.Port, lines: [Str]) -> Text {
+  started = Clock.monotonic()
+  replies = ask(port, lines)
+  check(Clock.monotonic() - started < limit, "{lines.join(", ")} takes less than {limit}")
+  replies
+}
+
+fn check_quick(port: net.Port, line: Str, line_count: Int) {
+  check(ask_within(2s, port, [line]).count("\n") == line_count, "{line} gives {line_count} lines")
+}
+
+// Slow pumps make the most slugs, and cables and a thaw make every prediction run its full length.
+fn start_slow_plant(port: net.Port) {
+  start_again(port)
+  _ = ask(port, ["WEATHER STEADY 5 0"])
+  for name in ["town", "ridge", "shore"] { _ = ask(port, ["PUMP {name} 10", "CABLE {name} ON"]) }
+}
+
+// The slow plant has had a week to fill with slugs, and now has a stop and a trip of a week.
+fn start_longest_stop_and_trip(port: net.Port) {
+  start_slow_plant(port)
+  _ = ask(port, ["ADVANCE 10080", "STOP shore 10080", "TRIP town 10080"])
+}
+
+fn check_heaviest_commands(port: net.Port) {
+  start_slow_plant(port)
+  replies =
+    ask_within(5s, port, ["ADVANCE 10080", "STOP shore 10080", "STATUS", "SLUGS ridge houses"])
+  check(replies.contains("restart_in_min=10080"), "the longest stop is accepted")
+}
+
+// Each of these looks eight days ahead.
 fn check_longest_warnings(port: net.Port) {
-  _ = ask(port, ["TRIP town 10080"])
+  start_longest_stop_and_trip(port)
   for line in ["PUMP ridge 10", "STOP shore 10080", "START ridge", "BOILER 8", "CABLE town ON"] {
-    started = Clock.monotonic()
-    check(ask(port, [line]) == "", "{line} gives no warning")
-    check(Clock.monotonic() - started < 1s, "{line} is quick during a stop and a trip of a week")
+    check(ask_within(1s, port, [line]) == "", "{line} gives no warning")
   }
 }
 
 // Every stretch has the longest timer, which runs out as the shore's stop does.
 fn check_longest_timers(port: net.Port) {
-  started = Clock.monotonic()
-  for name in ["town", "ridge", "shore"] { _ = ask(port, ["CABLE {name} ON 10080"]) }
-  shown = ask(port, ["SHOW town", "SHOW ridge", "SHOW shore"])
+  start_longest_stop_and_trip(port)
+  replies = ask_within(5s, port, [
+    "CABLE town ON 10080",
+    "CABLE ridge ON 10080",
+    "CABLE shore ON 10080",
+    "SHOW town",
+    "SHOW ridge",
+    "SHOW shore",
+    "ADVANCE 10080",
+    "SHOW town",
+    "SHOW ridge",
+    "SHOW shore",
+  ])
+  (shown, later) = replies.cut_text("clock minute=")
   check(shown.count(" cable_off_in_min=10080\n") == 13, "every stretch has its timer")
-  later = ask(port, ["ADVANCE 10080", "SHOW town", "SHOW ridge", "SHOW shore"])
-  check(later.count(" cable=off ") == 13, "every timer has run out")
-  check(Clock.monotonic() - started < 5s, "the longest timers are quick")
-}
-
-fn check_quick(port: net.Port, line: Str, line_count: Int) {
-  started = Clock.monotonic()
-  check(ask(port, [line]).count("\n") == line_count, "{line} gives {line_count} lines")
-  check(Clock.monotonic() - started < 2s, "{line} is quick")
+  check(later?.count(" cable=off ") == 13, "every timer has run out")
 }
 
 // A change in the weather is the slowest fault, since it has to check every stop. Here a hundred
 // come in one minute, during three stops of a week.
 fn check_full_schedule_and_log(port: net.Port) {
-  _ = ask(port, ["RESET 1", "WEATHER STEADY 15 0"])
+  start_again(port)
+  _ = ask(port, ["WEATHER STEADY 15 0"])
   _ = ask(port, List.filled(1_000, "LEAK town feed {"1".pad_start(240, '0')}"[..]))
   _ = ask(port, ["STOP town 10080", "STOP ridge 10080", "STOP shore 10080"])
   _ = ask(port, List.filled(100, "AT 15000 WEATHER STEADY 15 0"[..]))
@@ -89,14 +122,13 @@ fn check_full_schedule_and_log(port: net.Port) {
     check(Clock.monotonic() < deadline, "the clock keeps its pace with a full schedule and log")
     _ = tasks.sleep(20ms)
   }
-
-  _ = ask(port, ["PAUSE"])
 }
 
 // A hundred storms are refused in one minute, and the last is held for the rest of a week. Then
 // each command looks eight days ahead at three loops that have ice.
 fn check_held_storm_and_ice(port: net.Port) {
-  _ = ask(port, ["RESET 1", "WEATHER STEADY 15 0"])
+  start_again(port)
+  _ = ask(port, ["WEATHER STEADY 15 0"])
   _ = ask(port, ["STOP town 10080", "STOP ridge 10080", "STOP shore 10080"])
   _ = ask(port, List.filled(100, "AT 1 WEATHER SEED 2"[..]))
   check_quick(port, "WAIT 10080", 101)
@@ -112,7 +144,7 @@ fn check_held_storm_and_ice(port: net.Port) {
 
 // Between them, the clients run two years of made-up weather.
 fn check_many_clients(port: net.Port) {
-  _ = ask(port, ["RESET 1"])
+  start_again(port)
   var clients = List<net.Conn>(), replies = List<Text>()
   for _ in 0..104 { clients.push(net.connect("127.0.0.1", port)) }
   for client in clients { client.add("ADVANCE 10080\n".bytes) }
@@ -129,7 +161,7 @@ fn check_many_clients(port: net.Port) {
 }
 
 fn check_new_year(port: net.Port) {
-  _ = ask(port, ["RESET 2"])
+  start_again(port, seed: 2)
   _ = ask(port, List.filled(51, "ADVANCE 10080"[..]))
   day_363 = ask(port, ["ADVANCE 8580", "STATUS"])
   check(day_363.contains("time=23:00 air_c=-18.40 wind_kph=12\n"), "day 363 ends as it always has")
@@ -142,13 +174,9 @@ fn check_new_year(port: net.Port) {
   check(new_year.contains("time=00:00 air_c=-17.30 wind_kph=9\n"), "the year repeats")
 }
 
-fn reading(reply: Str, key: Str) -> F64 {
-  value = reply.words().filter_map(word => word.strip_prefix("{key}=")).first()
-  value?.to_float() else panic("no {key} in {reply}")
-}
-
 fn check_clock_runs(port: net.Port) {
-  _ = ask(port, ["RESET 1", "RESUME"])
+  start_again(port)
+  _ = ask(port, ["RESUME"])
   deadline = Clock.monotonic() + 30s
   while ask(port, ["STATUS"]).contains(" day=1 time=00:") {
     check(Clock.monotonic() < deadline, "the clock runs by itself")
