@@ -1,16 +1,24 @@
 # Arctic Water Loop Plant
 
-A TCP server on which new operators practice keeping a village's drinking water from freezing. A boiler heats a tank, three pumps send its water around three loops of pipe, and electric cables can warm each stretch. The plant follows slugs of water, a minute at a time, as they cool along each stretch and mix on return.
+This is a TCP server on which new operators practice keeping a village's drinking water from freezing. An instructor sets the weather and causes faults, and an operator answers with the pumps, the boiler and the warming cables.
+
+The boiler heats a tank, and three pumps send its water around three loops of pipe. Each loop is made of stretches, and each stretch has an electric cable that can warm it. The plant follows bodies of water, called slugs, a minute at a time, as they cool along each stretch and mix on return. Water that stands still can freeze, and a frozen stretch blocks its whole loop until it thaws.
 
 ## Running it
+Build the server, and start it with its clock paused:
 
     stet build
     tmp/main --listen 127.0.0.1:9000 --paused
 
-Without `--paused`, a simulated minute passes each second. `--speed N` runs the clock N times faster than real time (1 to 6000, and 60 by default), and `--seed N` chooses the weather. There's no sign-in, so listen only where everyone who can connect is welcome to run the plant.
+Then connect from another terminal with any line client, such as `nc 127.0.0.1 9000`. All connections share one plant, and anyone may give any command. There's no sign-in, so listen only where everyone who can connect is welcome to run the plant. Nothing is saved when the server ends.
 
-Connect with any line client, such as `nc 127.0.0.1 9000`. Here `>` marks what you type:
+Without `--paused`, a simulated minute passes each second. `--speed N` runs the clock N times faster than real time (1 to 6000, and 60 by default), and `--seed N` chooses the weather.
 
+## A first exercise
+The task is to get a leak mended in a storm, without freezing its loop. Here `>` marks what you type. Start a new plant, let it settle for ten hours, and look at it:
+
+    > RESET 1
+    OK 0
     > ADVANCE 600
     OK 1
     clock minute=600
@@ -22,23 +30,63 @@ Connect with any line client, such as `nc 127.0.0.1 9000`. Here `>` marks what y
     loop name=town pump=running restart_in_min=none pump_lpm=120 water=moving return_c=7.19 ice_in_min=538 ice_at=clinic cables_kwh=0.000
     loop name=ridge pump=running restart_in_min=none pump_lpm=120 water=moving return_c=6.15 ice_in_min=367 ice_at=creek cables_kwh=0.000
     loop name=shore pump=running restart_in_min=none pump_lpm=120 water=moving return_c=6.61 ice_in_min=208 ice_at=boardwalk cables_kwh=0.000
-    > STOP shore 240
-    ERR would_freeze loop=shore ice_in_min=208 ice_at=boardwalk
-    > CABLE shore ON
+
+If its water stood still from now on, the shore loop would have ice at the boardwalk in 208 minutes. As the instructor, bring in a storm of -45 °C and 40 kph, and spring a leak of 30 liters a minute:
+
+    > WEATHER STEADY -45 40
     OK 0
-    > STOP shore 240
+    > LEAK shore dock 30
     OK 0
-    > CABLE shore OFF
-    ERR would_freeze loop=shore ice_in_min=208 ice_at=boardwalk
 
-`water` is `frozen` if the loop has any ice, or else `still` if its pump is off. Otherwise it's `moving` if some water, however little, enters every stretch in the coming minute, and `partly_still` if leaks and homes take it all before that.
+Now you're the operator. The crew needs the pump stopped for 180 minutes, but the plant refuses that, because the dock would freeze first:
 
-`ice_in_min` and `ice_at` say when and where ice would first form if the water stood still from now on. They're `none` if that's over a week away. A cable that has a timer counts only until it goes off.
+    > STOP shore 180
+    ERR would_freeze loop=shore ice_in_min=114 ice_at=dock
 
-A good first exercise is `WEATHER STEADY -45 40` and `LEAK shore dock 30`: get the leak mended without freezing the loop, on as little fuel and electricity as you can.
+Switch on the shore's cables for those three hours, and the stop is accepted:
+
+    > CABLE shore ON 180
+    OK 0
+    > STOP shore 180
+    OK 0
+
+Skip ahead to the next event. The leak is mended, and the pump restarts by itself:
+
+    > WAIT 1000
+    OK 3
+    clock minute=780
+    event n=5 minute=780 kind=mended loop=shore at=dock
+    event n=6 minute=780 kind=restarted loop=shore
+
+Let another day pass. Nothing happens in it, so look at the result:
+
+    > WAIT 1440
+    OK 1
+    clock minute=2220
+    > SHOW shore
+    OK 6
+    loop name=shore pump=running restart_in_min=none pump_lpm=120 water=moving return_c=5.83 ice_in_min=105 ice_at=dock cables_kwh=63.140
+    meters entered_l=244800.000 drawn_l=8164.800 leaked_l=0.000 returned_l=236635.200 frozen_min=0
+    stretch name=feed laid=raised length_m=200 cable=off leak_lpm=0 repair_min=none coldest_c=7.60 ice_pct=0 ice_in_min=168 cable_off_in_min=none
+    stretch name=boardwalk laid=raised length_m=450 cable=off leak_lpm=0 repair_min=none coldest_c=6.60 ice_pct=0 ice_in_min=118 cable_off_in_min=none
+    stretch name=dock laid=bridge length_m=60 cable=off leak_lpm=0 repair_min=none coldest_c=6.42 ice_pct=0 ice_in_min=105 cable_off_in_min=none
+    stretch name=return laid=raised length_m=350 cable=off leak_lpm=0 repair_min=none coldest_c=5.80 ice_pct=0 ice_in_min=130 cable_off_in_min=none
+
+The water is moving, the loop was never frozen (`frozen_min=0`), and the cables used 63.140 kWh. Try it again, and see whether you can use less fuel and electricity.
+
+### Not every exercise can be won
+The cables can't hold standing water in the worst weather. So an instructor can set an exercise that can't be won, and the server doesn't say so. After `RESET 1`, `ADVANCE 600` and `CABLE shore ON`, this is how long the shore's water could stand with every cable on:
+
+| Weather | Time until ice |
+|-|-|
+| `WEATHER STEADY -50 40` | More than a week |
+| `WEATHER STEADY -55 40` | 798 minutes, at the dock |
+| `WEATHER STEADY -45 100` | 309 minutes, at the dock |
+
+A pump that trips for that long leaves its loop to freeze, whatever the operator does next.
 
 ## Commands
-A request is one line, in either case. The reply is `OK n` followed by n lines, or one line that starts with `ERR`.
+A request is one line, in upper or lower case. The reply is `OK n` followed by n lines, or one line that starts with `ERR`.
 
 | Poll | What it shows |
 |-|-|
@@ -48,6 +96,10 @@ A request is one line, in either case. The reply is `OK n` followed by n lines, 
 | `FORECAST` | The next 24 hours of weather |
 | `LOG [n]` | The events so far, or only those numbered above n |
 | `HELP` | The commands |
+
+A loop's `water` is `frozen` if it has any ice, or else `still` if its pump is off. Otherwise it's `moving` if some water, however little, enters every stretch in the coming minute, and `partly_still` if leaks and homes take it all before that.
+
+`ice_in_min` and `ice_at` are the estimate, which says when and where ice would first form if the water stood still from now on. They're `none` if that's over a week away. The estimate knows the coming weather, and counts on a cable that has a timer only until it goes off.
 
 | Operator's command | What it does |
 |-|-|
@@ -59,7 +111,9 @@ A request is one line, in either case. The reply is `OK n` followed by n lines, 
 | `CABLE loop [stretch] ON minutes` | Switches it on for that long, after which it goes off by itself |
 | `QUIT` | Closes the connection |
 
-Each stretch has its own timer, which the latest `CABLE` for that stretch replaces. In `SHOW`, `cable_off_in_min` is the minutes left, or `none` if the cable is off or has no timer. A stop is refused if a timer would run out too soon for it, and so is such a timer during a stop. A timer's running out isn't logged.
+A stop is refused if the loop would have ice by the restart, even in that very minute. While a stop lasts, a `CABLE` or `WEATHER` that would bring such ice is refused too, and so is a `TRIP` of that pump. A tripped pump can't be started or stopped.
+
+Each stretch has its own timer, which the latest `CABLE` for that stretch replaces. In `SHOW`, `cable_off_in_min` is the minutes left, or `none` if the cable is off or has no timer. A stop can rely on a timed cable only for the minutes that it has left. A timer's running out isn't logged.
 
 When `PUMP`, `STOP`, `START`, `BOILER` or `CABLE` is accepted, its reply has a warning for each loop that's heading for ice, whichever loop it names and whatever the cause. After `RESET 1` and `ADVANCE 600`:
 
@@ -69,7 +123,7 @@ When `PUMP`, `STOP`, `START`, `BOILER` or `CABLE` is accepted, its reply has a w
     OK 1
     warning loop=shore freezes_in_min=214 freezes_at=return
 
-That's when and where the loop next freezes if no more commands come, counted from now. A warning looks 1,440 minutes ahead, or if that loop's pump is stopped or tripped, until 1,440 minutes after its restart. A loop that has ice already is warned if it would thaw and freeze again in that time, and not if it would stay frozen or stay thawed. A warning never refuses a command.
+That's when and where the loop next freezes if no more commands come, counted from now. A warning looks 1,440 minutes ahead, or if that loop's pump is stopped or tripped, until 1,440 minutes after its restart. A loop that has ice already is warned if it would thaw and freeze again in that time, and not if it would stay frozen or stay thawed. A warning never refuses a command, and no other reply has one.
 
 | Instructor's command | What it does |
 |-|-|
@@ -82,7 +136,7 @@ That's when and where the loop next freezes if no more commands come, counted fr
 | `CANCEL id` | Removes a waiting fault |
 | `ADVANCE minutes` | Skips ahead |
 | `WAIT minutes` | Skips ahead, but no further than the first minute that brings an event, and lists that minute's events |
-| `PAUSE`, `RESUME` | Holds and releases the clock |
+| `PAUSE`, `RESUME` | Holds and releases the clock. No other command does |
 | `RESET seed` | Starts again on January 1, with an empty schedule and log |
 
 `minutes` is from 1 to 10080, which is a week.

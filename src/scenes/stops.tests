@@ -18,6 +18,19 @@ test "a stop that's too long is refused with the estimate, and a shorter one run
   })
 }
 
+test "a stop that's refused is accepted with a cable, which then has to stay on" with scenarios {
+  refusal = "ERR would_freeze loop=shore ice_in_min=208 ice_at=boardwalk\n"
+  with_server(() => {
+    command(["ADVANCE 600"])
+    expect send("STOP shore 240") == refusal
+    expect send("CABLE shore ON") == "OK 0\n"
+    expect send("STOP shore 240") == "OK 0\n"
+    expect send("CABLE shore OFF") == refusal
+    command(["START shore", "CABLE shore OFF"])
+    expect send("SHOW shore").count(" cable=off ") == 4
+  })
+}
+
 test "a frozen loop loses nothing to a leak, and can be started but not stopped" with scenarios {
   at_minute_600(() => {
     command(["TRIP shore 208", "ADVANCE 208", "LEAK shore feed 50", "ADVANCE 100"])
