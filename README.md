@@ -186,65 +186,48 @@ The log keeps the latest 1,000 events.
 | `thawed` | A loop's last ice melted |
 
 ## What's proved
-These rules are proved for the plant's own model of cooling. They cover what a command does to the plant, the schedule and the log, and which warnings it finds. Reading a request and writing its reply are only tested, and it isn't proved that a command always finishes.
+The proofs cover what each command and each minute do to the plant, the schedule and the log, and which warnings are found. They use the plant's own formula for cooling, so they can't show that it's good physics. It isn't proved that a command always finishes.
 
-A tick is one minute of the running clock. "Only time passes" means that no command is typed, no scheduled fault falls due and no held weather comes. Timers may still run out.
+Below, "only time passes" means that no command is typed, no scheduled fault falls due and no held weather comes. Timers may still run out.
 
-**Water**
-- On each loop's meters, the liters entering equal those drawn, leaked and returned. Every stretch stays exactly full, and gives out as much as it takes in.
-- The tank sends exactly what enters the loops, gets all that they return, and is refilled with exactly what's drawn and leaked. It never has ice.
-- In each minute, each leak takes its share of what arrives, and then the homes take theirs for that hour.
-- While any slug in a loop has ice, no water moves in that loop and its meters stand still. With no ice and a running pump, the whole flow enters.
-- A poll chooses `moving` exactly when the pump runs, there's no ice, and the shares above leave some water to enter every stretch in the coming minute. If they don't, it chooses `partly_still`. That a stretch's slugs then move is only tested, as is the line that shows the word.
+**Water and heat**
+- The liters entering a loop equal those drawn, leaked and returned. The tank sends just what enters the loops, and is refilled with just what's drawn and leaked.
+- No water moves in a loop that has ice, or whose pump is off. Otherwise the pump's whole flow enters, and the leaks and homes take their shares.
+- A poll chooses `moving` only if those shares leave some water to enter every stretch.
+- The tank never has ice. The boiler gives at most 150 kW, and never heats it past its setting.
 
-**Stops, trips and the estimate**
-- A stop is refused exactly when there's no such loop, the pump has tripped, or some slug in the loop would have ice by the restart.
-- An accepted stop lasts until its restart. Only `START` or another `STOP` for that loop, or `RESET`, can end or move it.
-- A loop has no ice while its stop lasts, or in the minute that it restarts by itself, whatever else is commanded or scheduled. It may still freeze in the very next minute, or once `START` has ended the stop.
-- Each minute of a stop is a minute's work on every leak in that loop, and no other minute is. A tripped pump restarts on time.
-- The estimate gives the first minute in the coming week at which standing water would have ice, and a stretch that would have it. If the pump stays off until that minute and only time passes, there's no ice before it, and then there is in that stretch. The estimate promises nothing once the pump has restarted.
-
-**Cables' timers**
-- A cable that's set for so many minutes is on until the clock has moved that far, and off from then on, by ticks, `ADVANCE` or `WAIT`, and whether or not water is moving. No other cable switches by itself.
-- Only `RESET`, or an accepted `CABLE` for that stretch or its whole loop, can replace or remove a timer.
-- A minute's warming by a cable gives the same heat, and uses the same electricity, with or without a timer. A cable that's off uses none. The totals over a whole exercise are only tested.
+**Stops and the estimate**
+- A stop is refused exactly when there's no such loop, its pump has tripped, or it would have ice by the restart.
+- A stopped loop has no ice up to and including its restart, whatever is typed or scheduled, unless `START`, another `STOP` or `RESET` ends that stop. It may still freeze in the very next minute.
+- Each minute of a stop, and no other, is a minute's work on every leak in that loop.
+- If a pump stays off and only time passes, the first ice forms just when and where the estimate said.
 
 **Warnings**
-- An accepted `PUMP`, `STOP`, `START`, `BOILER` or `CABLE` replies with the warnings for the plant as that command has left it. Looking ahead changes nothing in the plant.
-- A warning comes true. If only time passes, by ticks, `ADVANCE` or `WAIT`, the loop goes from no ice to some in that minute, and in no earlier one. It then has ice in that stretch, and in none before it in the order of flow.
-- Silence can be trusted. A loop that gets no warning doesn't go from no ice to some in the next 1,440 minutes, or if its pump is off, until 1,440 minutes after its restart, so long as only time passes. So if it has no ice now, it has none in that time. No warning is about a later minute.
+- A warning comes true. If only time passes, the loop next freezes in that minute and in that stretch.
+- Silence can be trusted. If only time passes, a loop that gets no warning doesn't freeze in the time that warnings look ahead. If it has no ice now, it has none in that time.
+- Looking ahead changes nothing in the plant.
+
+**Timers**
+- A timed cable stays on for just its minutes, unless `CABLE` or `RESET` changes it. In each of them, it heats and costs the same as a cable with no timer.
 
 **The schedule and the log**
-- Each minute, the plant runs, and then is left just as if these had been typed: any held weather, if no pump is stopped, and then that minute's faults in order of id. Faults for later minutes stay in the schedule, and none but held weather is left behind by the clock.
-- Scheduled weather is never lost to a stop. Of the weather that's tried in a minute, the latest is then in force and nothing is held, or else it would freeze a stopped loop and is held. It stays held until it's tried again, unless `CANCEL`, `RESET` or a later `WEATHER` that's accepted or held removes it.
-- A tick, `ADVANCE` and `WAIT` all do nothing but pass such minutes, so the same minutes give the same plant, schedule and log by any of them.
-- `WAIT` ends at the first minute that adds to the log, or else runs its whole time.
-- `AT` is refused exactly when it names no such loop or stretch, its minute isn't after now, or 100 faults are waiting, counting held weather. Otherwise it adds just that fault, with the next id. `CANCEL` removes just its fault, and is refused exactly when that isn't waiting. Neither changes the plant or the log.
-- In each minute, a loop is logged as frozen once if it went from no ice to some, as thawed once if it went from some to none, and otherwise as neither. No command logs either by itself, so a loop has ice exactly when it has been logged as frozen once more than as thawed, counting events that have been dropped.
-- An accepted operator's command or typed fault adds one event, at that minute. Events are numbered from 1 without gaps, and the latest 1,000 are kept.
+- A scheduled fault does to the plant just what typing it in its minute would.
+- Scheduled weather is never lost to a stop. The latest that was tried is in force or held, and held weather is tried again once no pump is stopped.
+- The same minutes give the same plant, schedule and log, whether they pass by the running clock, `ADVANCE` or `WAIT`. `WAIT` ends at the first that brings an event, or else runs its whole time.
+- Every freeze and thaw is logged once, in its own minute, and none is invented. So is every accepted operator's command and typed fault.
 
 **Commands**
-- Apart from `STOP`, `AT` and `CANCEL`, a command is refused exactly when it names no such loop or stretch, starts a tripped pump, trips a stopped one, or would bring ice during a stop. A refused command changes nothing.
-- An accepted one sets what it names, and changes nothing else in the plant. Until a fault falls due or held weather comes, `ADVANCE` and `WAIT` only run the plant's minutes one by one. `RESET` makes a new plant with its seed, and empties the schedule and the log.
-- Only `PAUSE` and `RESUME` hold or release the clock. A tick runs one minute, or changes nothing if it's paused.
-
-**Limits of the physics**
-- In a loop that stands still, water never cools below its surroundings, and a cable warms it only while it's on, and never beyond 10 °C.
-- In each minute, the boiler brings a colder tank up to its setting, or else gives its full 150 kW. It never overshoots or gives more, and all of its heat is counted. Turning that heat into liters of fuel is only tested.
+- A command that has been read is refused only for the reasons on this page, and then it changes nothing.
+- An accepted command sets what it names, and changes nothing else in the plant.
 
 ## What's only tested
-- That the model is sound physics. Cooling, freezing, mixing, the cables and the boiler's fuel are compared with textbook formulas. The proofs about ice use the same formula for cooling as the plant does, so they can't show that it's right.
-- That slugs move along a stretch in order, and the temperature of moving water, from the tank and back to it. Of moving water, only the liters are proved.
-- That a whole exercise with timers gives the same heat and uses the same electricity as one whose cables are switched off by hand. Random exercises are compared with an operator who does that. That a timer's running out isn't logged is only tested too.
-- The state in which a new plant starts, such as that it has no timers.
-- The weather, and that a made-up year never jumps, even as it repeats.
-- How a warning's loop, minute and stretch are written in its line, that the lines come once each and in order, that the instructor's commands give none, and that a reply is quick even during a stop or a trip of a week.
-- The `mended` and `restarted` events, the event of a fault that falls due or of held weather that comes, the stretch that a `frozen` event names, the loops in `warned`, and the order of a minute's events. Random exercises are compared with an instructor who types each fault and writes the log by hand.
-- The lines that `AT`, `SCHEDULE`, `LOG` and `WAIT` reply with, that polls show nothing of a waiting or held fault, and that replies and the clock are quick when the schedule and the log are full.
-- Parsing, which error a refusal gives and its figures, and all that polls print.
-- The options, the pace of the running clock, even when its ticks are late, when an unknown command closes a connection, the limits on a line, on silence and on clients, and clients that act at the same time.
+- The physics is compared with textbook formulas for cooling, freezing, mixing, the cables and fuel. Of moving water only the liters are proved, so its temperatures and the order of its slugs are tested.
+- Random exercises are compared with an instructor who types each fault and writes the log by hand. That covers the log's other events, their details and their order.
+- Random exercises with timers are compared with an operator who switches the cables off by hand. That covers the totals of heat and electricity.
+- Reading requests and writing replies are tested, including all that polls print, the lines of a warning, and which error a refusal gives. So is that polls show nothing of a waiting fault.
+- The made-up weather is tested, and so is the state in which a new plant starts.
+- The server's options, the pace of its clock, its limits on connections, and clients that act at the same time are tested. The built server is timed on its heaviest commands.
 
-## What's checked as it runs
-Each number's range is checked as it's read, and arithmetic and indexes that aren't proved safe are checked as they run. A command runs on a draft, so if one of those fails, the plant is left as it was.
+As the server runs, it checks the range of each number that it reads, and any arithmetic or index that isn't proved safe. A command runs on a draft, so if such a check fails, the plant is left as it was.
 
-The rules of the model are in NOTES.md.
+To run the proofs and the tests, use `stet prove` and `stet test --scripts`. NOTES.md has the rules that must always hold, and the finer rules that this page leaves out.
