@@ -18,7 +18,7 @@ In rules 4 and 6, a scheduled fault that falls due counts as a command, and so d
 These are the ones that neither SPEC.md nor README.md gives.
 
 **The plant**
-- It starts at midnight, with all its water at 8 °C, the boiler set to 8 °C, the pumps at 120 liters a minute and the cables off.
+- It starts at midnight on January 1, with all its water at 8 °C, the boiler set to 8 °C, the pumps at 120 liters a minute and the cables off.
 - What's drawn or leaked is replaced in the 8,000-liter tank by lake water at 1 °C. The boiler's fuel never runs out.
 - A cable gives up to 20 W a meter, and heats no water above 10 °C. Its timer counts whether or not water is moving. One that's set for 120 at minute 600 is on at 719, and off at 720.
 - Any ice at all freezes a stretch, and it has thawed when all of it has melted. Water stays at 0 °C while it freezes, and melting takes back all the heat that freezing gave up. Ice doesn't burst pipes.

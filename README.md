@@ -83,7 +83,7 @@ The cables can't hold standing water in the worst weather. So an instructor can 
 | `WEATHER STEADY -55 40` | 798 minutes, at the dock |
 | `WEATHER STEADY -45 100` | 309 minutes, at the dock |
 
-A pump that trips for that long leaves its loop to freeze, whatever the operator does next.
+In either of the last two, tripping the shore's pump for that long freezes the loop, whatever the operator does next.
 
 ## Commands
 A request is one line, in upper or lower case. The reply is `OK n` followed by n lines, or one line that starts with `ERR`.
@@ -174,7 +174,7 @@ When the clock reaches a fault's minute, it's carried out as if typed just then.
 
 A scheduled `TRIP` of a stopped pump is logged and dropped. A scheduled `WEATHER` that would freeze a stopped loop is logged as `would_freeze`, and then held. It comes, and is logged as `ok`, in the first later minute with no pump stopped, before that minute's own faults. A tripped pump doesn't hold it. Meanwhile it's a waiting fault, with its old minute and id. The latest weather wins, so another `WEATHER` that's accepted or held removes it, unlogged. A typed `WEATHER` that's refused isn't held.
 
-The log keeps the latest 1,000 events.
+The log keeps the latest 1,000 events, and has only these kinds:
 
 | `kind` | What happened |
 |-|-|
@@ -214,7 +214,7 @@ Below, "only time passes" means that no command is typed, no scheduled fault fal
 - A scheduled fault does to the plant just what typing it in its minute would.
 - Scheduled weather is never lost to a stop. The latest that was tried is in force or held, and held weather is tried again once no pump is stopped.
 - The same minutes give the same plant, schedule and log, whether they pass by the running clock, `ADVANCE` or `WAIT`. `WAIT` ends at the first that brings an event, or else runs its whole time.
-- Every freeze and thaw is logged once, in its own minute, and none is invented. So is every accepted operator's command and typed fault.
+- Every freeze and thaw is logged once, in its own minute, and none is invented. Each accepted operator's command or typed fault adds one event.
 
 **Commands**
 - A command that has been read is refused only for the reasons on this page, and then it changes nothing.
