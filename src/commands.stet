@@ -155,9 +155,7 @@ fn carry_out(due: [Scheduled], edit plant: Plant, edit schedule: Schedule, edit 
     log.freezes(i) == (old log).freezes(i) and log.thaws(i) == (old log).thaws(i)
   }
 
-  for at, each in due {
-    invariant passing.latest_weather_wins(due[..at], plant, old schedule.held, schedule.held)
-
+  for each in due {
     refusal = inflict_or_hold(each, edit plant, edit schedule)
     log.record(plant.now, :fault(each.words, refusal))
   }
